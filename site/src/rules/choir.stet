@@ -1,0 +1,25 @@
+// Who sits where.
+import ./cast { Brother, brothers }
+import ./grounds { Stall, stall_count }
+
+// There are as many stalls as brothers, and nobody is ever left without one.
+pub type Choir { pub readonly seats: List<Brother> }
+  claim @seats.size == stall_count
+  claim every brother: Brother { @seats.has(brother) }
+
+pub fn Choir.new() -> Choir { Choir { seats: brothers } }
+
+pub fn Choir.stall_of(self, brother: Brother) -> Stall {
+  claim @seats[result] == brother
+
+  @seats.find(brother) else panic("every brother has a stall")
+}
+
+// The brothers in between shuffle along to make room.
+pub fn Choir.move(edit self, brother: Brother, stall: Stall) {
+  claim @seats[stall] == brother
+
+  _ = @seats.remove(@stall_of(brother))
+  @seats.insert(stall, brother)
+  prove is_permutation(@seats, old @seats)
+}

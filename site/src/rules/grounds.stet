@@ -1,5 +1,6 @@
 // The plan of the abbey, and how to walk about it. The rules and the picture share these units, so
 // what's close by in one is close by in the other.
+import ./cast { Who }
 
 pub const choir_floor = 540
 pub const dormitory_floor = 352
@@ -15,6 +16,11 @@ pub type Stall = Int where 0 <= it < stall_count
 
 // Where someone's feet are, from the top left corner of the page.
 pub data Place { x: Int, y: Int }
+
+// Where everyone is, in the order of `Who.all`.
+pub data Whereabouts { places: List<Place> } where places.size == 9
+
+pub fn Whereabouts.place_of(self, who: Who) -> Place { @places[Int(who)] }
 
 const top_step = Place { x: 800, y: choir_floor }
 const bottom_step = Place { x: 800, y: 590 }

@@ -1,0 +1,87 @@
+// Who has the hiccup, and how each of them came by it. The rest of the program may propose that it
+// jumps or stops, but only the functions here decide, so its rules hold whatever is proposed.
+import ./calendar { Tick }
+import ./cast { Brother, Who }
+import ./grounds { Place, Whereabouts, are_close }
+
+pub const first_to_hiccup = Who.anselm
+
+pub data Case { who: Who, since: Tick }
+
+// `from` and `to` are where the giver and the taker stood.
+pub data Jump { tick: Tick, giver: Who, taker: Who, from: Place, to: Place }
+
+// Both lists run from the oldest to the newest.
+pub type Outbreak { pub readonly cases: List<Case>, pub readonly jumps: List<Jump> }
+  // It never dies out.
+  claim @cases.size > 0
+  // After the first, every case began with a jump.
+  claim every case in @cases {
+    case == Case { who: first_to_hiccup, since: 0 }
+      or any jump in @jumps { jump.taker == case.who and jump.tick == case.since }
+  }
+  // Every jump was from someone else, who was close by.
+  claim every jump in @jumps { jump.giver != jump.taker and are_close(jump.from, jump.to) }
+
+pub fn Outbreak.new() -> Outbreak {
+  Outbreak { cases: [Case { who: first_to_hiccup, since: 0 }], jumps: [] }
+}
+
+pub fn Outbreak.has(self, who: Who) -> Bool { @cases.any(case => case.who == who) }
+
+// Whoever has it `after` and didn't `before` caught it in the newest jump, from someone who had it
+// and was standing close by.
+pub spec fn is_fairly_caught(
+  before: Outbreak,
+  after: Outbreak,
+  now: Whereabouts,
+  tick: Int,
+) -> Bool {
+  every who: Who {
+    if after.has(who) and not before.has(who) {
+      after.jumps.last() is some(jump)
+        and jump.taker == who
+        and jump.tick == tick
+        and before.has(jump.giver)
+        and are_close(now.place_of(jump.giver), now.place_of(who))
+    }
+  }
+}
+
+pub fn Outbreak.can_pass(self, giver: Who, taker: Who, now: Whereabouts) -> Bool {
+  @has(giver) and not @has(taker) and are_close(now.place_of(giver), now.place_of(taker))
+}
+
+// Does nothing unless the hiccup can make this jump.
+pub fn Outbreak.pass(edit self, giver: Who, taker: Who, now: Whereabouts, tick: Tick) {
+  claim is_fairly_caught(old self, self, now, tick)
+  claim if old @can_pass(giver, taker, now) { @has(taker) }
+
+  if not @can_pass(giver, taker, now) { return }
+  @jumps.push(Jump { tick, giver, taker, from: now.place_of(giver), to: now.place_of(taker) })
+  @cases.push(Case { who: taker, since: tick })
+}
+
+// Ends someone's case, unless nobody else has it.
+pub fn Outbreak.release(edit self, who: Who) {
+  claim every other: Who {
+    if other != who { @has(other) == old @has(other) }
+  }
+
+  claim @has(who) == old @cases.all(case => case.who == who)
+  claim identical(@jumps, old @jumps)
+
+  if @cases.any(case => case.who != who) { @cases.retain(case => case.who != who) }
+}
+
+// It's the goose who brings the cure, so she's always close enough to take the last case.
+pub fn Outbreak.cure(edit self, patient: Brother, now: Whereabouts, tick: Tick) {
+  proved require are_close(now.place_of(patient), now.place_of(:goose))
+  spec was_last = old @cases.all(case => case.who == patient)
+  claim not @has(patient)
+  claim @has(:goose) == (was_last or old @has(:goose))
+  claim is_fairly_caught(old self, self, now, tick)
+
+  if @cases.all(case => case.who == patient) { @pass(patient, :goose, now, tick) }
+  @release(patient)
+}

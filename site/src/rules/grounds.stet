@@ -27,8 +27,11 @@ const bottom_step = Place { x: 800, y: 590 }
 
 pub fn stall_place(stall: Stall) -> Place { Place { x: 534 + stall * stall_width, y: choir_floor } }
 
-// Each brother sleeps above his stall.
-pub fn bed_place(stall: Stall) -> Place { Place { ..stall_place(stall), y: dormitory_floor } }
+// Each half of the choir goes up in single file, and whoever leads takes the furthest bed.
+pub fn bed_place(stall: Stall) -> Place {
+  below: Stall = if stall < 4 { 3 - stall } else { 11 - stall }
+  Place { ..stall_place(below), y: dormitory_floor }
+}
 
 pub fn are_close(a: Place, b: Place) -> Bool {
   (a.x - b.x) * (a.x - b.x) + (a.y - b.y) * (a.y - b.y) <= reach * reach

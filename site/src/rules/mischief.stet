@@ -1,0 +1,89 @@
+// The hiccup's habits: when it strikes, how loudly, and whom it would like to have next. This is
+// all a matter of taste. It only proposes, and outbreak.stet decides what's allowed.
+import random { Rng }
+import ./calendar { Hour, Season, Tick, day_of, day_of_season, days_per_season, hour_of, season_of, ticks_per_day, time_of_day }
+import ./cast { Brother, Who }
+import ./choir { Choir }
+import ./outbreak { Case, Outbreak }
+import ./score { Hiccup, Loudness }
+import ./work
+
+// Every day's first hiccup comes this far into dawn prayers.
+pub const first_fit = 12
+
+// With this many cases it stops wandering, since more would be hard to follow.
+const most_cases = 3
+const ticks_between_turns = 5
+const incubation = 94
+
+// There are four fits a day, and in each one those who have it take turns, oldest case first.
+pub fn whose_turn(outbreak: Outbreak, seed: Int, tick: Tick) -> Case? {
+  claim if result is some(case) { outbreak.has(case.who) }
+  claim if time_of_day(tick) == first_fit { result is not none }
+  claim if time_of_day(tick) < first_fit { result is none }
+
+  time = time_of_day(tick)
+  since = time - if time <= Hour.lauds.ends { first_fit } else { later_fit(seed, tick) }
+  if since < 0 or since % ticks_between_turns != 0 { return none }
+  outbreak.cases.get(since / ticks_between_turns)
+}
+
+fn later_fit(seed: Int, tick: Tick) -> Int {
+  var rng = random.stream(seed, -1 - day_of(tick))
+  match hour_of(tick) {
+    :going_out => Hour.going_out.starts + 12
+    :work => Hour.work.starts + 8 + rng.below(24)
+    else => Hour.vespers.starts + 4
+  }
+}
+
+// Nobody can outdo a goose.
+pub fn loudness(who: Who, edit rng: Rng) -> Loudness {
+  if who == :goose { 100 } else { 20 + rng.below(76) }
+}
+
+// A brother sleeps it off after two days, and the goose as soon as she can.
+pub fn has_run_its_course(case: Case, tick: Tick) -> Bool {
+  case.who == :goose or tick - case.since > 2 * ticks_per_day
+}
+
+table star_of(season: Season) -> Brother {
+  :spring => :anselm
+  :summer => :cuthbert
+  :autumn => :edmund
+  :winter => :godric
+}
+
+// What the hiccup knows as it looks for someone to jump to.
+pub data Outlook { tick: Tick, choir: read Choir, cases: [Case], heard: [Hiccup] }
+
+pub fn Outlook.choose(self, case: Case, nearby: [Brother], edit rng: Rng) -> Brother? {
+  if @tick - case.since < incubation { return none }
+  if @toward_star(nearby) is some(brother) { return brother }
+  if not @is_restless(case, edit rng) { return none }
+
+  // It likes whoever has been quiet for longest.
+  nearby.min_by(brother => @heard.find_last_where(hiccup => hiccup.who == brother) else -1)
+}
+
+// The newest case always tries a neighbor at evening prayers, so the hiccup keeps traveling.
+fn Outlook.is_restless(self, case: Case, edit rng: Rng) -> Bool {
+  if @cases.size >= most_cases { return false }
+  match hour_of(@tick) {
+    :vespers => @cases.last() == case
+    :work => rng.chance(0.3)
+    else => false
+  }
+}
+
+// Until it has spoiled the season's chief job, it works along the choir toward the brother who does
+// that. It goes a stall each evening, and another at dawn if it's running late.
+fn Outlook.toward_star(self, nearby: [Brother]) -> Brother? {
+  star = star_of(season_of(@tick))
+  if not work.slips(@heard, star, season_of(@tick)).is_empty() { return none }
+  sufferers = @cases.filter_map(case => Brother.of(case.who))
+  gap = try sufferers.map(brother => @choir.stalls_apart(brother, star)).min()
+  is_late = gap + day_of_season(@tick) >= days_per_season - 1
+  if hour_of(@tick) != :vespers and not (is_late and hour_of(@tick) == :lauds) { return none }
+  nearby.first_where(brother => @choir.stalls_apart(brother, star) < gap)
+}

@@ -1,0 +1,156 @@
+// One year at the abbey, a tick at a time. The same seed and the same orders give the same year.
+import random
+import ./calendar { Hour, Tick, day_of, days_per_year, ticks_per_year, time_of_day }
+import ./cast { Brother, Who, brothers }
+import ./choir { Choir }
+import ./grounds { Stall, Whereabouts, are_close }
+import ./mischief { Outlook, first_fit }
+import ./outbreak { Case, Outbreak, is_fairly_caught }
+import ./routine
+import ./score { Hiccup, Score }
+
+// The goose stays this long with each patient.
+pub const visit_length = 16
+
+// A cure keeps the hiccup off for this long.
+const cure_lasts = 240
+
+// What the person who is watching can ask for.
+pub type Request = cure(Brother) | move(Brother, Stall)
+pub data Order { tick: Tick, request: Request }
+
+pub data Dose { tick: Tick, patient: Brother, was_needed: Bool }
+
+// `waiting` has the brothers whose cures the goose has still to bring.
+pub type Year {
+  pub readonly seed: Int,
+  pub readonly tick: Tick = 0,
+  pub readonly choir: Choir,
+  pub readonly whereabouts: Whereabouts,
+  pub readonly outbreak: Outbreak = Outbreak(),
+  pub readonly score: Score = Score(),
+  pub readonly orders: List<Order> = [],
+  pub readonly waiting: List<Brother> = [],
+  pub readonly doses: List<Dose> = [],
+}
+  // No day goes without a note.
+  claim @score.notes.size == day_of(@tick) + (if time_of_day(@tick) >= first_fit { 1 } else { 0 })
+
+pub fn Year.new(seed: Int) -> Year {
+  var rng = random.new(seed), choir = Choir()
+  for seated, brother in brothers { choir.move(brother, rng.below(seated + 1)) }
+  Year { seed, choir, whereabouts: routine.at_first_dawn(choir) }
+}
+
+pub fn Year.is_over(self) -> Bool { @tick == ticks_per_year }
+
+// The notes that are in ink. Each day's is added at nightfall.
+pub fn Year.carol(self) -> List<Hiccup> {
+  claim if @is_over() { result == @score.notes and result.size == days_per_year }
+
+  is_inked = time_of_day(@tick) >= Hour.night.starts
+  @score.notes[..day_of(@tick) + (if is_inked { 1 } else { 0 })]
+}
+
+// A request that would change nothing is ignored.
+pub fn Year.order(edit self, request: Request) {
+  claim identical(@outbreak, old @outbreak) and identical(@score, old @score)
+
+  if @is_over() { return }
+  match request {
+    :cure(patient) if @waiting.has(patient) => return
+    :cure(patient) => @waiting.push(patient)
+    :move(brother, stall) if @choir.stall_of(brother) == stall => return
+    :move(brother, stall) => @choir.move(brother, stall)
+  }
+
+  @orders.push(Order { tick: @tick, request })
+}
+
+pub fn Year.step(edit self) {
+  claim is_fairly_caught(old @outbreak, @outbreak, @whereabouts, @tick)
+
+  // Nothing that was heard is forgotten, and only someone who has the hiccup is heard.
+  claim @score.heard == old @score.heard
+    or (@score.heard.last() is some(newest)
+      and @score.heard == old @score.heard + [newest]
+      and newest.tick == @tick
+      and (old @outbreak).has(newest.who))
+
+  if @is_over() { return }
+  tick: Tick = @tick + 1
+  @move_everyone(tick)
+
+  // One thing happens at a time, so that each can be seen.
+  if mischief.whose_turn(@outbreak, @seed, tick) is some(case) {
+    var rng = random.stream(@seed, tick)
+    outlook = Outlook { tick, choir: @choir, cases: @outbreak.cases, heard: @score.heard }
+    if outlook.choose(case, @exposed_to(case.who), edit rng) is some(taker) {
+      @outbreak.pass(case.who, taker, @whereabouts, tick)
+    }
+
+    @score.hear(Hiccup { tick, who: case.who, loudness: mischief.loudness(case.who, edit rng) })
+  } else if time_of_day(tick) == Hour.night.ends - 1 {
+    sleep_it_off(edit @outbreak, tick)
+  } else {
+    @give_cure(tick)
+  }
+
+  @tick = tick
+}
+
+pub fn Year.run_until(edit self, tick: Tick) {
+  while @tick < tick { @step() }
+}
+
+// The dose that the goose is giving just now.
+pub fn Year.visit(self) -> Dose? {
+  dose = try @doses.last()
+  if @tick - dose.tick < visit_length { dose } else { none }
+}
+
+fn Year.move_everyone(edit self, tick: Tick) {
+  claim identical(self, Year { ..old self, whereabouts: @whereabouts })
+
+  routine.walk_brothers(edit @whereabouts, tick, @choir, @score.heard)
+  if @visit() is some(dose) {
+    routine.fly_goose_to(edit @whereabouts, dose.patient)
+  } else if @waiting.first() is some(patient) {
+    routine.fly_goose_to(edit @whereabouts, patient)
+  } else {
+    routine.waddle_goose(edit @whereabouts, tick, @outbreak.has(:goose))
+  }
+}
+
+fn Year.exposed_to(self, giver: Who) -> List<Brother> {
+  brothers.filter(brother => {
+    is_protected = @doses.any(dose => dose.patient == brother and @tick - dose.tick < cure_lasts)
+    @outbreak.can_pass(giver, brother, @whereabouts) and not is_protected
+  })
+}
+
+fn Year.give_cure(edit self, tick: Tick) {
+  claim is_fairly_caught(old @outbreak, @outbreak, @whereabouts, tick)
+  claim identical(self, Year { ..old self, outbreak: @outbreak, waiting: @waiting, doses: @doses })
+
+  patient = @waiting.first() else return
+  if @visit() is not none { return }
+  if not are_close(@whereabouts.place_of(patient), @whereabouts.place_of(:goose)) { return }
+  @doses.push(Dose { tick, patient, was_needed: @outbreak.has(patient) })
+  @outbreak.cure(patient, @whereabouts, tick)
+  _ = @waiting.remove(0)
+}
+
+fn sleep_it_off(edit outbreak: Outbreak, tick: Tick) {
+  claim every who: Who {
+    if outbreak.has(who) { (old outbreak).has(who) }
+  }
+
+  for case in copy outbreak.cases {
+    invariant every who: Who {
+      if outbreak.has(who) { (old outbreak).has(who) }
+    }
+
+    if mischief.has_run_its_course(case, tick) { outbreak.release(case.who) }
+  }
+}

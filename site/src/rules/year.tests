@@ -1,0 +1,79 @@
+import ./calendar { Season }
+import ./work
+
+fn year_at(seed: Int, tick: Tick) -> Year {
+  var year = Year(seed)
+  year.run_until(tick)
+  year
+}
+
+fn Year.sufferers(self) -> List<Who> { @outbreak.cases.map(case => case.who) }
+
+test "one brother hiccups at dawn prayers, and by evening his neighbor has it" (seed: u32) {
+  dawn = year_at(seed, 31)
+  expect dawn.score.heard.map(hiccup => hiccup.who) == [:anselm]
+
+  evening = year_at(seed, 181)
+  [:anselm, neighbor] = evening.sufferers() else panic("it should have jumped just once")
+  expect (evening.choir.stall_of(neighbor) - evening.choir.stall_of(:anselm)).abs() == 1
+}
+
+test "left alone, it spoils the sowing, the picking and the shoveling, and never bothers the goose" {
+  set_time_limit(120s)
+  year = year_at(each(0..40), ticks_per_year)
+  expect not work.slips(year.score.heard, :anselm, :spring).is_empty()
+  expect not work.slips(year.score.heard, :edmund, :autumn).is_empty()
+  expect not work.slips(year.score.heard, :godric, :winter).is_empty()
+  expect year.outbreak.jumps.all(jump => jump.taker != :goose)
+  expect Set.of(year.carol().map(note => note.who)).size >= 5
+}
+
+test "the goose takes it when the last brother is cured, earns a note and passes it back" (
+  seed: u32,
+) {
+  var year = year_at(seed, 20)
+  year.order(:cure(:anselm))
+  year.order(:cure(:anselm))
+  year.run_until(60)
+  expect year.sufferers() == [:goose] and year.doses.size == 1
+  year.run_until(479)
+  expect year.carol()[0].who == :goose
+  expect not year.outbreak.has(:goose)
+}
+
+test "moving a brother changes who catches it" (seed: u32, neighbor: Brother) {
+  if neighbor == :anselm { return }
+  var year = year_at(seed, 100)
+  year.order(:move(:anselm, 0))
+  year.order(:move(neighbor, 1))
+  year.run_until(181)
+  expect year.sufferers() == [:anselm, neighbor]
+}
+
+test "a cure keeps it off a brother who is well, for a day" {
+  var year = year_at(1, 100)
+  year.order(:move(:anselm, 0))
+  year.order(:move(:bruno, 1))
+  year.order(:cure(:bruno))
+  year.run_until(239)
+  expect year.sufferers() == [:anselm]
+  year.run_until(240 + 181)
+  expect year.outbreak.has(:bruno)
+}
+
+test "however one meddles, every cure arrives and no note in ink changes" (
+  seed: u32,
+  meddling: List<(u8, Request)>,
+) {
+  set_time_limit(120s)
+  var year = Year(seed)
+  for (delay, request) in meddling {
+    inked = year.carol()
+    year.run_until(min(year.tick + delay, ticks_per_year - 400))
+    year.order(request)
+    expect year.carol()[..inked.size] == inked
+  }
+
+  year.run_until(year.tick + 400)
+  expect year.waiting.is_empty()
+}

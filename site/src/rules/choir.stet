@@ -15,7 +15,9 @@ pub fn Choir.stall_of(self, brother: Brother) -> Stall {
   @seats.find(brother) else panic("every brother has a stall")
 }
 
-pub fn Choir.stalls_apart(self, a: Brother, b: Brother) -> Int { (@stall_of(a) - @stall_of(b)).abs() }
+pub fn Choir.stalls_apart(self, a: Brother, b: Brother) -> Int {
+  (@stall_of(a) - @stall_of(b)).abs()
+}
 
 // The brothers in between shuffle along to make room.
 pub fn Choir.move(edit self, brother: Brother, stall: Stall) {

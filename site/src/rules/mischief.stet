@@ -1,7 +1,10 @@
 // The hiccup's habits: when it strikes, how loudly, and whom it would like to have next. This is
 // all a matter of taste. It only proposes, and outbreak.stet decides what's allowed.
 import random { Rng }
-import ./calendar { Hour, Season, Tick, day_of, day_of_season, days_per_season, hour_of, season_of, ticks_per_day, time_of_day }
+import ./calendar {
+  Hour, Season, Tick, day_of, day_of_season, days_per_season, hour_of, season_of, ticks_per_day,
+  time_of_day,
+}
 import ./cast { Brother, Who }
 import ./choir { Choir }
 import ./outbreak { Case, Outbreak }

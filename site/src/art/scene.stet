@@ -1,0 +1,21 @@
+// Puts the whole picture together, from the back to the front.
+import ../rules/playback { Playback }
+import ./abbey
+import ./frame { Frame, page_width }
+import ./landscape
+import ./pen { Pen }
+
+pub fn draw_scene(pen: Pen, playback: Playback) {
+  frame = Frame { year: playback.year, tick: playback.year.tick, now: playback.now() }
+  pen.start_page(page_width)
+  draw_scenery(pen, frame)
+  pen.wash("#1d2266", 0.3 * frame.darkness())
+  landscape.draw_weather(pen, frame)
+}
+
+fn draw_scenery(pen: Pen, frame: Frame) {
+  landscape.draw_sky(pen, frame)
+  landscape.draw_heavens(pen, frame)
+  landscape.draw_ground(pen, frame)
+  abbey.draw_abbey(pen, frame)
+}

@@ -1,0 +1,52 @@
+// Plays a year against the clock, and fills in the motion between its ticks.
+import ./cast { Who }
+import ./grounds { Whereabouts }
+import ./year { Year }
+
+pub const ticks_per_second = 12.0
+
+// A jump is in the air for this many ticks.
+pub const jump_length = 14
+
+pub table Pace | title: Str | rate: F64 {
+  amble        | "Amble"    | 1.0
+  trot         | "Trot"     | 3.0
+  hurry        | "Hurry"    | 8.0
+}
+
+// `before` is where everyone was a tick ago, and `part` is how much of a tick has passed since the
+// last. Once the year is over, `part` goes on growing, and times the feast.
+pub data Playback { year: Year, before: Whereabouts, part: F64 = 0.0 }
+
+pub fn Playback.new(take year: Year) -> Playback { Playback { before: year.whereabouts, year } }
+
+pub fn Playback.advance(edit self, seconds: F64, pace: Pace) {
+  var left = seconds
+  loop {
+    rate = ticks_per_second * @allowed(pace).rate
+    until_tick = (1.0 - @part) / rate
+    if left < until_tick or @year.is_over() {
+      @part += left * rate
+      return
+    }
+
+    left -= until_tick
+    @part = 0.0
+    @before = @year.whereabouts
+    @year.step()
+  }
+}
+
+// Nobody should miss a jump, or hear the carol gabbled, because they were in a hurry.
+fn Playback.allowed(self, pace: Pace) -> Pace {
+  is_jumping = @year.outbreak.jumps.last() is some(jump) and @year.tick - jump.tick < jump_length
+  if is_jumping or @year.is_over() { :amble } else { pace }
+}
+
+pub fn Playback.now(self) -> F64 { F64(@year.tick) + @part }
+
+pub fn Playback.position_of(self, who: Who) -> (F64, F64) {
+  (from, to) = (@before.place_of(who), @year.whereabouts.place_of(who))
+  part = min(@part, 1.0)
+  (F64(from.x) + F64(to.x - from.x) * part, F64(from.y) + F64(to.y - from.y) * part)
+}

@@ -66,8 +66,7 @@ fn draw_stall(pen: Pen, color: Str) {
   pen.arch((0, -126), 26, 40, mix(color, white, 0.25), width: 4.0)
   pen.line([(0, -160), (0, -128)], width: 2.5)
   pen.line([(-11, -143), (11, -143)], width: 2.5)
-  pen.arch((0, 0), 70, 118, wood, width: 4.5)
-  pen.arch((0, -36), 48, 68, "#e5b982", width: 0.0)
+  pen.arch((0, 0), 72, 118, "#ecc795", width: 3.5)
   pen.line([(-32, -32), (32, -32)], color: dark_wood, width: 7.0)
 }
 

@@ -1,5 +1,6 @@
 // The moment that's being drawn.
 import ../rules/calendar { Season, Tick, day_of, days_per_year, season_of, ticks_per_day }
+import ../rules/score { Hiccup }
 import ../rules/year { Year }
 import ./motion { ramp }
 
@@ -12,6 +13,14 @@ pub data Frame { year: read Year, tick: Tick, now: F64 }
 pub fn Frame.season(self) -> Season { season_of(@tick) }
 
 pub fn Frame.time_of_day(self) -> F64 { @now - F64(day_of(@tick) * ticks_per_day) }
+
+pub fn Frame.since(self, tick: Tick) -> F64 { @now - F64(tick) }
+
+// The hiccups of the last few ticks.
+pub fn Frame.recent(self, ticks: F64) -> [Hiccup] {
+  heard = @year.score.heard
+  heard[heard.partition_point(hiccup => @since(hiccup.tick) >= ticks)..]
+}
 
 // This is 0 by day and 1 at night. The last night lasts through the feast.
 pub fn Frame.darkness(self) -> F64 {

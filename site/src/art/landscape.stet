@@ -29,7 +29,7 @@ pub fn draw_sky(pen: Pen, frame: Frame) {
   blush = 1.0 - ramp(time, 14.0, 50.0) + ramp(time, 138.0, 165.0)
   for row in 0..17 {
     lowness = ramp(F64(row), -1.0, 9.0)
-    daylight = mix(sky_color(frame.season()), mix("#ffb3d1", "#ffd28a", lowness), blush * lowness)
+    daylight = mix(sky_color(frame.season()), mix("#f3b5ee", "#ffd98f", lowness), blush)
     pen.swipe(left, right, 124.0 + F64(row) * 25.0, mix(daylight, "#33408f", darkness))
   }
 }
@@ -71,7 +71,7 @@ fn draw_cloud(pen: Pen, index: Int, now: F64) {
   x = 190.0 + (F64(index) * 330.0 + 140.0 + now * 0.5).floor_mod(1220.0)
   center = (x, scatter(index, 165.0, 250.0))
   pen.faded(ramp(x, 190.0, 240.0) - ramp(x, 1360.0, 1410.0), () => {
-    pen.puff(center, scatter(index, 52.0, 70.0), 24, white, width: 4.0)
+    pen.puff(center, scatter(index, 48.0, 62.0), 30, white, width: 4.0)
   })
 }
 

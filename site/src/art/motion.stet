@@ -1,7 +1,10 @@
 // Small pieces of arithmetic that the drawings share.
 import math { pi }
+import ../rules/grounds { Place }
 
 pub type Point = (F64, F64)
+
+pub fn point_at(place: Place) -> Point { (F64(place.x), F64(place.y)) }
 
 pub fn blend(from: F64, to: F64, part: F64) -> F64 { from + (to - from) * part }
 

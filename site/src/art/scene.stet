@@ -1,6 +1,7 @@
 // Puts the whole picture together, from the back to the front.
 import ../rules/playback { Playback }
 import ./abbey
+import ./figures
 import ./frame { Frame, page_width }
 import ./landscape
 import ./pen { Pen }
@@ -9,6 +10,7 @@ pub fn draw_scene(pen: Pen, playback: Playback) {
   frame = Frame { year: playback.year, tick: playback.year.tick, now: playback.now() }
   pen.start_page(page_width)
   draw_scenery(pen, frame)
+  figures.draw_everyone(pen, frame, playback)
   pen.wash("#1d2266", 0.3 * frame.darkness())
   landscape.draw_weather(pen, frame)
 }
@@ -18,4 +20,5 @@ fn draw_scenery(pen: Pen, frame: Frame) {
   landscape.draw_heavens(pen, frame)
   landscape.draw_ground(pen, frame)
   abbey.draw_abbey(pen, frame)
+  figures.draw_beds(pen, frame)
 }

@@ -45,6 +45,11 @@ fn Playback.allowed(self, pace: Pace) -> Pace {
 
 pub fn Playback.now(self) -> F64 { F64(@year.tick) + @part }
 
+pub fn Playback.velocity_of(self, who: Who) -> (Int, Int) {
+  (from, to) = (@before.place_of(who), @year.whereabouts.place_of(who))
+  (to.x - from.x, to.y - from.y)
+}
+
 pub fn Playback.position_of(self, who: Who) -> (F64, F64) {
   (from, to) = (@before.place_of(who), @year.whereabouts.place_of(who))
   part = min(@part, 1.0)

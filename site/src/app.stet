@@ -1,5 +1,6 @@
 // The Year of the Hiccup. The rules are in rules/, and the drawings are in art/.
 import icons { Icon }
+import widgets/toasts
 import ./picture { Picture }
 import ./rules/calendar { date_of, hour_of }
 import ./rules/playback { Pace }
@@ -13,6 +14,7 @@ view Page() {
       <Date/>
       <Controls/>
     </div>
+    <toasts.ToastList/>
   </main>
 }
 

@@ -1,4 +1,5 @@
 import test_tabs { css, open_tab, wait }
+import ./helpers { open_paused }
 
 with test_tabs
 
@@ -16,4 +17,19 @@ test "the days roll past, except while the page is paused or hidden" {
   tab.show()
   wait(1s)
   expect tab.texts(css(".date > *")) == ["Spring, day 2", "At work"]
+}
+
+test "a link opens its year, and a reload carries on from where that has got to" {
+  tab = open_paused("1-1900")
+  expect tab.texts(css(".date > *")) == ["Summer, day 1", "Before dawn"]
+  tab.click("Play")
+  wait(8s)
+  tab.reload()
+  expect tab.texts(css(".date > *")) == ["Summer, day 2", "At work"]
+}
+
+test "a damaged link says so, and begins a new year" {
+  tab = open_tab("/?year=1-99999")
+  expect tab.is_visible("That link is smudged, so here is a new year instead.")
+  expect tab.is_visible("Spring, day 1")
 }

@@ -1,0 +1,31 @@
+import test_tabs { BrowserTab, css, open_blank_tab, wait }
+
+// Opens the page at a moment of a known year, and pauses it there.
+pub fn open_paused(keepsake: Str) -> BrowserTab {
+  tab = open_blank_tab()
+  tab.set_reduced_motion(true)
+  tab.visit("/?year={keepsake}")
+  tab.set_frame_rate(4)
+  wait(250ms)
+  tab
+}
+
+// These take points in the drawing's own units, of which there are 1600 across.
+fn on_screen(tab: BrowserTab, units: F64) -> F64 { units * tab.bounding_box(css("canvas")).width / 1600.0 }
+
+// The match is loose enough for the pen's pale streaks, but tells any two brothers apart.
+pub fn shows(tab: BrowserTab, x: F64, y: F64, color: Str) -> Bool {
+  seen = tab.color_at(css("canvas"), on_screen(tab, x), on_screen(tab, y))
+  seen.a > 200 and [(1, seen.r), (3, seen.g), (5, seen.b)].all(((at, level)) => {
+    (level - (color[at..at + 2].parse_digits(16) else panic("not a color"))).abs() < 60
+  })
+}
+
+pub const green = "#2f9e44"
+pub const red = "#e8403a"
+pub const yellow = "#fcc419"
+pub const purple = "#9557d8"
+pub const orange = "#fb8420"
+pub const blue = "#3574e6"
+pub const teal = "#17b8b8"
+pub const pink = "#f672b4"

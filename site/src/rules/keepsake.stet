@@ -1,0 +1,47 @@
+// A year as a short piece of text, for a link or a reload. It has the seed, the tick and then each
+// order, so "7-480-20c0-100m35" cures the first brother at tick 20 and later moves the fourth.
+import ./calendar { Tick }
+import ./cast { brothers }
+import ./grounds { Stall }
+import ./year { Order, Year }
+
+pub fn write(year: Year) -> Text {
+  var text = "{year.seed}-{year.tick}"
+  for order in year.orders {
+    text.add(match order.request {
+      :cure(patient) => "-{order.tick}c{Int(patient)}"
+      :move(brother, stall) => "-{order.tick}m{Int(brother)}{stall}"
+    })
+  }
+
+  text
+}
+
+// The year is lived over again, so no text can make one that breaks the rules.
+pub fn relive(text: Str) -> Year? {
+  parts = text.split('-').list()
+  [seed, tick, ..] = parts else return none
+  end = try Tick.of(try tick.parse_digits(10))
+  var year = Year(try seed.parse_digits(10))
+  for part in parts[2..] {
+    order = try read_order(part)
+    if not (year.tick <= order.tick <= end) { return none }
+    year.run_until(order.tick)
+    year.order(order.request)
+  }
+
+  year.run_until(end)
+  year
+}
+
+fn read_order(text: Str) -> Order? {
+  is_cure = text.has('c')
+  (time, some(rest)) = text.cut(if is_cure { 'c' } else { 'm' }) else return none
+  tick = try Tick.of(try time.parse_digits(10))
+  number = try rest.parse_digits(10)
+  if is_cure {
+    return Order { tick, request: :cure(try brothers.get(number)) }
+  }
+
+  Order { tick, request: :move(try brothers.get(number / 10), try Stall.of(number % 10)) }
+}

@@ -1,0 +1,30 @@
+import ./year { Request }
+
+test "a keepsake gives back the very same year" (seed: u32, meddling: List<(u8, Request)>) {
+  set_time_limit(120s)
+  var year = Year(seed)
+  for (delay, request) in meddling {
+    year.order(request)
+    year.run_until(min(year.tick + delay, calendar.ticks_per_year))
+  }
+
+  expect relive(write(year)) == year
+}
+
+test "damaged text gives no year" {
+  text = each(
+    "",
+    "7",
+    "x-1",
+    "7-6721",
+    "7-9-10c0",
+    "7-9-5c0-4c1",
+    "7-9-5c8",
+    "7-9-5m08",
+    "7-9-5",
+    "7-9-é",
+  )
+  expect relive(text) is none
+}
+
+expect relive("7-480-20c0-100m35")?.choir.seats[5] == :dunstan

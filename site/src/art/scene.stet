@@ -3,6 +3,7 @@ import ../rules/playback { Playback }
 import ./abbey
 import ./figures
 import ./frame { Frame, page_width }
+import ./hiccups
 import ./landscape
 import ./pen { Pen }
 
@@ -13,6 +14,7 @@ pub fn draw_scene(pen: Pen, playback: Playback) {
   figures.draw_everyone(pen, frame, playback)
   pen.wash("#1d2266", 0.3 * frame.darkness())
   landscape.draw_weather(pen, frame)
+  hiccups.draw_hiccups(pen, frame, playback)
 }
 
 fn draw_scenery(pen: Pen, frame: Frame) {

@@ -7,7 +7,7 @@ import ./calendar {
 }
 import ./cast { Brother, Who }
 import ./choir { Choir }
-import ./outbreak { Case, Outbreak }
+import ./outbreak { Case, Outbreak, jump_length }
 import ./score { Hiccup, Loudness }
 import ./work
 
@@ -19,21 +19,35 @@ const most_cases = 3
 const ticks_between_turns = 5
 const incubation = 94
 
-// There are four fits a day, and in each one those who have it take turns, oldest case first.
+// A new case is quiet while its jump is in the air, and hiccups as soon as that has landed.
 pub fn whose_turn(outbreak: Outbreak, seed: Int, tick: Tick) -> Case? {
   claim if result is some(case) { outbreak.has(case.who) }
   claim if time_of_day(tick) == first_fit { result is not none }
   claim if time_of_day(tick) < first_fit { result is none }
 
   time = time_of_day(tick)
-  since = time - if time <= Hour.lauds.ends { first_fit } else { later_fit(seed, tick) }
+  if time < first_fit or time >= Hour.night.starts { return none }
+  if time == first_fit { return outbreak.cases[0] }
+  if outbreak.cases.first_where(case => has_just_landed(case, tick)) is some(landed) {
+    return landed
+  }
+
+  since = time - start_of_fit(seed, tick)
   if since < 0 or since % ticks_between_turns != 0 { return none }
-  outbreak.cases.get(since / ticks_between_turns)
+  due = try outbreak.cases.get(since / ticks_between_turns)
+  if tick - due.since > jump_length { due } else { none }
 }
 
-fn later_fit(seed: Int, tick: Tick) -> Int {
+// The year's first case didn't come by a jump.
+fn has_just_landed(case: Case, tick: Tick) -> Bool {
+  case.since > 0 and tick - case.since == jump_length + 2
+}
+
+// There are four fits a day, and in each one those who have it take turns, oldest case first.
+fn start_of_fit(seed: Int, tick: Tick) -> Int {
   var rng = random.stream(seed, -1 - day_of(tick))
   match hour_of(tick) {
+    :lauds => first_fit
     :going_out => Hour.going_out.starts + 12
     :work => Hour.work.starts + 8 + rng.below(24)
     else => Hour.vespers.starts + 4

@@ -6,6 +6,9 @@ import ./grounds { Place, Whereabouts, are_close }
 
 pub const first_to_hiccup = Who.anselm
 
+// A jump is in the air for this many ticks.
+pub const jump_length = 14
+
 pub data Case { who: Who, since: Tick }
 
 // `from` and `to` are where the giver and the taker stood.

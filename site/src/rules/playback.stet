@@ -1,12 +1,10 @@
 // Plays a year against the clock, and fills in the motion between its ticks.
 import ./cast { Who }
 import ./grounds { Whereabouts }
+import ./outbreak { jump_length }
 import ./year { Year }
 
 pub const ticks_per_second = 12.0
-
-// A jump is in the air for this many ticks.
-pub const jump_length = 14
 
 pub table Pace | title: Str | rate: F64 {
   amble        | "Amble"    | 1.0

@@ -41,6 +41,12 @@ test "the goose takes it when the last brother is cured, earns a note and passes
   expect not year.outbreak.has(:goose)
 }
 
+test "the neighbor doesn't hiccup until the jump has landed on him" (seed: u32) {
+  year = year_at(seed, 181)
+  jump = year.outbreak.jumps[0]
+  expect year.score.heard.first_where(hiccup => hiccup.who == jump.taker)?.tick == jump.tick + 16
+}
+
 test "moving a brother changes who catches it" (seed: u32, neighbor: Brother) {
   if neighbor == :anselm { return }
   var year = year_at(seed, 100)

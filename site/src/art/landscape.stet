@@ -34,17 +34,22 @@ pub fn draw_sky(pen: Pen, frame: Frame) {
   }
 }
 
-pub fn draw_heavens(pen: Pen, frame: Frame) {
-  (time, darkness) = (frame.time_of_day(), frame.darkness())
-  pen.faded(darkness, () => {
-    for i in 0..40 {
-      twinkle = 5.0 + 2.0 * (frame.now * 0.3 + F64(i)).sin()
-      star = (scatter(i, 150.0, 1450.0), scatter(i, 125.0, 340.0))
-      pen.rays(star, 0.0, twinkle, "#fff3a8", count: 5, width: 3.0)
+// This is drawn after the night has dimmed everything else, so it has to keep clear of the roofs.
+pub fn draw_night_sky(pen: Pen, frame: Frame) {
+  pen.faded(frame.darkness(), () => {
+    for i in 0..26 {
+      x = 150.0 + F64(i) * 52.0
+      if 380.0 < x < 500.0 { continue }
+      lowest = if 380.0 < x < 1230.0 { 160.0 } else { 285.0 }
+      twinkle = 6.0 + 2.0 * (frame.now * 0.3 + F64(i)).sin()
+      pen.rays((x, scatter(i, 125.0, lowest)), 0.0, twinkle, "#fff3a8", count: 5, width: 3.0)
     }
-
-    pen.at((1370.0, 300.0 - 110.0 * ramp(time, 168.0, 230.0)), () => draw_moon(pen))
+    pen.at((1335.0, 270.0 - 80.0 * ramp(frame.time_of_day(), 168.0, 230.0)), () => draw_moon(pen))
   })
+}
+
+pub fn draw_day_sky(pen: Pen, frame: Frame) {
+  (time, darkness) = (frame.time_of_day(), frame.darkness())
 
   // The sun comes up a little before the day begins.
   angle = pi * ((time + 22.0).floor_mod(240.0) + 6.0) / 214.0

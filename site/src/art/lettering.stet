@@ -23,9 +23,9 @@ table recipe_for(letter: u8) -> Str {
   'L'  => "000636"
   'M'  => "0600245056"
   'N'  => "06004640"
-  'O'  => "~2011031526354331 ~312011"
+  'O'  => "~3010031636433010"
   'P'  => "0006 ~00304204"
-  'Q'  => "~2011031526354331 ~312011 2446"
+  'Q'  => "~3010031636433010 2446"
   'R'  => "0006 ~00304203 1346"
   'S'  => "~31100123351605"
   'T'  => "0040 2026"

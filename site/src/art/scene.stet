@@ -6,20 +6,24 @@ import ./frame { Frame, page_width }
 import ./hiccups
 import ./landscape
 import ./pen { Pen }
+import ./stave
 
 pub fn draw_scene(pen: Pen, playback: Playback) {
   frame = Frame { year: playback.year, tick: playback.year.tick, now: playback.now() }
   pen.start_page(page_width)
   draw_scenery(pen, frame)
   figures.draw_everyone(pen, frame, playback)
-  pen.wash("#1d2266", 0.3 * frame.darkness())
+  pen.wash("#3238d0", 0.22 * frame.darkness())
+  landscape.draw_night_sky(pen, frame)
   landscape.draw_weather(pen, frame)
+  stave.draw_title(pen)
+  stave.draw_stave(pen, frame, playback)
   hiccups.draw_hiccups(pen, frame, playback)
 }
 
 fn draw_scenery(pen: Pen, frame: Frame) {
   landscape.draw_sky(pen, frame)
-  landscape.draw_heavens(pen, frame)
+  landscape.draw_day_sky(pen, frame)
   landscape.draw_ground(pen, frame)
   abbey.draw_abbey(pen, frame)
   figures.draw_beds(pen, frame)

@@ -1,6 +1,10 @@
 // These read the canvas back, at points that were worked out by hand.
 import test_tabs
 import ./helpers { blue, green, open_paused, orange, pink, purple, red, shows, teal, yellow }
+import ./rules/calendar { Season }
+import ./rules/cast { Who }
+import ./rules/work
+import ./rules/year { Year }
 
 with test_tabs
 
@@ -28,4 +32,35 @@ test "a day's note is inked at nightfall, in its owner's color and at his pitch"
   // If he's cured instead, the day goes to the goose, whose G is above the top line.
   honked = open_paused("1-239-20c0")
   expect shows(honked, 896.0, 19.0, "#fffdf6") and not shows(honked, 896.0, 45.0, green)
+}
+
+// The tick of a brother's first hiccup at work in a season of year 1.
+fn first_slip(who: Who, season: Season) -> Int {
+  var year = Year(1)
+  year.run_until(6720)
+  work.slips(year.score.heard, who, season)[0]
+}
+
+test "the sower's row has a gap where he hiccuped, and nowhere else" {
+  slipped_at = first_slip(:anselm, :spring) - 62
+  tab = open_paused("1-160")
+  for seed in 0..15 {
+    sown_at = 2 + 4 * seed
+    is_gap = slipped_at <= sown_at < slipped_at + 12
+    expect shows(tab, 580.0 - 7.0 * F64(sown_at), 654.0, "#ffe050") == not is_gap
+  }
+}
+
+test "the picker's hiccup takes a bough off the tree" {
+  slip = first_slip(:edmund, :autumn)
+  expect shows(open_paused("1-{slip - 1}"), 1282.0, 688.0, red)
+  expect not shows(open_paused("1-{slip + 62}"), 1282.0, 688.0, red)
+}
+
+test "the snow path swerves where the shoveler hiccuped" {
+  slip = first_slip(:godric, :winter) - 21 * 240
+  peak = F64(slip / 240 * 60 + slip % 240 - 62 + 6)
+  tab = open_paused("1-6640")
+  expect shows(tab, 790.0 - 1.4 * peak, 668.0 + peak / 4.0 - 54.0, "#a37854")
+  expect not shows(tab, 790.0 - 1.4 * peak - 12.0, 668.0 + peak / 4.0, "#a37854")
 }

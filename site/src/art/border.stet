@@ -7,9 +7,9 @@ pub data Bearing { point: Point, heading: F64 }
 const step = 10.0
 const corner = (10, pi / 2.0)
 
-// Each leg is a number of steps, and how far the line turns during them. The last two are a curl.
+// Each leg is a number of steps, and how far the line turns during them. The last few are a curl.
 const legs: List<(Int, F64)> = [
-  (78, 0.0), corner, (72, 0.0), corner, (136, 0.0), corner, (62, 0.0), (7, -0.55), (12, 1.2 * pi), (11, 2.0 * pi),
+  (78, 0.0), corner, (72, 0.0), corner, (136, 0.0), corner, (62, 0.0), (7, -0.55), (13, 1.3 * pi), (8, 1.1 * pi), (4, pi),
 ]
 
 const bearings: List<Bearing> = survey()

@@ -1,6 +1,8 @@
 // The moment that's being drawn.
 import ../rules/calendar { Season, Tick, day_of, days_per_year, season_of, ticks_per_day }
+import ../rules/cast { Who }
 import ../rules/score { Hiccup }
+import ../rules/work
 import ../rules/year { Year }
 import ./motion { ramp }
 
@@ -20,6 +22,15 @@ pub fn Frame.since(self, tick: Tick) -> F64 { @now - F64(tick) }
 pub fn Frame.recent(self, ticks: F64) -> [Hiccup] {
   heard = @year.score.heard
   heard[heard.partition_point(hiccup => @since(hiccup.tick) >= ticks)..]
+}
+
+pub fn Frame.slips(self, who: Who, season: Season) -> List<Tick> { work.slips(@year.score.heard, who, season) }
+
+// How long it is since a brother last hiccuped at his work, up to a day.
+pub fn Frame.since_slip(self, who: Who) -> F64 {
+  day = F64(ticks_per_day)
+  slip = @recent(day).last_where(hiccup => hiccup.who == who and work.is_slip(hiccup)) else return day
+  @since(slip.tick)
 }
 
 // This is 0 by day and 1 at night. The last night lasts through the feast.

@@ -1,10 +1,12 @@
 // Puts the whole picture together, from the back to the front.
 import ../rules/playback { Playback }
 import ./abbey
+import ./field
 import ./figures
 import ./frame { Frame, page_width }
 import ./hiccups
 import ./landscape
+import ./orchard
 import ./pen { Pen }
 import ./stave
 
@@ -27,4 +29,7 @@ fn draw_scenery(pen: Pen, frame: Frame) {
   landscape.draw_ground(pen, frame)
   abbey.draw_abbey(pen, frame)
   figures.draw_beds(pen, frame)
+  field.draw_soil(pen, frame.season())
+  field.draw_field(pen, frame)
+  orchard.draw_orchard(pen, frame)
 }

@@ -41,7 +41,7 @@ pub fn seat_of(day: Int, who: Who) -> Bearing {
 
 // `line` is from -2 to 2. The five lines draw together as they go into the curl.
 pub fn point_on_line(line: Int, distance: F64) -> Point {
-  spread = 1.0 - ramp(distance, border.length - 310.0, border.length - 130.0)
+  spread = 1.0 - ramp(distance, border.length - 330.0, border.length - 150.0)
   along(distance, F64(line) * line_gap * spread).point
 }
 
@@ -57,7 +57,7 @@ pub fn draw_title(pen: Pen) {
 
 pub fn draw_stave(pen: Pen, frame: Frame, playback: Playback) {
   for line in -2..=2 {
-    points = List.filled_by(161, i => point_on_line(line, border.length * F64(i) / 160.0))
+    points = List.filled_by(241, i => point_on_line(line, border.length * F64(i) / 240.0))
     pen.curve(points, color: pencil, width: 3.0)
   }
 

@@ -10,6 +10,9 @@ pub const shift_length = Hour.work.ends - Hour.work.starts
 // For this many ticks after a hiccup, the sower's hand misses the row.
 const gap_length = 12
 
+// The apple tree can spare this many boughs.
+pub const bough_count = 4
+
 // A hiccup throws the shoveler off his line at once, and he takes a while to find it again.
 const kink_height = 54
 const jolt_length = 6

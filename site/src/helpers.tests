@@ -11,7 +11,9 @@ pub fn open_paused(keepsake: Str) -> BrowserTab {
 }
 
 // These take points in the drawing's own units, of which there are 1600 across.
-fn on_screen(tab: BrowserTab, units: F64) -> F64 { units * tab.bounding_box(css("canvas")).width / 1600.0 }
+fn on_screen(tab: BrowserTab, units: F64) -> F64 {
+  units * tab.bounding_box(css("canvas")).width / 1600.0
+}
 
 // The match is loose enough for the pen's pale streaks, but tells any two brothers apart.
 pub fn shows(tab: BrowserTab, x: F64, y: F64, color: Str) -> Bool {

@@ -32,7 +32,10 @@ task put_link_away {
 }
 
 task remember {
-  restart on hour_of(@playing.year.tick), @playing.year.orders.size, @playing.year.seed, @playing.year.is_over()
+  restart on hour_of(@playing.year.tick),
+    @playing.year.orders.size,
+    @playing.year.seed,
+    @playing.year.is_over()
 
   _ = Storage.set(:session, "year", keepsake.write(@playing.year))
 }

@@ -9,7 +9,17 @@ const corner = (10, pi / 2.0)
 
 // Each leg is a number of steps, and how far the line turns during them. The last few are a curl.
 const legs: List<(Int, F64)> = [
-  (78, 0.0), corner, (72, 0.0), corner, (136, 0.0), corner, (62, 0.0), (7, -0.55), (13, 1.3 * pi), (8, 1.1 * pi), (4, pi),
+  (78, 0.0),
+  corner,
+  (72, 0.0),
+  corner,
+  (136, 0.0),
+  corner,
+  (62, 0.0),
+  (7, -0.55),
+  (13, 1.25 * pi),
+  (7, 1.1 * pi),
+  (4, 1.1 * pi),
 ]
 
 const bearings: List<Bearing> = survey()
@@ -30,12 +40,12 @@ fn survey() -> List<Bearing> {
   found
 }
 
-// `height` is measured outward from the line, which itself waves a little.
+// `height` is measured outward from the line, which itself waves a little until the curl.
 pub fn along(distance: F64, height: F64) -> Bearing {
   index = (distance / step).to_int_clamped(0, bearings.size - 2)
   (from, to, part) = (bearings[index], bearings[index + 1], distance / step - F64(index))
   (x, y) = between(from.point, to.point, part)
   heading = blend(from.heading, to.heading, part)
-  out = height + 7.0 * (distance / 80.0).sin()
+  out = height + 7.0 * (min(distance, length - 300.0) / 80.0).sin()
   Bearing { point: (x + out * heading.sin(), y - out * heading.cos()), heading }
 }

@@ -81,8 +81,9 @@ fn draw_sunflower(pen: Pen) {
 
 fn draw_snow_path(pen: Pen, frame: Frame) {
   slipped = frame.slips(:godric, :winter)
-  var path = List.filled_by(labor_at(frame.tick) + 1, labor => point_at(snow_path_place(labor, slipped)))
-  path.insert(0, (800, 610))
+  var path =
+    List.filled_by(labor_at(frame.tick) + 1, labor => point_at(snow_path_place(labor, slipped)))
+  path = [(850.0, 608.0), (846.0, 658.0)] + path
   pen.line(path, color: "#7fa5d6", width: 27.0)
   pen.line(path, color: dug_earth, width: 17.0)
 }
@@ -100,7 +101,8 @@ fn draw_woodpile(pen: Pen) {
 // He grows all winter, and leans a little further at each hiccup.
 fn draw_snow_brother(pen: Pen, frame: Frame) {
   size = 0.5 + 0.6 * ramp(F64(labor_at(frame.tick)), 0.0, 360.0)
-  lean = 13.0 * min(frame.slips(:anselm, :winter).sum(slip => ramp(frame.since(slip), 0.0, 3.0)), 2.5)
+  lean =
+    13.0 * min(frame.slips(:anselm, :winter).sum(slip => ramp(frame.since(slip), 0.0, 3.0)), 2.5)
   pen.at((0, 0), scale: size, () => {
     pen.oval((0, -28), 33, 29, white, width: 5.0)
     pen.at((-lean, -72.0 + lean * 0.3), turn: lean * -0.025, () => {

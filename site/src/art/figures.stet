@@ -9,6 +9,7 @@ import ./goose { Stance, draw_cure, draw_goose }
 import ./monk { Pose, draw_bedhead, draw_monk, draw_quilt, folded_hands }
 import ./motion { Point, hump, point_at }
 import ./pen { Pen }
+import ./tools { Job, job_of }
 
 const hop_length = 5.0
 const startled_length = 8.0
@@ -73,7 +74,10 @@ fn draw_sleeper(pen: Pen, brother: Brother) {
 
 fn draw_brother(pen: Pen, brother: Brother, frame: Frame, playback: Playback) {
   (across, down) = playback.velocity_of(brother)
-  var pose = if across != 0 or down != 0 {
+  job: Job? = if hour_of(frame.tick) == :work { job_of(brother, frame.season()) } else { none }
+  var pose = if job is some(doing) {
+    tools.pose_for(doing, frame.now)
+  } else if across != 0 or down != 0 {
     Pose { gaze: F64(across).sign(), stride: (frame.now * 1.5 + F64(Int(brother))).sin() }
   } else {
     pose_in_stall(brother, frame)
@@ -81,6 +85,7 @@ fn draw_brother(pen: Pen, brother: Brother, frame: Frame, playback: Playback) {
 
   if is_startled(brother, frame) { pose.mood = :hiccuping }
   pen.at((0, 0), turn: 0.035 * pose.stride, () => draw_monk(pen, brother, pose))
+  if job is some(doing) { tools.draw_tool(pen, doing, pose, frame.now) }
 }
 
 // He sings, but breaks off to pat the shoulder of a neighbor who has just hiccuped.
@@ -112,7 +117,7 @@ fn draw_agnes(pen: Pen, frame: Frame, playback: Playback) {
   stance: Stance = if is_moving and (is_on_errand or is_aloft) {
     :flying((frame.now * 2.2).sin())
   } else if hour_of(frame.tick) == :work and not is_moving and not is_on_errand {
-    :swimming
+    if frame.season() == :winter { :standing } else { :swimming }
   } else {
     :standing
   }

@@ -24,12 +24,15 @@ pub fn Frame.recent(self, ticks: F64) -> [Hiccup] {
   heard[heard.partition_point(hiccup => @since(hiccup.tick) >= ticks)..]
 }
 
-pub fn Frame.slips(self, who: Who, season: Season) -> List<Tick> { work.slips(@year.score.heard, who, season) }
+pub fn Frame.slips(self, who: Who, season: Season) -> List<Tick> {
+  work.slips(@year.score.heard, who, season)
+}
 
 // How long it is since a brother last hiccuped at his work, up to a day.
 pub fn Frame.since_slip(self, who: Who) -> F64 {
   day = F64(ticks_per_day)
-  slip = @recent(day).last_where(hiccup => hiccup.who == who and work.is_slip(hiccup)) else return day
+  slip =
+    @recent(day).last_where(hiccup => hiccup.who == who and work.is_slip(hiccup)) else return day
   @since(slip.tick)
 }
 

@@ -44,6 +44,7 @@ pub fn draw_night_sky(pen: Pen, frame: Frame) {
       twinkle = 6.0 + 2.0 * (frame.now * 0.3 + F64(i)).sin()
       pen.rays((x, scatter(i, 125.0, lowest)), 0.0, twinkle, "#fff3a8", count: 5, width: 3.0)
     }
+
     pen.at((1335.0, 270.0 - 80.0 * ramp(frame.time_of_day(), 168.0, 230.0)), () => draw_moon(pen))
   })
 }

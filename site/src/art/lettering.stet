@@ -6,8 +6,8 @@ import ./pen { Pen }
 data Stroke { points: List<Point>, is_curved: Bool }
 data Glyph { strokes: List<Stroke>, advance: F64 }
 
-// Each word is a stroke, which is curved if it starts with "~". Each pair of digits is a point, on a
-// grid that's 4 across and 6 down.
+// Each word is a stroke, which is curved if it starts with "~". Each pair of digits is a point, on
+// a grid that's 4 across and 6 down.
 table recipe_for(letter: u8) -> Str {
   'A'  => "062046 1434"
   'B'  => "0006 ~00303213 ~13443606"
@@ -57,7 +57,8 @@ fn read_glyph(recipe: Str) -> Glyph {
 
 fn read_stroke(word: Str) -> Stroke {
   digits = word.strip_prefix("~") else word
-  points = List.filled_by(digits.size / 2, i => (F64(digits[2 * i] - '0'), F64(digits[2 * i + 1] - '0')))
+  points =
+    List.filled_by(digits.size / 2, i => (F64(digits[2 * i] - '0'), F64(digits[2 * i + 1] - '0')))
   Stroke { points, is_curved: digits.size < word.size }
 }
 
@@ -89,6 +90,7 @@ fn draw_glyphs(pen: Pen, text: Str, color: Str, width: F64) {
         }
       }
     })
+
     x += glyphs[letter].advance
   }
 }

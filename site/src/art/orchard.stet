@@ -45,9 +45,14 @@ fn draw_tree(pen: Pen, frame: Frame) {
   pen.at(fork, () => {
     draw_bough(pen, (0, -140), frame.season())
     for i, tip in reverse boughs {
-      if i < fallen { draw_limb(pen, between((0, 0), tip, 0.3)) } else { draw_bough(pen, tip, frame.season()) }
+      if i < fallen {
+        draw_limb(pen, between((0, 0), tip, 0.3))
+      } else {
+        draw_bough(pen, tip, frame.season())
+      }
     }
   })
+
   pen.shape([(-24, 0), (-13, -30), (-15, -98), (15, -98), (13, -30), (25, 0)], dark_wood)
   pen.at(fork, () => draw_bough(pen, (-2, -58), frame.season()))
 }
@@ -119,7 +124,10 @@ fn draw_hives(pen: Pen, frame: Frame) {
   for i in 0..(if alarm > 0.01 { 18 } else { about }) {
     angle = frame.now * scatter(i, 0.15, 0.3) + F64(i) * 2.4
     range = (if i < about { 30.0 } else { 0.0 }) + alarm * scatter(i, 40.0, 120.0)
-    bee = (1075.0 + 50.0 * alarm + range * angle.cos(), 770.0 - 30.0 * alarm + 0.6 * range * angle.sin())
+    bee = (
+      1075.0 + 50.0 * alarm + range * angle.cos(),
+      770.0 - 30.0 * alarm + 0.6 * range * angle.sin(),
+    )
     pen.at(bee, () => draw_bee(pen))
   }
 }

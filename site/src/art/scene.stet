@@ -9,12 +9,15 @@ import ./landscape
 import ./orchard
 import ./pen { Pen }
 import ./stave
+import ./workshops
+import ./yard
 
 pub fn draw_scene(pen: Pen, playback: Playback) {
   frame = Frame { year: playback.year, tick: playback.year.tick, now: playback.now() }
   pen.start_page(page_width)
   draw_scenery(pen, frame)
   figures.draw_everyone(pen, frame, playback)
+  orchard.draw_harvest(pen, frame)
   pen.wash("#3238d0", 0.22 * frame.darkness())
   landscape.draw_night_sky(pen, frame)
   landscape.draw_weather(pen, frame)
@@ -30,6 +33,10 @@ fn draw_scenery(pen: Pen, frame: Frame) {
   abbey.draw_abbey(pen, frame)
   figures.draw_beds(pen, frame)
   field.draw_soil(pen, frame.season())
+  workshops.draw_furniture(pen)
+  yard.draw_fixtures(pen, frame.season())
+  workshops.draw_workshops(pen, frame)
+  yard.draw_yard(pen, frame)
   field.draw_field(pen, frame)
   orchard.draw_orchard(pen, frame)
 }

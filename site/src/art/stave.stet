@@ -32,7 +32,9 @@ table steps_up(voice: Int) -> Int {
 }
 
 pub fn distance_of(day: Int) -> F64 {
-  first_bar + bar_length * F64(day / days_per_season) + note_gap * (F64(day % days_per_season) + 0.9)
+  first_bar
+    + bar_length * F64(day / days_per_season)
+    + note_gap * (F64(day % days_per_season) + 0.9)
 }
 
 pub fn seat_of(day: Int, who: Who) -> Bearing {
@@ -41,7 +43,7 @@ pub fn seat_of(day: Int, who: Who) -> Bearing {
 
 // `line` is from -2 to 2. The five lines draw together as they go into the curl.
 pub fn point_on_line(line: Int, distance: F64) -> Point {
-  spread = 1.0 - ramp(distance, border.length - 330.0, border.length - 150.0)
+  spread = 1.0 - ramp(distance, border.length - 320.0, border.length - 170.0)
   along(distance, F64(line) * line_gap * spread).point
 }
 
@@ -86,7 +88,10 @@ pub fn draw_note(pen: Pen, who: Who) {
   if who.voice == 0 { pen.line([(-24, 0), (24, 0)], color: pencil, width: 3.0) }
   side = if steps_up(who.voice) < 0 { 1.0 } else { -1.0 }
   pen.line([(side * 15.0, side * -3.0), (side * 16.0, side * -46.0)])
-  if who == :goose { pen.shape([(13, -9), (31, -5), (14, 2)], goose.beak, width: 3.0) }
+  if who == :goose {
+    pen.shape([(13, -9), (31, -5), (14, 2)], goose.beak, width: 3.0)
+  }
+
   pen.at((0, 0), turn: -0.3, () => pen.oval((0, 0), 16, 12, color_of(who), width: 4.5))
 }
 

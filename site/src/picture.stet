@@ -1,8 +1,7 @@
 // The canvas.
 import browser
 import ./art/frame { page_height, page_width }
-import ./art/pen { Pen }
-import ./art/scene
+import ./art/scene { Easel }
 import ./watching
 
 const most_pixels_across = 2800
@@ -12,10 +11,16 @@ pub view Picture() {
 }
 
 fn paint(canvas: HTMLCanvasElement) {
-  pen = Pen.for_canvas(canvas) else return
+  var easel = Easel.for_canvas(canvas) else return
+  var painted = (-1.0, 0, 0, 0)
   loop {
     fit_to_screen(canvas)
-    scene.draw_scene(pen, watching.playing)
+
+    // While the year stands still, there's usually nothing new to paint.
+    year = watching.playing.year
+    wanted = (watching.playing.now(), year.seed, Int(year.orders.size), canvas.width)
+    if wanted != painted { easel.paint(watching.playing) }
+    painted = wanted
     _ = await Window.next_frame()
   }
 }

@@ -10,7 +10,6 @@ const wall = 7.0
 pub fn draw_abbey(pen: Pen, frame: Frame) {
   is_snowy = frame.season() == :winter
   pen.box((1388, 296), 40, 60, stone)
-  draw_smoke(pen, frame.now)
   pen.box((150, 385), 250, 157, "#e3ecfb", width: wall)
   pen.box((1200, 385), 250, 157, "#ffe0cb", width: wall)
   draw_roof(pen, [(132, 385), (184, 325), (400, 325), (400, 385)], is_snowy)
@@ -83,11 +82,3 @@ fn draw_footings(pen: Pen) {
   }
 }
 
-fn draw_smoke(pen: Pen, now: F64) {
-  curl = List.filled_by(6, i => {
-    rise = F64(i)
-    (1408.0 + rise * 2.5 * (now * 0.2 - rise * 1.6).sin(), 286.0 - rise * 13.0)
-  })
-
-  pen.faded(0.6, () => pen.curve(curl, color: slate, width: 7.0))
-}

@@ -13,6 +13,24 @@ pub fn Pen.for_canvas(canvas: HTMLCanvasElement) -> Pen? {
   Pen { paper, streaks: try paper.create_pattern(try streaks_tile(), "repeat") }
 }
 
+// A pen with a sheet of its own, which isn't on the page.
+pub fn Pen.spare() -> Pen? { Pen.for_canvas(document.create_element("canvas")) }
+
+pub fn Pen.pixels_across(self) -> Int { @paper.canvas.width }
+
+pub fn Pen.match_size(self, other: Pen) {
+  @paper.canvas.width = other.paper.canvas.width
+  @paper.canvas.height = other.paper.canvas.height
+}
+
+// Lays a sheet of the same size over this one.
+pub fn Pen.paste(self, other: Pen) {
+  @paper.save()
+  @paper.reset_transform()
+  @paper.draw_image(other.paper.canvas, 0, 0)
+  @paper.restore()
+}
+
 // Pale slanting strokes, which are laid over each flat color so that it looks colored in by hand.
 fn streaks_tile() -> OffscreenCanvas? {
   tile = OffscreenCanvas(streaks_size, streaks_size)

@@ -1,4 +1,7 @@
 // Puts the whole picture together, from the back to the front.
+import browser
+import ../rules/calendar { Season, day_of_season }
+import ../rules/choir { Choir }
 import ../rules/playback { Playback }
 import ./abbey
 import ./field
@@ -6,37 +9,79 @@ import ./figures
 import ./frame { Frame, page_width }
 import ./hiccups
 import ./landscape
+import ./motion { ramp }
 import ./orchard
 import ./pen { Pen }
 import ./stave
 import ./workshops
 import ./yard
 
-pub fn draw_scene(pen: Pen, playback: Playback) {
-  frame = Frame { year: playback.year, tick: playback.year.tick, now: playback.now() }
-  pen.start_page(page_width)
-  draw_scenery(pen, frame)
-  figures.draw_everyone(pen, frame, playback)
-  orchard.draw_harvest(pen, frame)
-  pen.wash("#3238d0", 0.22 * frame.darkness())
-  landscape.draw_night_sky(pen, frame)
-  landscape.draw_weather(pen, frame)
-  stave.draw_title(pen)
-  stave.draw_stave(pen, frame, playback)
-  hiccups.draw_hiccups(pen, frame, playback)
+// All that the backdrop depends on.
+data Setting { season: Season, choir: Choir, pixels: Int }
+
+// What seldom changes is kept on a spare sheet, `backdrop`. Another has the last frame of the
+// season that's just ended, which fades into the new one.
+pub type Easel {
+  pen: Pen,
+  backdrop: Pen,
+  afterimage: Pen,
+  setting: Setting? = none,
+  has_afterimage: Bool = false,
 }
 
-fn draw_scenery(pen: Pen, frame: Frame) {
+pub fn Easel.for_canvas(canvas: HTMLCanvasElement) -> Easel? {
+  Easel { pen: try Pen.for_canvas(canvas), backdrop: try Pen.spare(), afterimage: try Pen.spare() }
+}
+
+pub fn Easel.paint(edit self, playback: Playback) {
+  frame = Frame { year: playback.year, tick: playback.year.tick, now: playback.now() }
+  @prepare(frame)
+  pen = @pen
+  pen.start_page(page_width)
   landscape.draw_sky(pen, frame)
   landscape.draw_day_sky(pen, frame)
-  landscape.draw_ground(pen, frame)
-  abbey.draw_abbey(pen, frame)
-  figures.draw_beds(pen, frame)
-  field.draw_soil(pen, frame.season())
-  workshops.draw_furniture(pen)
-  yard.draw_fixtures(pen, frame.season())
+  pen.paste(@backdrop)
   workshops.draw_workshops(pen, frame)
   yard.draw_yard(pen, frame)
   field.draw_field(pen, frame)
   orchard.draw_orchard(pen, frame)
+  figures.draw_everyone(pen, frame, playback)
+  orchard.draw_harvest(pen, frame)
+  draw_night(pen, frame)
+  landscape.draw_weather(pen, frame)
+  stave.draw_stave(pen, frame, playback)
+  hiccups.draw_hiccups(pen, frame, playback)
+  stave.draw_title(pen)
+  if @has_afterimage and day_of_season(frame.tick) == 0 {
+    pen.faded(1.0 - ramp(frame.time_of_day(), 0.0, 10.0), () => pen.paste(@afterimage))
+  }
+}
+
+fn Easel.prepare(edit self, frame: Frame) {
+  setting = Setting { season: frame.season(), choir: frame.year.choir, pixels: @pen.pixels_across() }
+  if @setting == setting { return }
+  @has_afterimage = @setting is some(before) and Int(before.season) + 1 == Int(setting.season)
+  if @has_afterimage {
+    @afterimage.match_size(@pen)
+    @afterimage.paste(@pen)
+  }
+
+  @setting = setting
+  @backdrop.match_size(@pen)
+  draw_backdrop(@backdrop, frame)
+}
+
+fn draw_backdrop(pen: Pen, frame: Frame) {
+  pen.start_page(page_width)
+  landscape.draw_ground(pen, frame)
+  abbey.draw_abbey(pen, frame)
+  figures.draw_beds(pen, frame)
+  workshops.draw_furniture(pen)
+  field.draw_soil(pen, frame.season())
+  yard.draw_fixtures(pen, frame.season())
+}
+
+fn draw_night(pen: Pen, frame: Frame) {
+  pen.wash("#3238d0", 0.22 * frame.darkness())
+  landscape.draw_night_sky(pen, frame)
 }

@@ -32,6 +32,11 @@ pub fn draw_furniture(pen: Pen) {
 pub fn draw_workshops(pen: Pen, frame: Frame) {
   draw_psalm(pen, frame)
   draw_bell(pen, frame)
+  draw_kitchen(pen, frame)
+  draw_smoke(pen, frame.now)
+}
+
+fn draw_kitchen(pen: Pen, frame: Frame) {
   flicker = 4.0 * (frame.now * 1.1).sin()
   pen.blob(
     [(1386, 534), (1392, 512), (1405.0 + flicker, 490), (1418, 512), (1424, 534)],
@@ -85,4 +90,13 @@ fn draw_bell(pen: Pen, frame: Frame) {
   pen.faded(3.0 * hump(age, 1.0, 20.0), () => {
     pen.at((315, 205), turn: -0.2, () => letter(pen, "Dong!", (0, 0), 30, color: flame))
   })
+}
+
+fn draw_smoke(pen: Pen, now: F64) {
+  curl = List.filled_by(6, i => {
+    rise = F64(i)
+    (1408.0 + rise * 2.5 * (now * 0.2 - rise * 1.6).sin(), 286.0 - rise * 13.0)
+  })
+
+  pen.faded(0.6, () => pen.curve(curl, color: slate, width: 7.0))
 }

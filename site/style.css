@@ -20,13 +20,25 @@ main {
   margin-inline: auto;
 }
 
+.picture { container-type: inline-size }
+.picture .over-brother { cursor: pointer }
+
+/* The zoom buttons wait in a corner of the sky, where they hide no notes. */
+.picture .zoomable-buttons { inset: 13% auto auto 9% }
+
+@media (hover: hover) {
+  .picture:not(:hover, :focus-within) .zoomable-buttons { opacity: 0 }
+}
+
 .picture canvas {
   display: block;
-  width: 100%;
+  width: 100cqw;
+  height: auto;
+  max-height: none;
   aspect-ratio: 1600 / 960;
 }
 
-button {
+button:where(:not(.sortable-handle)) {
   border: 2.5px solid var(--ink);
   border-radius: var(--hand-drawn);
   background: #fffdf6;
@@ -34,17 +46,120 @@ button {
   font-weight: 700;
 }
 
-button:hover:enabled { background: #ffefc6 }
+button:hover:enabled { background-color: #ffefc6 }
 button[aria-pressed="true"]:enabled { background: #ffd93b }
 
 .desk {
   display: flex;
   align-items: center;
   gap: 0.5rem 1rem;
-  padding-inline: 1rem;
+  padding: 0.35rem 1rem;
 }
 
-.date { display: grid; flex: 0 0 8.5rem; line-height: 1.25 }
+.desk p { margin: 0 }
+.date { display: grid; flex: 0 0 9.5rem; white-space: nowrap; line-height: 1.25 }
 .date strong { font-size: 1.1rem }
+.news { flex: 1 1 0; font-style: italic; font-size: 1rem; line-height: 1.25 }
 .controls, .paces { display: flex; gap: 0.3rem }
 .controls { gap: 0.7rem }
+
+/* The row of names */
+
+.choir {
+  display: flex;
+  flex-wrap: wrap;
+  gap: 0.5rem 0.3rem;
+}
+
+.choir > li {
+  position: relative;
+  gap: 0;
+  padding: 0;
+  border: none;
+  background: none;
+}
+
+button.name, .stalls button {
+  background: color-mix(in srgb, var(--habit) 50%, white);
+}
+
+button.name { padding-inline: 0.5rem }
+.choir .sortable-handle { width: 1.25rem; min-width: 0 }
+
+.bubble {
+  position: absolute;
+  top: -0.5rem;
+  right: -0.2rem;
+  width: 1.1rem;
+  height: 1.1rem;
+  border: 2px solid var(--ink);
+  border-radius: 50%;
+  background:
+    radial-gradient(circle at 32% 42%, var(--ink) 1.2px, transparent 1.8px),
+    radial-gradient(circle at 68% 42%, var(--ink) 1.2px, transparent 1.8px),
+    var(--fizz);
+}
+
+.hint { flex: 1 1 13rem; font-size: 0.85rem; line-height: 1.25; text-align: end }
+
+/* Cards */
+
+dialog {
+  width: min(39rem, 100vw - 1rem);
+  max-width: none;
+  border: 4px solid var(--ink);
+  border-radius: 30px 18px 34px 16px / 18px 32px 16px 30px;
+  background: var(--paper);
+}
+
+dialog::backdrop { background: rgb(51 38 58 / 0.25); backdrop-filter: none }
+dialog .close { position: absolute; top: 0.8rem; right: 0.8rem; margin: 0 }
+
+.likeness { display: flex; align-items: center; gap: 0.75rem }
+.likeness canvas { flex: none; width: min(130px, 24vw); height: auto }
+.likeness .stack { --gap: 0.6rem; align-items: start }
+.likeness h2 { font-size: 1.5rem }
+button.offer { height: auto; padding: 0.55rem 1rem; background: #ffd93b; white-space: normal }
+
+.stalls { display: grid; grid-template-columns: repeat(8, 1fr); gap: 0.7rem 0.25rem }
+
+.stalls button {
+  position: relative;
+  flex-direction: column;
+  gap: 0;
+  height: 4.5rem;
+  padding: 0.6rem 0 0;
+  border-radius: 50% 50% 5px 5px;
+  font-size: 0.7rem;
+}
+
+.stalls strong { font-size: 1.2rem }
+.stalls .bubble { right: calc(50% - 0.55rem) }
+
+.days { max-height: 60dvh; overflow-y: auto }
+.days h3 { margin-block: 0.8rem 0.2rem }
+.days ul { margin: 0; padding: 0; list-style: none }
+.days li { display: flex; align-items: baseline; gap: 0.5rem }
+
+.days li::before {
+  content: "";
+  flex: none;
+  width: 0.85rem;
+  height: 0.7rem;
+  border: 2px solid var(--ink);
+  border-radius: 50%;
+  background: var(--habit);
+}
+
+@media (width < 56rem) {
+  .news { flex-basis: 50%; height: 3.75em; align-content: center; font-size: 0.9rem }
+  .controls { flex-wrap: wrap; gap: 0.4rem }
+  .desk { flex-wrap: wrap; justify-content: space-between }
+  .hint { text-align: start }
+}
+
+@media (width < 36rem) {
+  .picture .zoomable-buttons { position: static; justify-content: center }
+  .stalls { grid-template-columns: repeat(4, 1fr) }
+  .likeness h2 { font-size: 1.15rem }
+}

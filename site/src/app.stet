@@ -1,19 +1,31 @@
 // The Year of the Hiccup. The rules are in rules/, and the drawings are in art/.
 import icons { Icon }
+import widgets/dialog
 import widgets/toasts
+import ./book { Book }
+import ./card { Card, ChoirRow }
 import ./picture { Picture }
 import ./rules/calendar { date_of, hour_of }
+import ./rules/chronicle
 import ./rules/playback { Pace }
 import ./watching
 
 view Page() {
   <main>
     <h1 class="sr-only">"The Year of the Hiccup"</h1>
-    <div class="picture"><Picture/></div>
+    <Picture/>
     <div class="desk">
       <Date/>
+      <p class="news" role="status">{chronicle.latest(watching.playing.year)}</p>
       <Controls/>
     </div>
+    <div class="desk">
+      <ChoirRow/>
+      <p class="hint">"Click a brother to offer him a cure, or to move him to another stall."</p>
+    </div>
+    if watching.chosen is some(brother) { <Card brother={brother}/> }
+    if watching.is_reading { <Book/> }
+    <dialog.ConfirmDialog/>
     <toasts.ToastList/>
   </main>
 }
@@ -40,5 +52,6 @@ view Controls() {
         </button>
       }
     </div>
+    <button on.click={watching.set_reading(true)}>"Chronicle"</button>
   </div>
 }

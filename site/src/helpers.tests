@@ -12,12 +12,18 @@ pub fn open_paused(keepsake: Str) -> BrowserTab {
 
 // These take points in the drawing's own units, of which there are 1600 across.
 fn on_screen(tab: BrowserTab, units: F64) -> F64 {
-  units * tab.bounding_box(css("canvas")).width / 1600.0
+  units * tab.bounding_box(css(".picture canvas")).width / 1600.0
+}
+
+pub fn click_picture(tab: BrowserTab, x: F64, y: F64) {
+  tab.point_at(css(".picture canvas"), on_screen(tab, x), on_screen(tab, y))
+  tab.pointer_down()
+  tab.pointer_up()
 }
 
 // The match is loose enough for the pen's pale streaks, but tells any two brothers apart.
 pub fn shows(tab: BrowserTab, x: F64, y: F64, color: Str) -> Bool {
-  seen = tab.color_at(css("canvas"), on_screen(tab, x), on_screen(tab, y))
+  seen = tab.color_at(css(".picture canvas"), on_screen(tab, x), on_screen(tab, y))
   seen.a > 200 and [(1, seen.r), (3, seen.g), (5, seen.b)].all(((at, level)) => {
     (level - (color[at..at + 2].parse_digits(16) else panic("not a color"))).abs() < 60
   })

@@ -1,25 +1,71 @@
 // The canvas.
 import browser
+import extra/zoomable { Zoomable }
 import ./art/frame { page_height, page_width }
+import ./art/motion { Point }
 import ./art/scene { Easel }
+import ./rules/cast { Brother }
 import ./watching
 
 const most_pixels_across = 2800
 
+// Where the pointer is, in the drawing's units.
+var pointer: Point? = none
+live pointed_at = if @pointer is some((x, y)) { watching.playing.brother_at(x, y) } else { none }
+
+// A click goes to whoever was there when it began, since he may have walked on before it ends.
+var pressed: Brother? = none
+
 pub view Picture() {
-  <canvas role="img" aria-label="The abbey" on.mount={await paint(element)}></canvas>
+  <Zoomable class="picture" label="A closer look at the abbey" most={4.0}>
+    // The row of names does the same job for the keyboard.
+    <div
+      role="presentation"
+      class.over-brother={@pointed_at is not none}
+      on.pointerdown={
+        follow(event)
+        @pressed = @pointed_at
+      }
+      on.pointermove={follow(event)}
+      on.pointerleave={@pointer = none}
+      on.click={if not watching.playing.year.is_over() { watching.choose(@pressed) }}
+    >
+      <canvas
+        width="1600"
+        height="960"
+        role="img"
+        aria-label="A cutaway abbey in felt-tip, with its eight brothers and their goose"
+        on.mount={await paint(element)}
+      ></canvas>
+    </div>
+  </Zoomable>
 }
+
+fn follow(event: PointerEvent) {
+  scale = page_width / event.width
+  @pointer = (event.x * scale, event.y * scale)
+}
+
+// All that can make one frame differ from the last.
+data Subject { seed: Int, now: F64, order_count: Int, named: Brother?, pixels: Int }
 
 fn paint(canvas: HTMLCanvasElement) {
   var easel = Easel.for_canvas(canvas) else return
-  var painted = (-1.0, 0, 0, 0)
+  var painted: Subject? = none
   loop {
     fit_to_screen(canvas)
 
     // While the year stands still, there's usually nothing new to paint.
     year = watching.playing.year
-    wanted = (watching.playing.now(), year.seed, Int(year.orders.size), canvas.width)
-    if wanted != painted { easel.paint(watching.playing) }
+    wanted = Subject {
+      seed: year.seed,
+      now: watching.playing.now(),
+      order_count: year.orders.size,
+      named: @pointed_at,
+      pixels: canvas.width,
+    }
+
+    if painted != wanted { easel.paint(watching.playing, wanted.named) }
     painted = wanted
     _ = await Window.next_frame()
   }

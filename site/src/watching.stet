@@ -1,11 +1,13 @@
 // The page's state: the year that's being watched, and how it's being played.
 import browser
 import router
+import widgets/dialog
 import widgets/toasts
 import ./rules/calendar { hour_of }
+import ./rules/cast { Brother }
 import ./rules/keepsake
 import ./rules/playback { Pace, Playback }
-import ./rules/year { Year }
+import ./rules/year { Request, Year }
 
 // A hidden tab gets no frames, so a long gap counts as a short one, and no day passes unwatched.
 const longest_frame_ms = 250.0
@@ -13,6 +15,10 @@ const longest_frame_ms = 250.0
 pub var playing = Playback(opening_year())
 pub var pace = Pace.amble
 pub var is_paused = window.match_media("(prefers-reduced-motion: reduce)").matches
+
+// The brother whose card is open.
+pub var chosen: Brother? = none
+pub var is_reading = false
 
 fn new_year() -> Year { Year(Random.below(1_000_000)) }
 
@@ -41,7 +47,7 @@ task remember {
 }
 
 task play {
-  run while not @is_paused
+  run while not @is_paused and not @is_reading and @chosen is none
 
   var last_frame = await Window.next_frame()
   loop {
@@ -55,5 +61,27 @@ pub fn toggle_pause() { @is_paused = not @is_paused }
 
 pub fn set_pace(chosen: Pace) {
   @pace = chosen
+  @is_paused = false
+}
+
+pub fn choose(brother: Brother?) { @chosen = brother }
+
+pub fn order(request: Request) {
+  @playing.year.order(request)
+  @chosen = none
+}
+
+pub fn set_reading(is_open: Bool) { @is_reading = is_open }
+
+pub action start_over() {
+  skip if running
+
+  if not @playing.year.is_over() {
+    question = "Leave this year's carol unfinished?"
+    if not await dialog.confirm(question, accept: "Begin again", decline: "Keep this one") { return }
+  }
+
+  @playing = Playback(new_year())
+  @is_reading = false
   @is_paused = false
 }

@@ -4,8 +4,10 @@ import ../rules/cast { Brother, Who }
 import ../rules/grounds { are_close, bed_place, stall_count }
 import ../rules/playback { Playback }
 import ../rules/score { Hiccup }
+import ./colors
 import ./frame { Frame }
 import ./goose { Stance, draw_cure, draw_goose }
+import ./lettering
 import ./monk { Pose, draw_bedhead, draw_monk, draw_quilt, folded_hands }
 import ./motion { Point, hump, point_at }
 import ./pen { Pen }
@@ -126,5 +128,13 @@ fn draw_agnes(pen: Pen, frame: Frame, playback: Playback) {
   pen.at((0, 0), turn: waddle, flip: goose_faces_left(frame, playback), () => {
     draw_goose(pen, stance, is_startled(:goose, frame))
     if is_on_errand { pen.at((46, -56), () => draw_cure(pen, frame.season())) }
+  })
+}
+
+pub fn draw_name_tag(pen: Pen, brother: Brother, playback: Playback) {
+  across = lettering.width_of(brother.called, 17) + 20.0
+  pen.at(playback.position_of(brother), () => {
+    pen.box((-across / 2.0, 8), across, 34, colors.white, width: 4.0)
+    lettering.letter(pen, brother.called, (0, 25), 17)
   })
 }

@@ -1,6 +1,7 @@
 // Puts the whole picture together, from the back to the front.
 import browser
 import ../rules/calendar { Season, day_of_season }
+import ../rules/cast { Brother }
 import ../rules/choir { Choir }
 import ../rules/playback { Playback }
 import ./abbey
@@ -33,7 +34,7 @@ pub fn Easel.for_canvas(canvas: HTMLCanvasElement) -> Easel? {
   Easel { pen: try Pen.for_canvas(canvas), backdrop: try Pen.spare(), afterimage: try Pen.spare() }
 }
 
-pub fn Easel.paint(edit self, playback: Playback) {
+pub fn Easel.paint(edit self, playback: Playback, named: Brother?) {
   frame = Frame { year: playback.year, tick: playback.year.tick, now: playback.now() }
   @prepare(frame)
   pen = @pen
@@ -52,6 +53,7 @@ pub fn Easel.paint(edit self, playback: Playback) {
   stave.draw_stave(pen, frame, playback)
   hiccups.draw_hiccups(pen, frame, playback)
   stave.draw_title(pen)
+  if named is some(brother) { figures.draw_name_tag(pen, brother, playback) }
   if @has_afterimage and day_of_season(frame.tick) == 0 {
     pen.faded(1.0 - ramp(frame.time_of_day(), 0.0, 10.0), () => pen.paste(@afterimage))
   }

@@ -51,7 +51,10 @@ pub fn fly_goose_to(edit now: Whereabouts, patient: Who) {
 pub fn waddle_goose(edit now: Whereabouts, tick: Tick, has_hiccup: Bool) {
   goal = match hour_of(tick) {
     :going_out | :work => work.post_of(:goose, tick, [])
-    _ if has_hiccup => beside(stall_place((day_of(tick) * 3 + 2) % stall_count))
+    _ if has_hiccup => {
+      stall = stall_place((day_of(tick) * 3 + 2) % stall_count)
+      Place { x: stall.x + 38, y: stall.y + 40 }
+    }
     else => goose_pew
   }
 

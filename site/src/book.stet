@@ -1,0 +1,32 @@
+// The chronicle, open for reading.
+import icons { Icon }
+import widgets/dialog
+import ./art/colors { color_of }
+import ./rules/calendar { date_of, day_of, ticks_per_day }
+import ./rules/chronicle
+import ./watching
+
+pub view Book() {
+  <dialog.Dialog class="book" aria-label="The chronicle" on.close={watching.set_reading(false)}>
+    <h2>"The chronicle"</h2>
+    <button class="icon close" aria-label="Close the book" on.click={watching.set_reading(false)}>
+      <Icon name={icons.x}/>
+    </button>
+    <div class="days" tabindex="0">
+      for day in 0..=day_of(watching.playing.year.tick) { <Day day={day}/> }
+    </div>
+    <button on.click={watching.start_over()}>"Begin a new year"</button>
+  </dialog.Dialog>
+}
+
+view Day(day: Int) {
+  live entries = chronicle.entries_for(watching.playing.year, day)
+
+  <h3>{date_of(day * ticks_per_day)}</h3>
+  if @entries.is_empty() { <p>"Nothing to report yet."</p> }
+  <ul>
+    for i, entry in @entries key i {
+      <li style.--habit={color_of(entry.who)}>{entry.words}</li>
+    }
+  </ul>
+}

@@ -1,0 +1,31 @@
+import test_tabs { css }
+import ./helpers { open_paused }
+
+with test_tabs
+
+test "the chronicle tells the year so far, and its last line is under the picture" {
+  tab = open_paused("1-245")
+  expect tab.texts(css(".news")) == ["The day's note goes to Brother Anselm."]
+  tab.click("Chronicle")
+  expect tab.texts(css(".days :is(h3, li, p)")) == [
+    "Spring, day 1",
+    "Brother Anselm hiccups at dawn prayers. Nobody mentions it.",
+    "Brother Anselm leaves a gap in his row.",
+    "It jumps from Anselm to Felix, who says it's no trouble.",
+    "The day's note goes to Brother Anselm.",
+    "Spring, day 2",
+    "Nothing to report yet.",
+  ]
+}
+
+test "an unfinished year is only thrown away after asking" {
+  tab = open_paused("1-2000")
+  tab.click("Chronicle")
+  tab.click("Begin a new year")
+  tab.click("Keep this one")
+  expect tab.count(css(".days h3")) == 9
+  tab.click("Begin a new year")
+  tab.click("Begin again")
+  expect tab.texts(css(".date > *")) == ["Spring, day 1", "Dawn prayers"]
+  expect tab.count(css("dialog")) == 0
+}

@@ -1,0 +1,88 @@
+// The card that opens when a brother is clicked, and the row of names that stands for the choir.
+import browser
+import icons { Icon }
+import extra/sortable { Sortable }
+import widgets/dialog
+import ./art/colors { color_of }
+import ./art/portrait { draw_portrait }
+import ./rules/calendar { season_of }
+import ./rules/cast { Brother }
+import ./watching
+
+pub view Card(brother: Brother) {
+  live has_hiccup = watching.playing.year.outbreak.has(brother)
+  live is_waiting = watching.playing.year.waiting.has(brother)
+  live cure = season_of(watching.playing.year.tick).cure
+
+  <dialog.Dialog class="brother" aria-label={brother.title()} on.close={watching.choose(none)}>
+    <div class="likeness">
+      <canvas
+        width="260"
+        height="360"
+        aria-hidden="true"
+        on.mount={draw_portrait(element, brother, @has_hiccup)}
+      ></canvas>
+      <div class="stack">
+        <h2>{brother.title()}</h2>
+        <p>
+          "He {brother.duty}. "
+          if @has_hiccup {
+            "He has the hiccup, and is bearing it well."
+          } else {
+            "He is quite well, thank you."
+          }
+        </p>
+        <button class="offer" disabled={@is_waiting} on.click={watching.order(:cure(brother))}>
+          if @is_waiting { "Agnes is bringing his cure" } else { "Offer {@cure}" }
+        </button>
+      </div>
+    </div>
+    <Stalls brother={brother}/>
+    <button class="icon close" aria-label="Leave him be" on.click={watching.choose(none)}>
+      <Icon name={icons.x}/>
+    </button>
+  </dialog.Dialog>
+}
+
+view Stalls(brother: Brother) {
+  <p>"Or move him to another stall. The others will shuffle along."</p>
+  <div class="stalls">
+    for stall, sitter in watching.playing.year.choir.seats key stall {
+      <button
+        aria-label="Stall {stall + 1}, where {sitter.called} sits"
+        disabled={sitter == brother}
+        style.--habit={color_of(sitter)}
+        on.click={watching.order(:move(brother, stall))}
+      >
+        <Bubble brother={sitter}/>
+        <strong>"{stall + 1}"</strong>
+        {sitter.called}
+      </button>
+    }
+  </div>
+}
+
+pub view ChoirRow() {
+  <Sortable
+    class="choir"
+    items={watching.playing.year.choir.seats}
+    id={brother => brother}
+    name={brother => brother.called}
+    label="The choir stalls"
+    flow={:across}
+    on.move={watching.order(:move(value.id, value.to.index))}
+  >
+    view row(brother) {
+      <button class="name" style.--habit={color_of(brother)} on.click={watching.choose(brother)}>
+        {brother.called}
+      </button>
+      <Bubble brother={brother}/>
+    }
+  </Sortable>
+}
+
+view Bubble(brother: Brother) {
+  if watching.playing.year.outbreak.has(brother) {
+    <span class="bubble" role="img" aria-label="{brother.called} has the hiccup"></span>
+  }
+}

@@ -1,0 +1,80 @@
+import test_tabs { BrowserTab, css, role, wait }
+import ./helpers { click_picture, open_paused, orange, shows }
+
+with test_tabs
+
+// This is how year 1 begins.
+const seating: List<Text> = [
+  "Godric", "Felix", "Anselm", "Hugo", "Dunstan", "Cuthbert", "Edmund", "Bruno",
+]
+
+fn sufferers(tab: BrowserTab) -> List<Text> { tab.texts(css(".choir li:has(.bubble) .name")) }
+
+test "a click finds the brother who's under it, wherever he is, and nobody on bare grass" {
+  tab = open_paused("1-100")
+  click_picture(tab, 660.0, 620.0)
+  expect not tab.is_visible(role(:dialog))
+  click_picture(tab, 1255.0, 790.0)
+  expect tab.is_visible(role(:dialog, "Brother Edmund"))
+  expect tab.is_visible("He picks the apples. He is quite well, thank you.")
+  tab.press("escape")
+  expect not tab.is_visible(role(:dialog))
+  expect tab.texts(css(".choir .name")) == seating
+}
+
+test "the year waits while a card is open, and goes on when it's closed" {
+  tab = open_paused("1-20")
+  tab.click("Play")
+  tab.click("Hugo")
+  wait(30s)
+  tab.click("Leave him be")
+  expect tab.texts(css(".date > *")) == ["Spring, day 1", "Dawn prayers"]
+  wait(2s)
+  expect tab.texts(css(".date > *")) == ["Spring, day 1", "Off to work"]
+}
+
+test "a cure can't be sent twice, and works when the goose arrives" {
+  tab = open_paused("1-20")
+  tab.click("Anselm")
+  tab.click("Offer a sip of well water")
+  tab.click("Anselm")
+  expect tab.is_disabled("Agnes is bringing his cure")
+  tab.click("Leave him be")
+  expect sufferers(tab) == ["Anselm"]
+  tab.click("Play")
+  wait(1s)
+  expect sufferers(tab).is_empty()
+}
+
+test "each season has its own cure" {
+  set_time_limit(120s)
+  (tick, cure) = each(
+    (1680, "a spoonful of honey"),
+    (3360, "a bite of sour apple"),
+    (5040, "a cold key down the back"),
+  )
+  tab = open_paused("1-{tick}")
+  tab.click("Bruno")
+  expect tab.is_enabled("Offer {cure}")
+}
+
+test "a brother who's moved walks to his new stall, and catches it there" {
+  tab = open_paused("1-140-0m00")
+  tab.click("Edmund")
+  expect tab.is_disabled("Stall 7, where Edmund sits")
+  tab.click("Stall 2, where Godric sits")
+  tab.click("Play")
+
+  // By then it has jumped, but he has yet to hop.
+  wait(2s)
+  expect sufferers(tab) == ["Anselm", "Edmund"]
+  expect tab.texts(css(".choir .name"))[..4] == ["Anselm", "Edmund", "Godric", "Felix"]
+  expect shows(tab, 600.0, 525.0, orange)
+}
+
+test "dragging a name along the choir moves him too" {
+  tab = open_paused("1-100")
+  tab.drag("Godric", "Anselm")
+  expect tab.texts(css(".choir .name"))[..4] == ["Felix", "Anselm", "Godric", "Hugo"]
+  expect not tab.is_visible(role(:dialog))
+}

@@ -61,7 +61,10 @@ button[aria-pressed="true"]:enabled { background: #ffd93b }
 .date strong { font-size: 1.1rem }
 .news { flex: 1 1 0; font-style: italic; font-size: 1rem; line-height: 1.25 }
 .controls, .paces { display: flex; gap: 0.3rem }
-.controls { gap: 0.7rem }
+.controls { align-items: center; gap: 0.7rem }
+.paces[hidden] { display: none }
+.encore { flex: 1; justify-content: center }
+.verse { display: grid; grid-template-columns: auto auto; justify-content: center; column-gap: 0.6rem }
 
 /* The row of names */
 
@@ -156,6 +159,8 @@ button.offer { height: auto; padding: 0.55rem 1rem; background: #ffd93b; white-s
   .controls { flex-wrap: wrap; gap: 0.4rem }
   .desk { flex-wrap: wrap; justify-content: space-between }
   .hint { text-align: start }
+  .news:has(.verse) { height: auto; flex-basis: 100% }
+  .verse { grid-template-columns: auto; justify-content: start }
 }
 
 @media (width < 36rem) {

@@ -4,6 +4,7 @@ import widgets/dialog
 import widgets/toasts
 import ./book { Book }
 import ./card { Card, ChoirRow }
+import ./finale { Encore, Verse }
 import ./picture { Picture }
 import ./rules/calendar { date_of, hour_of }
 import ./rules/chronicle
@@ -16,12 +17,18 @@ view Page() {
     <Picture/>
     <div class="desk">
       <Date/>
-      <p class="news" role="status">{chronicle.latest(watching.playing.year)}</p>
+      <div class="news" role="status">
+        if watching.is_feast { <Verse/> } else { <p>{chronicle.latest(watching.playing.year)}</p> }
+      </div>
       <Controls/>
     </div>
     <div class="desk">
-      <ChoirRow/>
-      <p class="hint">"Click a brother to offer him a cure, or to move him to another stall."</p>
+      if watching.is_feast {
+        <Encore/>
+      } else {
+        <ChoirRow/>
+        <p class="hint">"Click a brother to offer him a cure, or to move him to another stall."</p>
+      }
     </div>
     if watching.chosen is some(brother) { <Card brother={brother}/> }
     if watching.is_reading { <Book/> }
@@ -33,7 +40,15 @@ view Page() {
 view Date() {
   live tick = watching.playing.year.tick
 
-  <p class="date"><strong>{date_of(@tick)}</strong> <span>{hour_of(@tick).title}</span></p>
+  <p class="date">
+    if watching.is_feast {
+      <strong>"Midwinter"</strong>
+      <span>"The feast"</span>
+    } else {
+      <strong>{date_of(@tick)}</strong>
+      <span>{hour_of(@tick).title}</span>
+    }
+  </p>
 }
 
 view Controls() {
@@ -45,7 +60,7 @@ view Controls() {
     >
       <Icon name={if watching.is_paused { icons.play } else { icons.pause }}/>
     </button>
-    <div class="paces" role="group" aria-label="Pace">
+    <div class="paces" role="group" aria-label="Pace" hidden={watching.is_feast}>
       for pace in Pace.all {
         <button aria-pressed={pace == watching.pace} on.click={watching.set_pace(pace)}>
           {pace.title}

@@ -28,7 +28,7 @@ pub view Picture() {
       }
       on.pointermove={follow(event)}
       on.pointerleave={@pointer = none}
-      on.click={if not watching.playing.year.is_over() { watching.choose(@pressed) }}
+      on.click={if not watching.is_feast { watching.choose(@pressed) }}
     >
       <canvas
         width="1600"

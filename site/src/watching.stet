@@ -6,6 +6,7 @@ import widgets/toasts
 import ./rules/calendar { hour_of }
 import ./rules/cast { Brother }
 import ./rules/keepsake
+import ./rules/performance
 import ./rules/playback { Pace, Playback }
 import ./rules/year { Request, Year }
 
@@ -13,6 +14,7 @@ import ./rules/year { Request, Year }
 const longest_frame_ms = 250.0
 
 pub var playing = Playback(opening_year())
+pub live is_feast = @playing.year.is_over()
 pub var pace = Pace.amble
 pub var is_paused = window.match_media("(prefers-reduced-motion: reduce)").matches
 
@@ -40,8 +42,7 @@ task put_link_away {
 task remember {
   restart on hour_of(@playing.year.tick),
     @playing.year.orders.size,
-    @playing.year.seed,
-    @playing.year.is_over()
+    @playing.year.seed, @is_feast
 
   _ = Storage.set(:session, "year", keepsake.write(@playing.year))
 }
@@ -76,12 +77,17 @@ pub fn set_reading(is_open: Bool) { @is_reading = is_open }
 pub action start_over() {
   skip if running
 
-  if not @playing.year.is_over() {
+  if not @is_feast {
     question = "Leave this year's carol unfinished?"
     if not await dialog.confirm(question, accept: "Begin again", decline: "Keep this one") { return }
   }
 
   @playing = Playback(new_year())
   @is_reading = false
+  @is_paused = false
+}
+
+pub fn sing_again() {
+  @playing.part = min(@playing.part, performance.gathering_length)
   @is_paused = false
 }

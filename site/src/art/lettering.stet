@@ -35,8 +35,8 @@ table recipe_for(letter: u8) -> Str {
   'X'  => "0046 4006"
   'Y'  => "002340 2326"
   'Z'  => "00400646"
-  '!'  => "0003 0606"
-  '.'  => "0606"
+  '!'  => "0004 06"
+  '.'  => "06"
   ','  => "1607"
   '-'  => "0323"
   else => ""
@@ -83,7 +83,9 @@ fn draw_glyphs(pen: Pen, text: Str, color: Str, width: F64) {
     tremble = noise(x + F64(letter)) - 0.5
     pen.at((x, tremble * 0.5), turn: tremble * 0.12, () => {
       for stroke in glyphs[letter].strokes {
-        if stroke.is_curved {
+        if stroke.points is [point] {
+          pen.dot(point, width * 0.6, color: color)
+        } else if stroke.is_curved {
           pen.curve(stroke.points, color: color, width: width)
         } else {
           pen.line(stroke.points, color: color, width: width)

@@ -5,12 +5,13 @@ import ../rules/cast { Brother }
 import ../rules/choir { Choir }
 import ../rules/playback { Playback }
 import ./abbey
+import ./feast
 import ./field
 import ./figures
 import ./frame { Frame, page_width }
 import ./hiccups
 import ./landscape
-import ./motion { ramp }
+import ./motion { ease, ramp }
 import ./orchard
 import ./pen { Pen }
 import ./stave
@@ -20,18 +21,19 @@ import ./yard
 // All that the backdrop depends on.
 data Setting { season: Season, choir: Choir, pixels: Int }
 
-// What seldom changes is kept on a spare sheet, `backdrop`. Another has the last frame of the
-// season that's just ended, which fades into the new one.
+// What seldom changes is kept on spare sheets, `backdrop` and `margin`. A third has the last frame
+// of the season that's just ended, which fades into the new one.
 pub type Easel {
   pen: Pen,
   backdrop: Pen,
+  margin: Pen,
   afterimage: Pen,
   setting: Setting? = none,
   has_afterimage: Bool = false,
 }
 
 pub fn Easel.for_canvas(canvas: HTMLCanvasElement) -> Easel? {
-  Easel { pen: try Pen.for_canvas(canvas), backdrop: try Pen.spare(), afterimage: try Pen.spare() }
+  Easel { pen: try Pen.for_canvas(canvas), backdrop: try Pen.spare(), margin: try Pen.spare(), afterimage: try Pen.spare() }
 }
 
 pub fn Easel.paint(edit self, playback: Playback, named: Brother?) {
@@ -46,17 +48,33 @@ pub fn Easel.paint(edit self, playback: Playback, named: Brother?) {
   yard.draw_yard(pen, frame)
   field.draw_field(pen, frame)
   orchard.draw_orchard(pen, frame)
-  figures.draw_everyone(pen, frame, playback)
-  orchard.draw_harvest(pen, frame)
-  draw_night(pen, frame)
-  landscape.draw_weather(pen, frame)
-  stave.draw_stave(pen, frame, playback)
-  hiccups.draw_hiccups(pen, frame, playback)
-  stave.draw_title(pen)
-  if named is some(brother) { figures.draw_name_tag(pen, brother, playback) }
-  if @has_afterimage and day_of_season(frame.tick) == 0 {
-    pen.faded(1.0 - ramp(frame.time_of_day(), 0.0, 10.0), () => pen.paste(@afterimage))
+  if playback.year.is_over() {
+    paint_feast(pen, frame, playback.part)
+  } else {
+    @paint_day(frame, playback)
   }
+
+  if named is some(brother) { figures.draw_name_tag(pen, brother, playback) }
+}
+
+fn Easel.paint_day(self, frame: Frame, playback: Playback) {
+  figures.draw_everyone(@pen, frame, playback)
+  orchard.draw_harvest(@pen, frame)
+  draw_night_and_weather(@pen, frame)
+  @pen.paste(@margin)
+  stave.draw_notes(@pen, frame, playback)
+  if @has_afterimage and day_of_season(frame.tick) == 0 {
+    @pen.faded(1.0 - ramp(frame.time_of_day(), 0.0, 10.0), () => @pen.paste(@afterimage))
+  }
+
+  hiccups.draw_hiccups(@pen, frame, playback)
+}
+
+fn paint_feast(pen: Pen, frame: Frame, time: F64) {
+  pen.wash("#241a66", 0.42 * ramp(time, 0.0, 30.0))
+  draw_night_and_weather(pen, frame)
+  pen.at((465.0 * ease(ramp(time, 14.0, 44.0)), 0), () => stave.draw_title(pen))
+  feast.draw_feast(pen, frame.year, time)
 }
 
 fn Easel.prepare(edit self, frame: Frame) {
@@ -71,6 +89,10 @@ fn Easel.prepare(edit self, frame: Frame) {
   @setting = setting
   @backdrop.match_size(@pen)
   draw_backdrop(@backdrop, frame)
+  @margin.match_size(@pen)
+  @margin.start_page(page_width)
+  stave.draw_title(@margin)
+  stave.draw_stave(@margin)
 }
 
 fn draw_backdrop(pen: Pen, frame: Frame) {
@@ -83,7 +105,8 @@ fn draw_backdrop(pen: Pen, frame: Frame) {
   yard.draw_fixtures(pen, frame.season())
 }
 
-fn draw_night(pen: Pen, frame: Frame) {
+fn draw_night_and_weather(pen: Pen, frame: Frame) {
   pen.wash("#3238d0", 0.22 * frame.darkness())
   landscape.draw_night_sky(pen, frame)
+  landscape.draw_weather(pen, frame)
 }

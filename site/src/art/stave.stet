@@ -12,9 +12,9 @@ import ./motion { Point, ease, hump, lob, ramp }
 import ./pen { Pen }
 
 const line_gap = 13.0
-const first_bar = 90.0
+pub const first_bar = 90.0
 const note_gap = 118.0
-const bar_length = note_gap * 7.8
+pub const bar_length = note_gap * 7.8
 const flight_length = 22.0
 pub const pencil = "#6d6080"
 
@@ -57,13 +57,16 @@ pub fn draw_title(pen: Pen) {
   }
 }
 
-pub fn draw_stave(pen: Pen, frame: Frame, playback: Playback) {
+pub fn draw_stave(pen: Pen) {
   for line in -2..=2 {
     points = List.filled_by(241, i => point_on_line(line, border.length * F64(i) / 240.0))
     pen.curve(points, color: pencil, width: 3.0)
   }
 
   draw_markings(pen)
+}
+
+pub fn draw_notes(pen: Pen, frame: Frame, playback: Playback) {
   inked = frame.year.carol().size
   for day, note in frame.year.score.notes {
     seat = seat_of(day, note.who)

@@ -1,0 +1,72 @@
+import test_tabs { css, open_tab, wait }
+import ./helpers { blue, green, open_paused, orange, pink, purple, red, shows, teal, yellow }
+import ./rules/keepsake
+import ./rules/year { Year }
+import ./rules/cast
+
+with test_tabs
+
+const meddled = "1-6720-20c0-900m70"
+const habits: List<Text> = [green, red, yellow, purple, orange, blue, teal, pink, "#fffdf6"]
+
+fn year_of(text: Str) -> Year { keepsake.relive(text) else panic("not a year") }
+
+test "the last night runs into the feast, where each day has a flag in its singer's color" {
+  set_time_limit(120s)
+  tab = open_paused("1-6710-20c0-900m70")
+  expect not tab.is_visible("Another year")
+  tab.click("Play")
+  wait(5500ms)
+  expect tab.texts(css(".date > *")) == ["Midwinter", "The feast"]
+    and tab.is_visible("Another year")
+  for day, note in year_of(meddled).score.notes {
+    along = (F64(day % 7) + 0.9) / 7.8
+    x = 140.0 + 330.0 * (F64(day / 7) + along) - 10.0
+    y = 556.0 + 40.0 * (along * 3.1416).sin() + 9.0 - F64(3 - day % 7)
+    expect shows(tab, x, y, habits[Int(note.who)])
+  }
+}
+
+test "the brothers hop one at a time, in the order of the notes" {
+  set_time_limit(120s)
+  year = year_of("1-6720")
+  tab = open_paused("1-6720")
+  tab.click("Play")
+  wait(4500ms)
+
+  // A brother is in the air if his hem isn't where he stands. This watches the first ten notes.
+  var hoppers = List<cast.Who>()
+  for _ in 0..24 {
+    wait(250ms)
+    aloft = year.choir.seats.filter(brother => {
+      not shows(tab, 242.0 + 136.0 * F64(year.choir.stall_of(brother)), 821.0, habits[Int(brother)])
+    })
+
+    expect aloft.size <= 1
+    for brother in aloft { hoppers.push(brother) }
+  }
+
+  expect without_repeats(hoppers) == without_repeats(year.score.notes[..10].map(note => note.who))
+}
+
+fn without_repeats(singers: [cast.Who]) -> List<cast.Who> {
+  var changes = List<cast.Who>()
+  for who in singers {
+    if changes.last() != who { changes.push(who) }
+  }
+
+  changes
+}
+
+test "a friend who opens the link gets the same carol, and can go on to a year of their own" {
+  set_time_limit(120s)
+  tab = open_paused(meddled)
+  tab.click("Copy a link to this carol")
+  (_, some(query)) = (tab.copied() else "").cut('?') else panic("no link was copied")
+  expect query == "year={meddled}"
+  friend = open_tab("/?{query}", browser: "friend")
+  expect friend.count(css(".verse span")) == 4
+  expect friend.texts(css(".verse span")) == tab.texts(css(".verse span"))
+  friend.click("Another year")
+  expect friend.is_visible("Spring, day 1")
+}

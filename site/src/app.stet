@@ -9,7 +9,10 @@ import ./picture { Picture }
 import ./rules/calendar { date_of, hour_of }
 import ./rules/chronicle
 import ./rules/playback { Pace }
+import ./speaker { Speaker, WebAudio }
 import ./watching
+
+with Speaker = WebAudio {}
 
 view Page() {
   <main>
@@ -67,6 +70,10 @@ view Controls() {
         </button>
       }
     </div>
+    <button aria-pressed={watching.is_audible} on.click={watching.set_audible(not watching.is_audible)}>
+      <Icon name={if watching.is_audible { icons.volume_2 } else { icons.volume_x }}/>
+      "Sound"
+    </button>
     <button on.click={watching.set_reading(true)}>"Chronicle"</button>
   </div>
 }

@@ -16,7 +16,9 @@ pub view Verse() {
 
 pub view Encore() {
   <div class="controls encore">
-    <button class="offer" on.click={watching.sing_again()}>"Sing it again"</button>
+    <button class="offer" on.click={watching.sing_aloud()}>
+      if watching.is_audible { "Sing it again" } else { "Sing it aloud" }
+    </button>
     <button on.click={copy_link()}>"Copy a link to this carol"</button>
     <button on.click={watching.start_over()}>"Another year"</button>
   </div>

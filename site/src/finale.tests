@@ -2,7 +2,7 @@ import test_tabs { css, open_tab, wait }
 import ./helpers { blue, green, open_paused, orange, pink, purple, red, shows, teal, yellow }
 import ./rules/keepsake
 import ./rules/year { Year }
-import ./rules/cast
+import ./rules/cast { Who }
 
 with test_tabs
 
@@ -35,7 +35,7 @@ test "the brothers hop one at a time, in the order of the notes" {
   wait(4500ms)
 
   // A brother is in the air if his hem isn't where he stands. This watches the first ten notes.
-  var hoppers = List<cast.Who>()
+  var hoppers = List<Who>()
   for _ in 0..24 {
     wait(250ms)
     aloft = year.choir.seats.filter(brother => {
@@ -49,8 +49,8 @@ test "the brothers hop one at a time, in the order of the notes" {
   expect without_repeats(hoppers) == without_repeats(year.score.notes[..10].map(note => note.who))
 }
 
-fn without_repeats(singers: [cast.Who]) -> List<cast.Who> {
-  var changes = List<cast.Who>()
+fn without_repeats(singers: [Who]) -> List<Who> {
+  var changes = List<Who>()
   for who in singers {
     if changes.last() != who { changes.push(who) }
   }

@@ -6,9 +6,11 @@ import widgets/toasts
 import ./rules/calendar { hour_of }
 import ./rules/cast { Brother }
 import ./rules/keepsake
+import ./rules/music
 import ./rules/performance
 import ./rules/playback { Pace, Playback }
 import ./rules/year { Request, Year }
+import ./speaker { Speaker }
 
 // A hidden tab gets no frames, so a long gap counts as a short one, and no day passes unwatched.
 const longest_frame_ms = 250.0
@@ -16,6 +18,7 @@ const longest_frame_ms = 250.0
 pub var playing = Playback(opening_year())
 pub live is_feast = @playing.year.is_over()
 pub var pace = Pace.amble
+pub var is_audible = false
 pub var is_paused = window.match_media("(prefers-reduced-motion: reduce)").matches
 
 // The brother whose card is open.
@@ -53,9 +56,21 @@ task play {
   var last_frame = await Window.next_frame()
   loop {
     now = await Window.next_frame()
-    @playing.advance(min(now - last_frame, longest_frame_ms) / 1000.0, @pace)
+    advance(min(now - last_frame, longest_frame_ms) / 1000.0)
     last_frame = now
   }
+}
+
+fn advance(seconds: F64) {
+  before = @playing.now()
+  @playing.advance(seconds, @pace)
+  if not @is_audible { return }
+  for tone in music.tones_between(@playing.year, before, @playing.now()) { Speaker.play(tone) }
+}
+
+pub fn set_audible(is_on: Bool) {
+  @is_audible = is_on
+  if is_on { Speaker.wake() }
 }
 
 pub fn toggle_pause() { @is_paused = not @is_paused }
@@ -87,7 +102,8 @@ pub action start_over() {
   @is_paused = false
 }
 
-pub fn sing_again() {
+pub fn sing_aloud() {
+  set_audible(true)
   @playing.part = min(@playing.part, performance.gathering_length)
   @is_paused = false
 }

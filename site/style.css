@@ -16,17 +16,18 @@
 
 /* The picture is as large as it can be with the controls still in view. */
 main {
-  width: min(100%, max(56rem, (100dvh - 7.25rem) * 1600 / 960));
-  margin-inline: auto;
+  --picture-width: min(100%, max(42rem, (100dvh - 7rem) * 1600 / 960));
+  min-height: 100dvh;
+  align-content: center;
 }
 
-.picture { container-type: inline-size }
+.picture { container-type: inline-size; width: var(--picture-width); margin-inline: auto }
 .picture .over-brother { cursor: pointer }
 
 /* The zoom buttons wait in a corner of the sky, where they hide no notes. */
 .picture .zoomable-buttons { inset: 13% auto auto 9% }
 
-@media (hover: hover) {
+@media (hover: hover) and (width >= 36rem) {
   .picture:not(:hover, :focus-within) .zoomable-buttons { opacity: 0 }
 }
 
@@ -46,13 +47,15 @@ button:where(:not(.sortable-handle)) {
   font-weight: 700;
 }
 
-button:hover:enabled { background-color: #ffefc6 }
+button:hover:enabled { filter: brightness(0.94) }
 button[aria-pressed="true"]:enabled { background: #ffd93b }
 
 .desk {
   display: flex;
   align-items: center;
   gap: 0.5rem 1rem;
+  max-width: max(76rem, var(--picture-width));
+  margin-inline: auto;
   padding: 0.35rem 1rem;
 }
 
@@ -64,6 +67,7 @@ button[aria-pressed="true"]:enabled { background: #ffd93b }
 .controls { align-items: center; gap: 0.7rem }
 .paces[hidden] { display: none }
 .encore { flex: 1; justify-content: center }
+.encore button.offer { padding-block: 0.3rem }
 .verse { display: grid; grid-template-columns: auto auto; justify-content: center; column-gap: 0.6rem }
 
 /* The row of names */
@@ -71,7 +75,7 @@ button[aria-pressed="true"]:enabled { background: #ffd93b }
 .choir {
   display: flex;
   flex-wrap: wrap;
-  gap: 0.5rem 0.3rem;
+  gap: 0.6rem 0;
 }
 
 .choir > li {
@@ -103,7 +107,7 @@ button.name { padding-inline: 0.5rem }
     var(--fizz);
 }
 
-.hint { flex: 1 1 13rem; font-size: 0.85rem; line-height: 1.25; text-align: end }
+.hint { flex: 1 1 10rem; font-size: 0.85rem; line-height: 1.25; text-align: end }
 
 /* Cards */
 
@@ -154,7 +158,7 @@ button.offer { height: auto; padding: 0.55rem 1rem; background: #ffd93b; white-s
   background: var(--habit);
 }
 
-@media (width < 56rem) {
+@media (width < 62rem) {
   .news { flex-basis: 50%; height: 3.75em; align-content: center; font-size: 0.9rem }
   .controls { flex-wrap: wrap; gap: 0.4rem }
   .desk { flex-wrap: wrap; justify-content: space-between }
@@ -165,6 +169,11 @@ button.offer { height: auto; padding: 0.55rem 1rem; background: #ffd93b; white-s
 
 @media (width < 36rem) {
   .picture .zoomable-buttons { position: static; justify-content: center }
+  .date { display: flex; align-items: baseline; gap: 0.6rem }
+  .news { flex-basis: 100%; height: 2.5em }
+  .choir { display: grid; grid-template-columns: repeat(4, 1fr); width: 100% }
+  .choir .sortable-handle { width: 0.7rem; padding: 0 }
+  button.name { padding-inline: 0.3rem; font-size: 0.75rem }
   .stalls { grid-template-columns: repeat(4, 1fr) }
   .likeness h2 { font-size: 1.15rem }
 }

@@ -30,7 +30,13 @@ view Page() {
         <Encore/>
       } else {
         <ChoirRow/>
-        <p class="hint">"Click a brother to offer him a cure, or to move him to another stall."</p>
+        <p class="hint">
+          if watching.playing.year.outbreak.has(:goose) {
+            "The goose has the hiccup, and there is no cure for a goose."
+          } else {
+            "Click a brother to offer him a cure, or to move him to another stall."
+          }
+        </p>
       }
     </div>
     if watching.chosen is some(brother) { <Card brother={brother}/> }
@@ -70,7 +76,10 @@ view Controls() {
         </button>
       }
     </div>
-    <button aria-pressed={watching.is_audible} on.click={watching.set_audible(not watching.is_audible)}>
+    <button
+      aria-pressed={watching.is_audible}
+      on.click={watching.set_audible(not watching.is_audible)}
+    >
       <Icon name={if watching.is_audible { icons.volume_2 } else { icons.volume_x }}/>
       "Sound"
     </button>

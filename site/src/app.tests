@@ -33,3 +33,14 @@ test "a damaged link says so, and begins a new year" {
   expect tab.is_visible("That link is smudged, so here is a new year instead.")
   expect tab.is_visible("Spring, day 1")
 }
+
+test "it fits a phone's width, and a laptop's height too" {
+  tab = open_paused("1-170")
+  tab.resize(1280, 650)
+  names = tab.bounding_box(css(".choir"))
+  expect names.y + names.height <= 650.0
+  tab.resize(360, 700)
+  expect not tab.overflows_horizontally(css("html"))
+  tab.click("Cuthbert")
+  expect not tab.overflows_horizontally(css("dialog"))
+}

@@ -44,6 +44,7 @@ test "a cure can't be sent twice, and works when the goose arrives" {
   tab.click("Play")
   wait(1s)
   expect sufferers(tab).is_empty()
+  expect tab.is_visible("The goose has the hiccup, and there is no cure for a goose.")
 }
 
 test "each season has its own cure" {

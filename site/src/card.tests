@@ -29,7 +29,7 @@ test "the year waits while a card is open, and goes on when it's closed" {
   wait(30s)
   tab.click("Leave him be")
   expect tab.texts(css(".date > *")) == ["Spring, day 1", "Dawn prayers"]
-  wait(2s)
+  wait(3s)
   expect tab.texts(css(".date > *")) == ["Spring, day 1", "Off to work"]
 }
 

@@ -13,10 +13,10 @@ test "a hiccup is heard in its owner's voice, and only with the sound on"
     with test_tabs, Speaker = Listener {} {
   tab = open_paused("1-0")
   tab.click("Play")
-  wait(2s)
+  wait(3s)
   expect Speaker.play.calls.is_empty()
   tab.click("Sound")
-  wait(3s)
+  wait(4s)
   expect Speaker.play.calls.map(call => (call.args.tone.timbre, call.args.tone.pitch))
     == [(:hiccup, 12)]
 }

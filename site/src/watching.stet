@@ -43,9 +43,7 @@ task put_link_away {
 }
 
 task remember {
-  restart on hour_of(@playing.year.tick),
-    @playing.year.orders.size,
-    @playing.year.seed, @is_feast
+  restart on hour_of(@playing.year.tick), @playing.year.orders.size, @playing.year.seed, @is_feast
 
   _ = Storage.set(:session, "year", keepsake.write(@playing.year))
 }
@@ -94,7 +92,9 @@ pub action start_over() {
 
   if not @is_feast {
     question = "Leave this year's carol unfinished?"
-    if not await dialog.confirm(question, accept: "Begin again", decline: "Keep this one") { return }
+    if not await dialog.confirm(question, accept: "Begin again", decline: "Keep this one") {
+      return
+    }
   }
 
   @playing = Playback(new_year())

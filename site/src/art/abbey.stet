@@ -81,4 +81,3 @@ fn draw_footings(pen: Pen) {
     pen.box((800.0 - half, 544.0 + F64(step) * 16.0), half * 2.0, 16, stone)
   }
 }
-

@@ -34,6 +34,7 @@ pub fn draw_bunting(pen: Pen, notes: [Hiccup], time: F64, sung_day: Int?) {
       distance = border.length * F64(i) / 200.0
       between(stave.point_on_line(line, distance), resting_point(distance), descent(distance, time))
     })
+
     pen.curve(points, color: mix(stave.pencil, cream, ramp(time, 12.0, 34.0)), width: 3.0)
     if descent(border.length, time) == 1.0 { break }
   }

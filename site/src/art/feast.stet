@@ -24,6 +24,7 @@ pub fn draw_feast(pen: Pen, year: Year, time: F64) {
     draw_table(pen)
     draw_lanterns(pen, time)
   })
+
   sung_day: Int? = if beat?.part is some(:note(day)) { day } else { none }
   bunting.draw_bunting(pen, year.carol(), time, sung_day)
   for who in Who.all { draw_singer(pen, who, year, time) }
@@ -40,12 +41,21 @@ fn draw_singer(pen: Pen, who: Who, year: Year, time: F64) {
   gathered = ease(ramp(time, 4.0, gathering_length - 6.0))
   (x, y) = between(point_at(year.whereabouts.place_of(who)), spot_of(who, year), gathered)
   turn = own_beat(who, year, time)
-  hop = if turn is some(beat) { 46.0 * hump(time - beat.start, 0.0, min(beat.length, 7.0)) } else { 0.0 }
+  hop = if turn is some(beat) {
+    46.0 * hump(time - beat.start, 0.0, min(beat.length, 7.0))
+  } else {
+    0.0
+  }
+
   pen.at((x, y - hop), scale: blend(1.0, 1.42, gathered), flip: who == :goose, () => {
     if who == :goose {
       draw_goose(pen, if hop > 1.0 { :flying(-1.0) } else { :standing }, turn is not none)
     } else {
-      pen.at((0, 0), turn: 0.04 * (time * 0.26).sin(), () => draw_monk(pen, who, pose_of(who, year, time)))
+      pen.at(
+        (0, 0),
+        turn: 0.04 * (time * 0.26).sin(),
+        () => draw_monk(pen, who, pose_of(who, year, time)),
+      )
     }
 
     crown = if who == :goose { (17.0, -75.0) } else { (0.0, -104.0) }
@@ -60,12 +70,13 @@ fn own_beat(who: Who, year: Year, time: F64) -> Beat? {
 
 // Whoever isn't singing turns to look at whoever is.
 fn pose_of(who: Who, year: Year, time: F64) -> Pose {
-  beat = beat_at(time) else {
-    return Pose { stride: if time < gathering_length - 6.0 { time.sin() } else { 0.0 } }
-  }
+  beat = beat_at(time)
+    else return Pose { stride: if time < gathering_length - 6.0 { time.sin() } else { 0.0 } }
 
   if own_beat(who, year, time) is none {
-    return Pose { gaze: (spot_of(beat.part.singers(year)[0], year).0 - spot_of(who, year).0).sign() }
+    return Pose {
+      gaze: (spot_of(beat.part.singers(year)[0], year).0 - spot_of(who, year).0).sign(),
+    }
   }
 
   if beat.part == :last_hiccup { return Pose { mood: :hiccuping } }
@@ -80,7 +91,8 @@ fn draw_words(pen: Pen, year: Year, time: F64) {
 
   match beat.part {
     :note(day) => draw_verse(pen, year, day)
-    :amen(syllable) => draw_line(pen, [("A", flame), ("men.", if syllable == 1 { flame } else { ink })])
+    :amen(syllable) =>
+      draw_line(pen, [("A", flame), ("men.", if syllable == 1 { flame } else { ink })])
     :last_hiccup => draw_line(pen, [("Amen. ", flame), ("Hic!", fizz)])
   }
 }
@@ -110,12 +122,19 @@ fn draw_line(pen: Pen, pieces: [(Text, Text)]) {
 fn draw_lanterns(pen: Pen, time: F64) {
   for hook in 0..=4 {
     swing = 0.1 * (time * 0.2 + F64(hook)).sin()
-    pen.at(bunting.point_on_string(F64(hook)), turn: swing, () => draw_lantern(pen, time + F64(hook)))
+    pen.at(
+      bunting.point_on_string(F64(hook)),
+      turn: swing,
+      () => draw_lantern(pen, time + F64(hook)),
+    )
   }
 
   for gap in 0..10 {
     x = 800.0 + elbow_room * (F64(gap) - 4.5)
-    pen.at((x, line_up - 46.0 - F64(gap % 2) * 14.0), () => draw_lantern(pen, time + F64(gap) * 3.0))
+    pen.at(
+      (x, line_up - 46.0 - F64(gap % 2) * 14.0),
+      () => draw_lantern(pen, time + F64(gap) * 3.0),
+    )
   }
 }
 
@@ -128,7 +147,9 @@ fn draw_lantern(pen: Pen, time: F64) {
 }
 
 fn draw_glow(pen: Pen, center: Point, radius: F64) {
-  for share in [1.0, 0.75, 0.5] { pen.faded(0.24, () => pen.dot(center, radius * share, color: "#ffd95e")) }
+  for share in [1.0, 0.75, 0.5] {
+    pen.faded(0.24, () => pen.dot(center, radius * share, color: "#ffd95e"))
+  }
 }
 
 // Supper is waiting in the chapel.
@@ -139,13 +160,22 @@ fn draw_table(pen: Pen) {
     pen.blob([(x, 438), (x + 6.0, 453), (x, 458), (x - 6.0, 453)], "#ff8a1f", width: 0.0)
   }
 
-  for layer in 0..5 { pen.oval((640, 489.0 - F64(layer) * 8.0), 32, 6, straw, width: 3.0) }
+  for layer in 0..5 {
+    pen.oval((640, 489.0 - F64(layer) * 8.0), 32, 6, straw, width: 3.0)
+  }
+
   pen.arch((800, 496), 66, 48, colors.dark_wood, width: 4.0)
   pen.puff((800, 457), 22, 12, white, width: 3.0)
-  for apple in [(800.0, 442.0), (942.0, 486.0), (960.0, 486.0), (978.0, 486.0), (951.0, 471.0), (969.0, 471.0)] {
+  for apple in [
+    (800.0, 442.0), (942.0, 486.0), (960.0, 486.0), (978.0, 486.0), (951.0, 471.0), (969.0, 471.0),
+  ] {
     pen.oval(apple, 9, 9, berry, width: 3.0)
   }
 
   pen.box((516, 496), 568, 40, white)
-  pen.line(List.filled_by(29, i => (534.0 + F64(i) * 19.0, 510.0 + F64(i % 2) * 14.0)), color: berry, width: 4.0)
+  pen.line(
+    List.filled_by(29, i => (534.0 + F64(i) * 19.0, 510.0 + F64(i % 2) * 14.0)),
+    color: berry,
+    width: 4.0,
+  )
 }

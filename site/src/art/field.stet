@@ -4,7 +4,7 @@ import ../rules/work { furrow_place, is_missed, labor_at, shift_length, snow_pat
 import ./colors { berry, dark_leaf, dark_wood, flame, ice, straw, white, wood }
 import ./frame { Frame }
 import ./landscape { draw_flower }
-import ./motion { point_at, ramp }
+import ./motion { Point, point_at, ramp }
 import ./pen { Pen }
 
 const soil = "#c99a6b"
@@ -64,8 +64,11 @@ fn draw_blades(pen: Pen, height: F64, color: Str) {
 
 fn draw_wheat(pen: Pen) {
   pen.line([(0, 2), (3, -20)], color: dark_wood, width: 3.5)
-  pen.line([(2, -13), (5, -25)], color: dark_wood, width: 14.0)
-  pen.line([(2, -13), (5, -25)], color: "#ffd93b", width: 9.0)
+  ear: List<Point> = [
+    (-4, -16), (2, -10), (9, -15), (2, -10), (4, -31), (3, -20), (-3, -26), (3, -20), (10, -25),
+  ]
+  pen.line(ear, color: dark_wood, width: 9.0)
+  pen.line(ear, color: "#ffd93b", width: 5.5)
 }
 
 fn draw_poppy(pen: Pen) {

@@ -71,7 +71,7 @@ fn draw_shout(pen: Pen, hiccup: Hiccup, frame: Frame, playback: Playback) {
   (x, y) = playback.position_of(hiccup.who)
   word = if hiccup.who == :goose { "Honk!" } else { "Hic!" }
   height = (13.0 + 0.17 * F64(hiccup.loudness)) * (0.6 + 0.4 * ramp(age, 0.0, 1.5))
-  half_width = lettering.width_of(word, height) * 0.66
+  half_width = lettering.width_of(word, height) * 0.72
   center = (x + side * (12.0 + half_width), y - 160.0 - age * 2.0)
   pen.faded(1.0 - ramp(age, shout_length - 2.0, shout_length), () => {
     pen.at(center, turn: -0.18 * side, () => {
@@ -83,7 +83,7 @@ fn draw_shout(pen: Pen, hiccup: Hiccup, frame: Frame, playback: Playback) {
 
 fn draw_thanks(pen: Pen, part: F64) {
   pen.faded(1.0 - ramp(part, 0.8, 1.0), () => {
-    pen.at((-14.0 * part, -14.0 - 34.0 * part), () => {
+    pen.at((-36.0 - 14.0 * part, 4.0 - 34.0 * part), () => {
       pen.rays((0, 0), 20.0 + 10.0 * part, 28.0 + 12.0 * part, colors.flame, width: 4.0)
       pen.blob(
         [(0, -6), (8, -13), (15, -5), (0, 14), (0, 14), (-15, -5), (-8, -13), (0, -6)],

@@ -33,7 +33,12 @@ pub type Easel {
 }
 
 pub fn Easel.for_canvas(canvas: HTMLCanvasElement) -> Easel? {
-  Easel { pen: try Pen.for_canvas(canvas), backdrop: try Pen.spare(), margin: try Pen.spare(), afterimage: try Pen.spare() }
+  Easel {
+    pen: try Pen.for_canvas(canvas),
+    backdrop: try Pen.spare(),
+    margin: try Pen.spare(),
+    afterimage: try Pen.spare(),
+  }
 }
 
 pub fn Easel.paint(edit self, playback: Playback, named: Brother?) {
@@ -78,7 +83,12 @@ fn paint_feast(pen: Pen, frame: Frame, time: F64) {
 }
 
 fn Easel.prepare(edit self, frame: Frame) {
-  setting = Setting { season: frame.season(), choir: frame.year.choir, pixels: @pen.pixels_across() }
+  setting = Setting {
+    season: frame.season(),
+    choir: frame.year.choir,
+    pixels: @pen.pixels_across(),
+  }
+
   if @setting == setting { return }
   @has_afterimage = @setting is some(before) and Int(before.season) + 1 == Int(setting.season)
   if @has_afterimage {

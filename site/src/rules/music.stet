@@ -28,7 +28,12 @@ pub fn tones_between(year: Year, from: F64, to: F64) -> List<Tone> {
 }
 
 fn hic(who: Who, volume: F64) -> Tone {
-  Tone { timbre: if who == :goose { :honk } else { :hiccup }, pitch: who.voice, seconds: 0.16, volume }
+  Tone {
+    timbre: if who == :goose { :honk } else { :hiccup },
+    pitch: who.voice,
+    seconds: 0.16,
+    volume,
+  }
 }
 
 fn tones_of(beat: Beat, year: Year) -> List<Tone> {

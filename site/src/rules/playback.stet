@@ -1,4 +1,5 @@
 // Plays a year against the clock, and fills in the motion between its ticks.
+import ./calendar { Hour }
 import ./cast { Brother, Who, brothers }
 import ./grounds { Whereabouts }
 import ./outbreak { jump_length }
@@ -21,7 +22,7 @@ pub fn Playback.new(take year: Year) -> Playback { Playback { before: year.where
 pub fn Playback.advance(edit self, seconds: F64, pace: Pace) {
   var left = seconds
   loop {
-    rate = ticks_per_second * @allowed(pace).rate
+    rate = ticks_per_second * @rate_at(pace)
     until_tick = (1.0 - @part) / rate
     if left < until_tick or @year.is_over() {
       @part += left * rate
@@ -36,9 +37,11 @@ pub fn Playback.advance(edit self, seconds: F64, pace: Pace) {
 }
 
 // Nobody should miss a jump, or hear the carol gabbled, because they were in a hurry.
-fn Playback.allowed(self, pace: Pace) -> Pace {
+fn Playback.rate_at(self, pace: Pace) -> F64 {
+  // The first dawn goes at half speed, to let the eye find the choir.
+  if @year.tick < Hour.lauds.ends { return pace.rate / 2.0 }
   is_jumping = @year.outbreak.jumps.last() is some(jump) and @year.tick - jump.tick < jump_length
-  if is_jumping or @year.is_over() { :amble } else { pace }
+  if is_jumping or @year.is_over() { Pace.amble.rate } else { pace.rate }
 }
 
 pub fn Playback.now(self) -> F64 { F64(@year.tick) + @part }

@@ -1,7 +1,7 @@
-test "a day takes twenty seconds, whatever the frame rate" {
+test "a day takes twenty seconds at any frame rate, but the first dawn counts double" {
   frames = each(7, 1200)
   var playback = Playback(Year(1))
-  for _ in 0..frames { playback.advance(20.0 / F64(frames), :amble) }
+  for _ in 0..frames { playback.advance((20.0 + 32.0 / 12.0) / F64(frames), :amble) }
   expect playback.now().is_near(240.0, 0.001)
 }
 
@@ -9,7 +9,7 @@ test "a hurry slows to an amble for as long as a jump is in the air" {
   var playback = Playback(Year(1))
 
   // The first jump is at tick 156, and a hurry is 96 ticks a second.
-  playback.advance(156.0 / 96.0 + 1.0, :hurry)
+  playback.advance((156.0 + 32.0) / 96.0 + 1.0, :hurry)
   expect playback.now().is_near(168.0, 0.001)
   playback.advance(2.0 / 12.0 + 0.5, :hurry)
   expect playback.now().is_near(218.0, 0.001)

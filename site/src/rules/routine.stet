@@ -40,7 +40,7 @@ pub fn walk_brothers(edit now: Whereabouts, tick: Tick, choir: Choir, heard: [Hi
   }
 }
 
-pub fn beside(place: Place) -> Place { Place { x: place.x + 42, y: place.y + 16 } }
+fn beside(place: Place) -> Place { Place { x: place.x + 74, y: place.y + 16 } }
 
 pub fn fly_goose_to(edit now: Whereabouts, patient: Who) {
   goal = beside(now.place_of(patient))

@@ -44,3 +44,25 @@ test "it fits a phone's width, and a laptop's height too" {
   tab.click("Cuthbert")
   expect not tab.overflows_horizontally(css("dialog"))
 }
+
+test "a whole year can be watched, and a cure given on the way is in its chronicle" {
+  set_time_limit(4m)
+  tab = open_paused("1-0")
+  tab.resize(480, 800)
+  tab.click("Anselm")
+  tab.click("Offer a sip of well water")
+  tab.click("Hurry")
+  wait(110s)
+  expect tab.texts(css(".date > *")) == ["Midwinter", "The feast"]
+  tab.reload()
+  tab.click("Chronicle")
+  notes = tab.texts(css(".days li", showing: "The day's note"))
+  expect notes.size == 28 and notes[0] == "The day's note goes to Agnes the goose."
+}
+
+test "nothing that a person clicks breaks the page" {
+  set_time_limit(4m)
+  tab = open_paused(each("1-140", "1-6700"))
+  tab.resize(800, 800)
+  tab.run_random_steps(30)
+}

@@ -1,5 +1,5 @@
 import test_tabs { BrowserTab, css, role, wait }
-import ./helpers { click_picture, open_paused, orange, shows }
+import ./helpers { click_picture, open_paused, orange, point_at_picture, shows }
 
 with test_tabs
 
@@ -78,4 +78,31 @@ test "dragging a name along the choir moves him too" {
   tab.drag("Godric", "Anselm")
   expect tab.texts(css(".choir .name"))[..4] == ["Felix", "Anselm", "Godric", "Hugo"]
   expect not tab.is_visible(role(:dialog))
+}
+
+test "zoomed in, a click still finds its brother, but dragging the picture opens no card" {
+  tab = open_paused("1-20")
+  tab.click("Zoom in")
+  wait(1s)
+  expect tab.bounding_box(css(".picture canvas")).width > 2000.0
+  point_at_picture(tab, 838.0, 490.0)
+  tab.pointer_down()
+  point_at_picture(tab, 900.0, 500.0)
+  tab.pointer_up()
+  expect not tab.is_visible(role(:dialog))
+  wait(1s)
+  click_picture(tab, 686.0, 490.0)
+  expect tab.is_visible(role(:dialog, "Brother Anselm"))
+}
+
+test "a finger opens a brother's card, unless its touch is interrupted" {
+  tab = open_paused("1-20")
+  canvas = css(".picture canvas")
+  scale = tab.bounding_box(canvas).width / 1600.0
+  tab.finger_down(canvas, 686.0 * scale, 490.0 * scale)
+  tab.cancel_touch()
+  expect not tab.is_visible(role(:dialog))
+  tab.finger_down(canvas, 762.0 * scale, 490.0 * scale)
+  tab.finger_up()
+  expect tab.is_visible(role(:dialog, "Brother Hugo"))
 }

@@ -15,8 +15,12 @@ fn on_screen(tab: BrowserTab, units: F64) -> F64 {
   units * tab.bounding_box(css(".picture canvas")).width / 1600.0
 }
 
-pub fn click_picture(tab: BrowserTab, x: F64, y: F64) {
+pub fn point_at_picture(tab: BrowserTab, x: F64, y: F64) {
   tab.point_at(css(".picture canvas"), on_screen(tab, x), on_screen(tab, y))
+}
+
+pub fn click_picture(tab: BrowserTab, x: F64, y: F64) {
+  point_at_picture(tab, x, y)
   tab.pointer_down()
   tab.pointer_up()
 }

@@ -34,6 +34,9 @@ pub fn bed_place(stall: Stall) -> Place {
 }
 
 pub fn are_close(a: Place, b: Place) -> Bool {
+  // Nobody catches it from across the yard, or from another floor.
+  claim if result { -120 <= a.x - b.x <= 120 and -120 <= a.y - b.y <= 120 }
+
   (a.x - b.x) * (a.x - b.x) + (a.y - b.y) * (a.y - b.y) <= reach * reach
 }
 

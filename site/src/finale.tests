@@ -70,3 +70,12 @@ test "a friend who opens the link gets the same carol, and can go on to a year o
   friend.click("Another year")
   expect friend.is_visible("Spring, day 1")
 }
+
+test "the words are about each season's leading singer, or the earliest if there's a tie" {
+  expect open_paused("1-6720").texts(css(".verse span")) == [
+    "Anselm threw the seed away,",
+    "Cuthbert led the bees astray.",
+    "Cuthbert told the bees hello,",
+    "Dunstan rang across the snow.",
+  ]
+}

@@ -64,3 +64,20 @@ test "the snow path swerves where the shoveler hiccuped" {
   expect shows(tab, 790.0 - 1.4 * peak, 668.0 + peak / 4.0 - 54.0, "#a37854")
   expect not shows(tab, 790.0 - 1.4 * peak - 12.0, 668.0 + peak / 4.0, "#a37854")
 }
+
+test "the notes go round all four sides of the page" {
+  // These are the first days of spring, summer and autumn, and the last of winter.
+  tab = open_paused("1-6715")
+  expect shows(tab, 896.0, 45.0, green) and shows(tab, 1570.0, 356.0, blue)
+  expect shows(tab, 1143.0, 919.0, yellow) and shows(tab, 56.0, 334.0, orange)
+}
+
+test "in summer, poppies grow in the gaps that were left in spring" {
+  slipped_at = first_slip(:anselm, :spring) - 62
+  tab = open_paused("1-1700")
+  for plant in 0..15 {
+    sown_at = 2 + 4 * plant
+    is_gap = slipped_at <= sown_at < slipped_at + 12
+    expect shows(tab, 587.0 - 7.0 * F64(sown_at), 642.0, red) == is_gap
+  }
+}

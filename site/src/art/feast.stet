@@ -90,7 +90,7 @@ fn draw_words(pen: Pen, year: Year, time: F64) {
   }
 
   match beat.part {
-    :note(day) => draw_verse(pen, year, day)
+    :note(day) => draw_line(pen, colored_verse(year, day))
     :amen(syllable) =>
       draw_line(pen, [("A", flame), ("men.", if syllable == 1 { flame } else { ink })])
     :last_hiccup => draw_line(pen, [("Amen. ", flame), ("Hic!", fizz)])
@@ -98,7 +98,7 @@ fn draw_words(pen: Pen, year: Year, time: F64) {
 }
 
 // Each syllable takes its singer's color as it's sung.
-fn draw_verse(pen: Pen, year: Year, sung_day: Int) {
+fn colored_verse(year: Year, sung_day: Int) -> List<(Text, Text)> {
   season = sung_day / days_per_season
   var pieces = List<(Text, Text)>()
   for i, syllable in verse.syllables_for(year.score, Season.all[season]) {
@@ -106,7 +106,7 @@ fn draw_verse(pen: Pen, year: Year, sung_day: Int) {
     pieces.push((syllable, if day <= sung_day { color_of(year.score.notes[day].who) } else { ink }))
   }
 
-  draw_line(pen, pieces)
+  pieces
 }
 
 // Each piece is some words and their color.

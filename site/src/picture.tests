@@ -1,6 +1,6 @@
 // These read the canvas back, at points that were worked out by hand.
 import test_tabs
-import ./helpers { blue, green, open_paused, orange, pink, purple, red, shows, teal, yellow }
+import ./helpers { blue, green, open_paused, orange, red, shows, yellow }
 import ./rules/calendar { Season }
 import ./rules/cast { Who }
 import ./rules/work

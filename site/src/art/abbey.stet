@@ -1,6 +1,6 @@
 // The building, with its front wall cut away.
 import ../rules/grounds { east_ladder, stall_count, stall_place, west_ladder }
-import ./colors { color_of, cream, dark_wood, flame, mix, slate, stone, straw, tile, white, wood }
+import ./colors { color_of, cream, dark_wood, mix, slate, stone, tile, white, wood }
 import ./frame { Frame }
 import ./motion { Point, between, scatter }
 import ./pen { Pen }

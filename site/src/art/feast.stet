@@ -6,7 +6,7 @@ import ../rules/performance { Beat, beat_at, gathering_length }
 import ../rules/verse
 import ../rules/year { Year }
 import ./bunting
-import ./colors { berry, color_of, fizz, flame, ink, straw, white, wood }
+import ./colors { berry, color_of, fizz, flame, ink, straw, white }
 import ./goose { draw_goose }
 import ./hiccups { draw_creature }
 import ./lettering { letter, width_of }

@@ -1,7 +1,7 @@
 // The field through the year. What went wrong in spring can still be seen at harvest.
 import ../rules/calendar { Season, day_of_season, days_per_season }
 import ../rules/work { furrow_place, is_missed, labor_at, shift_length, snow_path_place }
-import ./colors { berry, dark_leaf, dark_wood, flame, ice, straw, white, wood }
+import ./colors { berry, dark_leaf, dark_wood, flame, straw, white, wood }
 import ./frame { Frame }
 import ./landscape { draw_flower }
 import ./motion { Point, point_at, ramp }

@@ -3,7 +3,6 @@ import ../rules/calendar { hour_of }
 import ../rules/cast { Brother, Who }
 import ../rules/grounds { are_close, bed_place, stall_count }
 import ../rules/playback { Playback }
-import ../rules/score { Hiccup }
 import ./colors
 import ./frame { Frame }
 import ./goose { Stance, draw_cure, draw_goose }

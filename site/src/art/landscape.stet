@@ -1,7 +1,7 @@
 // The sky, the ground and the weather.
 import math { pi }
 import ../rules/calendar { Season }
-import ./colors { blossom, flame, ice, mix, straw, tile, white }
+import ./colors { blossom, flame, ice, mix, tile, white }
 import ./frame { Frame }
 import ./motion { Point, ramp, scatter }
 import ./pen { Pen }

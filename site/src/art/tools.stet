@@ -1,7 +1,7 @@
 // How each brother goes about his work, and what he holds. His feet are at the origin.
 import ../rules/calendar { Season }
 import ../rules/cast { Who }
-import ./colors { dark_wood, ink, slate, straw, water, white, wood }
+import ./colors { dark_wood, slate, straw, water, white }
 import ./monk { Pose }
 import ./motion { Point, lob }
 import ./pen { Pen }

@@ -2,7 +2,7 @@
 import ../rules/calendar { hour_of }
 import ../rules/cast { brothers }
 import ../rules/work { labor_at }
-import ./colors { berry, color_of, dark_wood, flame, ink, slate, straw, tile, white, wood }
+import ./colors { berry, color_of, dark_wood, flame, ink, slate, straw, tile, white }
 import ./frame { Frame }
 import ./lettering { letter }
 import ./motion { between, hump, ramp, scatter }

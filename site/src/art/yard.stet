@@ -1,10 +1,10 @@
 // The path, the pond and the washing line.
 import math
-import ../rules/calendar { Season, hour_of }
+import ../rules/calendar { Season }
 import ../rules/cast { brothers }
 import ./colors { blossom, color_of, cream, dark_leaf, dark_wood, ice, tile, water, white }
 import ./frame { Frame }
-import ./motion { ease, lob, ramp, scatter }
+import ./motion { lob, ramp, scatter }
 import ./pen { Pen }
 
 pub fn draw_fixtures(pen: Pen, season: Season) {

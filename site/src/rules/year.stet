@@ -5,7 +5,7 @@ import ./cast { Brother, Who, brothers }
 import ./choir { Choir }
 import ./grounds { Stall, Whereabouts, are_close }
 import ./mischief { Outlook, first_fit }
-import ./outbreak { Case, Outbreak, is_fairly_caught }
+import ./outbreak { Outbreak, is_fairly_caught }
 import ./routine
 import ./score { Hiccup, Score }
 

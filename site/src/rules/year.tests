@@ -1,4 +1,3 @@
-import ./calendar { Season }
 import ./work
 
 fn year_at(seed: Int, tick: Tick) -> Year {

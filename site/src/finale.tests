@@ -1,15 +1,13 @@
 import test_tabs { css, open_tab, wait }
-import ./helpers { blue, green, open_paused, orange, pink, purple, red, shows, teal, yellow }
-import ./rules/keepsake
-import ./rules/year { Year }
+import ./helpers {
+  blue, green, open_paused, orange, pink, purple, red, shows, teal, year_of, yellow,
+}
 import ./rules/cast { Who }
 
 with test_tabs
 
 const meddled = "1-6720-20c0-900m70"
 const habits: List<Text> = [green, red, yellow, purple, orange, blue, teal, pink, "#fffdf6"]
-
-fn year_of(text: Str) -> Year { keepsake.relive(text) else panic("not a year") }
 
 test "the last night runs into the feast, where each day has a flag in its singer's color" {
   set_time_limit(120s)

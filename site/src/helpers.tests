@@ -1,4 +1,8 @@
 import test_tabs { BrowserTab, css, open_blank_tab, wait }
+import ./rules/keepsake { relive }
+import ./rules/year { Year }
+
+pub fn year_of(text: Str) -> Year { relive(text) else panic("not a year") }
 
 // Opens the page at a moment of a known year, and pauses it there.
 pub fn open_paused(keepsake: Str) -> BrowserTab {
@@ -41,3 +45,4 @@ pub const orange = "#fb8420"
 pub const blue = "#3574e6"
 pub const teal = "#17b8b8"
 pub const pink = "#f672b4"
+pub const lime = "#d4f52c"

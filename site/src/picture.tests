@@ -1,14 +1,12 @@
 // These read the canvas back, at points that were worked out by hand.
 import test_tabs
-import ./helpers { blue, green, open_paused, orange, red, shows, yellow }
+import ./helpers { blue, green, lime, open_paused, orange, red, shows, yellow }
 import ./rules/calendar { Season }
 import ./rules/cast { Who }
 import ./rules/work
 import ./rules/year { Year }
 
 with test_tabs
-
-const lime = "#d4f52c"
 
 test "the hiccup is seen on Anselm, then in the air, and then on his neighbor too" {
   // Anselm is in the first stall, with Bruno next to him.

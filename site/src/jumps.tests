@@ -1,0 +1,77 @@
+// "You can see it jump", read back from the canvas for each kind of jump.
+import test_tabs { BrowserTab }
+import ./helpers { lime, open_paused, shows, year_of }
+import ./rules/cast { Who }
+import ./rules/year { Year }
+
+with test_tabs
+
+// The top of someone's head, when they aren't hopping. A goose who stands still faces left, and
+// anyone who's upstairs at night is tucked in.
+fn head_of(who: Who, year: Year) -> (F64, F64) {
+  feet = year.whereabouts.place_of(who)
+  if who == :goose { return (F64(feet.x - 17), F64(feet.y - 75)) }
+  is_in_bed = feet.y == 352 and 204 <= year.tick % 240 < 220
+  (F64(feet.x), F64(feet.y - if is_in_bed { 80 } else { 104 }))
+}
+
+fn shows_riding(tab: BrowserTab, year: Year, who: Who) -> Bool {
+  (x, y) = head_of(who, year)
+  shows(tab, x, y - 10.0, lime)
+}
+
+// Seven ticks into a jump it's upside down, midway between the two heads and above them. This
+// looks at its belly, which is clear of its trail.
+fn shows_midway(tab: BrowserTab, year: Year, giver: Who, taker: Who) -> Bool {
+  (from, to) = (head_of(giver, year), head_of(taker, year))
+  shows(tab, (from.0 + to.0) / 2.0, (from.1 + to.1) / 2.0 - 44.0, lime)
+}
+
+// Whether the hiccup is on the giver, between the two and on the taker.
+fn sightings(keepsake: Str, giver: Who, taker: Who) -> (Bool, Bool, Bool) {
+  (tab, year) = (open_paused(keepsake), year_of(keepsake))
+  seen = (
+    shows_riding(tab, year, giver),
+    shows_midway(tab, year, giver, taker),
+    shows_riding(tab, year, taker),
+  )
+  tab.close()
+  seen
+}
+
+test "it's seen to jump between each pair who work side by side" {
+  set_time_limit(120s)
+  (tick, giver, taker) = each(
+    (1760, Who.dunstan, Who.felix),
+    (2255, Who.cuthbert, Who.edmund),
+    (4165, Who.godric, Who.hugo),
+    (6081, Who.edmund, Who.cuthbert),
+  )
+  expect sightings("1-{tick - 1}", giver, taker) == (true, false, false)
+  expect sightings("1-{tick + 7}", giver, taker) == (true, true, false)
+  expect sightings("1-{tick + 14}", giver, taker) == (true, false, true)
+}
+
+test "it's seen to leave the last brother for the goose, in his stall, at work or in bed" {
+  set_time_limit(120s)
+  (tick, orders) = each((21, "20c0"), (100, "90c0"), (208, "0m00-0m11-0c1-205c0"))
+  expect sightings("1-{tick - 1}-{orders}", :anselm, :goose) == (true, false, false)
+  expect sightings("1-{tick + 7}-{orders}", :anselm, :goose) == (false, true, false)
+  expect sightings("1-{tick + 14}-{orders}", :anselm, :goose) == (false, false, true)
+}
+
+test "it's seen to jump from the goose back to a brother" {
+  expect sightings("1-155-20c0", :goose, :hugo) == (true, false, false)
+  expect sightings("1-163-20c0", :goose, :hugo) == (true, true, false)
+  expect sightings("1-170-20c0", :goose, :hugo) == (true, false, true)
+}
+
+test "a jump to a brother who's cured while it's in the air is still seen, but doesn't settle" {
+  // It jumps at tick 156, and Dunstan has his cure at 157.
+  expect year_of("77-156-152c3").outbreak.has(:dunstan)
+  expect not year_of("77-157-152c3").outbreak.has(:dunstan)
+  expect sightings("77-155-152c3", :anselm, :dunstan) == (true, false, false)
+  expect sightings("77-163-152c3", :anselm, :dunstan) == (true, true, false)
+  expect sightings("77-170-152c3", :anselm, :dunstan) == (true, false, false)
+  expect sightings("77-170", :anselm, :dunstan) == (true, false, true)
+}

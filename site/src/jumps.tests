@@ -1,5 +1,5 @@
 // "You can see it jump", read back from the canvas for each kind of jump.
-import test_tabs { BrowserTab }
+import test_tabs { BrowserTab, wait }
 import ./helpers { lime, open_paused, shows, year_of }
 import ./rules/cast { Who }
 import ./rules/year { Year }
@@ -74,4 +74,31 @@ test "a jump to a brother who's cured while it's in the air is still seen, but d
   expect sightings("77-163-152c3", :anselm, :dunstan) == (true, true, false)
   expect sightings("77-170-152c3", :anselm, :dunstan) == (true, false, false)
   expect sightings("77-170", :anselm, :dunstan) == (true, false, true)
+}
+
+// Bruno is the last to have it, and is on his way down to the end stall when the goose cures him.
+test "a jump that's in the air as the feast begins stays in the air" {
+  set_time_limit(120s)
+  expect year_of("1-6720-6660c4-6707c1").outbreak.jumps.last()?.tick == 6713
+  expect sightings("1-6720-6660c4-6707c1", :bruno, :goose) == (false, true, false)
+}
+
+test "a jump on the year's very last tick is seen from end to end, while the choir gathers" {
+  set_time_limit(120s)
+  keepsake = "1-6720-6660c4-6715c1"
+  (tab, year) = (open_paused(keepsake), year_of(keepsake))
+  expect year.outbreak.jumps.last()?.tick == 6720
+  expect shows_riding(tab, year, :bruno) and not shows_riding(tab, year, :goose)
+
+  // There's a frame for each tick, and nobody has gone far by the middle of the jump.
+  tab.set_frame_rate(12)
+  wait(250ms)
+  tab.click("Play")
+  wait(540ms)
+  expect shows_midway(tab, year, :bruno, :goose)
+  expect not shows_riding(tab, year, :bruno) and not shows_riding(tab, year, :goose)
+
+  // By now the goose stands at the end of the line, next to Bruno.
+  wait(4s)
+  expect shows(tab, 1320.0, 725.0, lime) and not shows(tab, 1208.0, 684.0, lime)
 }

@@ -7,8 +7,9 @@ import ../rules/verse
 import ../rules/year { Year }
 import ./bunting
 import ./colors { berry, color_of, fizz, flame, ink, straw, white }
+import ./frame { Frame }
 import ./goose { draw_goose }
-import ./hiccups { draw_creature }
+import ./hiccups { draw_creature, draw_jumps }
 import ./lettering { letter, width_of }
 import ./monk { Pose, draw_monk }
 import ./motion { Point, between, blend, ease, hump, point_at, ramp }
@@ -18,7 +19,8 @@ const line_up = 842.0
 const elbow_room = 136.0
 const words_height = 36.0
 
-pub fn draw_feast(pen: Pen, year: Year, time: F64) {
+pub fn draw_feast(pen: Pen, frame: Frame, time: F64) {
+  year = frame.year
   beat = beat_at(time)
   pen.faded(ramp(time, 20.0, gathering_length), () => {
     draw_table(pen)
@@ -27,8 +29,11 @@ pub fn draw_feast(pen: Pen, year: Year, time: F64) {
 
   sung_day: Int? = if beat?.part is some(:note(day)) { day } else { none }
   bunting.draw_bunting(pen, year.carol(), time, sung_day)
-  for who in Who.all { draw_singer(pen, who, year, time) }
+  for who in Who.all { draw_singer(pen, who, frame, time) }
   draw_words(pen, year, time)
+
+  // A cure in the year's last moments leaves a jump still to finish.
+  draw_jumps(pen, frame, who => crown_of(who, year, time))
 }
 
 // The brothers stand in the order of their stalls, and then the goose.
@@ -37,9 +42,30 @@ fn spot_of(who: Who, year: Year) -> Point {
   (800.0 + elbow_room * F64(place - 4), line_up)
 }
 
-fn draw_singer(pen: Pen, who: Who, year: Year, time: F64) {
-  gathered = ease(ramp(time, 4.0, gathering_length - 6.0))
-  (x, y) = between(point_at(year.whereabouts.place_of(who)), spot_of(who, year), gathered)
+fn gathered(time: F64) -> F64 { ease(ramp(time, 4.0, gathering_length - 6.0)) }
+
+// They grow as they come forward.
+fn size_at(time: F64) -> F64 { blend(1.0, 1.42, gathered(time)) }
+
+fn feet_of(who: Who, year: Year, time: F64) -> Point {
+  between(point_at(year.whereabouts.place_of(who)), spot_of(who, year), gathered(time))
+}
+
+// The top of someone's head, from their feet, as they face right.
+fn crown_offset(who: Who) -> Point {
+  if who == :goose { (17.0, -75.0) } else { (0.0, -104.0) }
+}
+
+// This is for the gathering, when nobody hops and the goose faces left.
+fn crown_of(who: Who, year: Year, time: F64) -> Point {
+  (feet, offset) = (feet_of(who, year, time), crown_offset(who))
+  (feet.0 - offset.0 * size_at(time), feet.1 + offset.1 * size_at(time))
+}
+
+fn draw_singer(pen: Pen, who: Who, frame: Frame, time: F64) {
+  year = frame.year
+  (x, y) = feet_of(who, year, time)
+  has_rider = year.outbreak.settled(frame.whole_ticks()).any(case => case.who == who)
   turn = own_beat(who, year, time)
   hop = if turn is some(beat) {
     46.0 * hump(time - beat.start, 0.0, min(beat.length, 7.0))
@@ -47,7 +73,7 @@ fn draw_singer(pen: Pen, who: Who, year: Year, time: F64) {
     0.0
   }
 
-  pen.at((x, y - hop), scale: blend(1.0, 1.42, gathered), flip: who == :goose, () => {
+  pen.at((x, y - hop), scale: size_at(time), flip: who == :goose, () => {
     if who == :goose {
       draw_goose(pen, if hop > 1.0 { :flying(-1.0) } else { :standing }, turn is not none)
     } else {
@@ -58,8 +84,9 @@ fn draw_singer(pen: Pen, who: Who, year: Year, time: F64) {
       )
     }
 
-    crown = if who == :goose { (17.0, -75.0) } else { (0.0, -104.0) }
-    if year.outbreak.has(who) { pen.at(crown, scale: 0.75, () => draw_creature(pen)) }
+    if has_rider {
+      pen.at(crown_offset(who), scale: 0.75, () => draw_creature(pen))
+    }
   })
 }
 

@@ -18,6 +18,8 @@ pub fn Frame.time_of_day(self) -> F64 { @now - F64(day_of(@tick) * ticks_per_day
 
 pub fn Frame.since(self, tick: Tick) -> F64 { @now - F64(tick) }
 
+pub fn Frame.whole_ticks(self) -> Size { @now.floor().to_int_clamped() }
+
 // The hiccups of the last few ticks.
 pub fn Frame.recent(self, ticks: F64) -> [Hiccup] {
   heard = @year.score.heard

@@ -1,5 +1,6 @@
 // The hiccup itself, which is a small lime creature that rides on whoever has it.
 import math
+import ../rules/cast { Who }
 import ../rules/outbreak { jump_length }
 import ../rules/playback { Playback }
 import ../rules/score { Hiccup }
@@ -21,17 +22,19 @@ pub fn draw_hiccups(pen: Pen, frame: Frame, playback: Playback) {
     pen.at(crown_of(dose.patient, frame, playback), () => draw_thanks(pen, part))
   }
 
-  for case in frame.year.outbreak.cases {
-    if frame.since(case.since) < F64(jump_length) { continue }
+  for case in frame.year.outbreak.settled(frame.whole_ticks()) {
     wiggle = 0.12 * (frame.now * 0.6 + F64(case.since)).sin()
     pen.at(crown_of(case.who, frame, playback), turn: wiggle, () => draw_creature(pen))
   }
 
-  for jump in frame.year.outbreak.jumps {
+  draw_jumps(pen, frame, who => crown_of(who, frame, playback))
+}
+
+// `crown` gives the top of someone's head.
+pub fn draw_jumps(pen: Pen, frame: Frame, crown: fn(Who) -> Point) {
+  for jump in frame.year.outbreak.in_the_air(frame.whole_ticks()) {
     part = frame.since(jump.tick) / F64(jump_length)
-    if part >= 1.0 { continue }
-    (from, to) = (crown_of(jump.giver, frame, playback), crown_of(jump.taker, frame, playback))
-    draw_jump(pen, from, to, part)
+    draw_jump(pen, crown(jump.giver), crown(jump.taker), part)
   }
 }
 

@@ -79,7 +79,7 @@ fn paint_feast(pen: Pen, frame: Frame, time: F64) {
   pen.wash("#241a66", 0.42 * ramp(time, 0.0, 30.0))
   draw_night_and_weather(pen, frame)
   pen.at((465.0 * ease(ramp(time, 14.0, 44.0)), 0), () => stave.draw_title(pen))
-  feast.draw_feast(pen, frame.year, time)
+  feast.draw_feast(pen, frame, time)
 }
 
 fn Easel.prepare(edit self, frame: Frame) {

@@ -32,6 +32,15 @@ pub fn Outbreak.new() -> Outbreak {
 
 pub fn Outbreak.has(self, who: Who) -> Bool { @cases.any(case => case.who == who) }
 
+// This and `settled` are what there is to draw. `now` is in ticks, and runs on through the feast.
+pub fn Outbreak.in_the_air(self, now: Size) -> List<Jump> {
+  @jumps.filter(jump => now - jump.tick < jump_length)
+}
+
+pub fn Outbreak.settled(self, now: Size) -> List<Case> {
+  @cases.filter(case => now - case.since >= jump_length)
+}
+
 // Whoever has it `after` and didn't `before` caught it in the newest jump, from someone who had it
 // and was standing close by.
 pub spec fn is_fairly_caught(

@@ -38,10 +38,16 @@ pub fn Playback.advance(edit self, seconds: F64, pace: Pace) {
 
 // Nobody should miss a jump, or hear the carol gabbled, because they were in a hurry.
 fn Playback.rate_at(self, pace: Pace) -> F64 {
+  claim if @year.is_over()
+      or any jump in @year.outbreak.jumps { @year.tick - jump.tick < jump_length } {
+    0.5 <= result <= 1.0
+  }
+
+  is_jumping = not @year.outbreak.in_the_air(@year.tick).is_empty()
+  rate = if is_jumping or @year.is_over() { Pace.amble.rate } else { pace.rate }
+
   // The first dawn goes at half speed, to let the eye find the choir.
-  if @year.tick < Hour.lauds.ends { return pace.rate / 2.0 }
-  is_jumping = @year.outbreak.jumps.last() is some(jump) and @year.tick - jump.tick < jump_length
-  if is_jumping or @year.is_over() { Pace.amble.rate } else { pace.rate }
+  if @year.tick < Hour.lauds.ends { rate / 2.0 } else { rate }
 }
 
 pub fn Playback.now(self) -> F64 { F64(@year.tick) + @part }

@@ -14,3 +14,15 @@ test "a hurry slows to an amble for as long as a jump is in the air" {
   playback.advance(2.0 / 12.0 + 0.5, :hurry)
   expect playback.now().is_near(218.0, 0.001)
 }
+
+test "a jump on the first dawn takes as long in a hurry as at an amble" {
+  pace = each(Pace.amble, Pace.trot, Pace.hurry)
+  var year = Year(1)
+  year.run_until(15)
+  year.order(:cure(:anselm))
+  year.step()
+  expect year.outbreak.jumps.map(jump => jump.tick) == [16]
+  var playback = Playback(year)
+  playback.advance(2.0, pace)
+  expect playback.now().is_near(28.0, 0.001)
+}

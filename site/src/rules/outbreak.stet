@@ -67,7 +67,9 @@ pub fn Outbreak.can_pass(self, giver: Who, taker: Who, now: Whereabouts) -> Bool
 // Does nothing unless the hiccup can make this jump.
 pub fn Outbreak.pass(edit self, giver: Who, taker: Who, now: Whereabouts, tick: Tick) {
   claim is_fairly_caught(old self, self, now, tick)
-  claim if old @can_pass(giver, taker, now) { @has(taker) }
+  claim every who: Who {
+    @has(who) == (old @has(who) or (who == taker and old @can_pass(giver, taker, now)))
+  }
 
   if not @can_pass(giver, taker, now) { return }
   @jumps.push(Jump { tick, giver, taker, from: now.place_of(giver), to: now.place_of(taker) })
@@ -92,6 +94,7 @@ pub fn Outbreak.cure(edit self, patient: Brother, now: Whereabouts, tick: Tick) 
   spec was_last = old @cases.all(case => case.who == patient)
   claim not @has(patient)
   claim @has(:goose) == (was_last or old @has(:goose))
+  claim every other: Brother { other == patient or @has(other) == old @has(other) }
   claim is_fairly_caught(old self, self, now, tick)
 
   if @cases.all(case => case.who == patient) { @pass(patient, :goose, now, tick) }

@@ -1,6 +1,6 @@
 // One year at the abbey, a tick at a time. The same seed and the same orders give the same year.
 import random
-import ./calendar { Hour, Tick, day_of, days_per_year, ticks_per_year, time_of_day }
+import ./calendar { Hour, Tick, day_of, days_per_year, ticks_per_day, ticks_per_year, time_of_day }
 import ./cast { Brother, Who, brothers }
 import ./choir { Choir }
 import ./grounds { Stall, Whereabouts, are_close }
@@ -35,6 +35,10 @@ pub type Year {
 }
   // No day goes without a note.
   claim @score.notes.size == day_of(@tick) + (if time_of_day(@tick) >= first_fit { 1 } else { 0 })
+  // A brother who's given the cure no longer has it, and it keeps off him for a day.
+  claim every dose in @doses {
+    if @tick - dose.tick <= ticks_per_day { not @outbreak.has(dose.patient) }
+  }
 
 pub fn Year.new(seed: Int) -> Year {
   var rng = random.new(seed), choir = Choir()
@@ -67,8 +71,44 @@ pub fn Year.order(edit self, request: Request) {
   @orders.push(Order { tick: @tick, request })
 }
 
+// Either no cure was given, or the goose gave one to the first in line, who was close by.
+spec fn is_fairly_dosed(before: Year, after: Year, tick: Int) -> Bool {
+  if after.doses == before.doses { return after.waiting == before.waiting }
+  after.doses.last() is some(dose)
+    and after.doses == before.doses + [dose]
+    and before.waiting == [dose.patient] + after.waiting
+    and dose.tick == tick
+    and dose.was_needed == before.outbreak.has(dose.patient)
+    and after.is_goose_near(dose.patient)
+}
+
+spec fn Year.is_goose_near(self, who: Who) -> Bool {
+  are_close(@whereabouts.place_of(who), @whereabouts.place_of(:goose))
+}
+
+spec fn was_dosed(before: Year, after: Year, who: Who) -> Bool {
+  after.doses.size > before.doses.size and after.doses.last() is some(dose) and dose.patient == who
+}
+
 pub fn Year.step(edit self) {
+  claim @tick == min(old @tick + 1, ticks_per_year)
   claim is_fairly_caught(old @outbreak, @outbreak, @whereabouts, @tick)
+  claim is_fairly_dosed(old self, self, @tick)
+
+  // The goose takes it if everyone is cured, and at no other time.
+  claim if not old @outbreak.has(:goose) {
+    @outbreak.has(:goose)
+      == every case in old @outbreak.cases { was_dosed(old self, self, case.who) }
+  }
+
+  // Once she's free and has reached him, only a hiccup or the night's last tick delays his cure.
+  claim if old @waiting.first() is some(patient) and @is_goose_near(patient) {
+    was_dosed(old self, self, patient)
+      or old @is_over()
+      or old @visit() is not none
+      or @score.heard.size > old @score.heard.size
+      or time_of_day(@tick) == Hour.night.ends - 1
+  }
 
   // Nothing that was heard is forgotten, and only someone who has the hiccup is heard.
   claim @score.heard == old @score.heard
@@ -105,6 +145,9 @@ pub fn Year.run_until(edit self, tick: Tick) {
 
 // The dose that the goose is giving just now.
 pub fn Year.visit(self) -> Dose? {
+  claim (result is not none) == (@doses.last() is some(latest) and @tick - latest.tick < 16)
+  claim result is none or result == @doses.last()
+
   dose = try @doses.last()
   if @tick - dose.tick < visit_length { dose } else { none }
 }
@@ -131,6 +174,7 @@ fn Year.exposed_to(self, giver: Who) -> List<Brother> {
 
 fn Year.give_cure(edit self, tick: Tick) {
   claim is_fairly_caught(old @outbreak, @outbreak, @whereabouts, tick)
+  claim is_fairly_dosed(old self, self, tick)
   claim identical(self, Year { ..old self, outbreak: @outbreak, waiting: @waiting, doses: @doses })
 
   patient = @waiting.first() else return

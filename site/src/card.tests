@@ -106,3 +106,19 @@ test "a finger opens a brother's card, unless its touch is interrupted" {
   tab.finger_up()
   expect tab.is_visible(role(:dialog, "Brother Hugo"))
 }
+
+test "each of a card's stalls moves him to that very stall" {
+  set_time_limit(120s)
+  tab = open_paused("1-100")
+  for stall in reverse 0..8 {
+    sitter = tab.texts(css(".choir .name"))[stall]
+    tab.click("Godric")
+    tab.click("Stall {stall + 1}, where {sitter} sits")
+    var expected: List<Text> = seating[1..]
+    expected.insert(stall, "Godric")
+    expect tab.texts(css(".choir .name")) == expected
+  }
+
+  tab.drag("Godric", "Bruno")
+  expect tab.texts(css(".choir .name")).last() == "Godric"
+}

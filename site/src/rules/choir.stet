@@ -6,6 +6,10 @@ import ./grounds { Stall, stall_count }
 pub type Choir { pub readonly seats: List<Brother> }
   claim @seats.size == stall_count
   claim every brother: Brother { @seats.has(brother) }
+  // Nobody has two.
+  claim every a in 0..@seats.size {
+    every b in 0..a { @seats[a] != @seats[b] }
+  }
 
 pub fn Choir.new() -> Choir { Choir { seats: brothers } }
 
@@ -19,11 +23,23 @@ pub fn Choir.stalls_apart(self, a: Brother, b: Brother) -> Int {
   (@stall_of(a) - @stall_of(b)).abs()
 }
 
+pub spec fn Choir.others(self, brother: Brother) -> [Brother] {
+  @seats.filter(other => other != brother)
+}
+
 // The brothers in between shuffle along to make room.
 pub fn Choir.move(edit self, brother: Brother, stall: Stall) {
-  claim @seats[stall] == brother
+  claim @seats[stall] == brother and @stall_of(brother) == stall
+  claim @others(brother) == old @others(brother)
 
+  spec from = @stall_of(brother)
+  prove @seats == @seats[..from] + [brother] + @seats[from + 1..]
   _ = @seats.remove(@stall_of(brother))
+  spec rest = @seats
+  prove rest == (old @seats)[..from] + (old @seats)[from + 1..]
+  prove rest.filter(other => other != brother) == old @others(brother)
+  prove rest == rest[..stall] + rest[stall..]
   @seats.insert(stall, brother)
+  prove @seats == rest[..stall] + [brother] + rest[stall..]
   prove is_permutation(@seats, old @seats)
 }

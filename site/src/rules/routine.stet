@@ -22,6 +22,9 @@ pub fn at_first_dawn(choir: Choir) -> Whereabouts {
 }
 
 pub fn goal_of(brother: Brother, tick: Tick, choir: Choir, heard: [Hiccup]) -> Place {
+  // At prayers he heads for the stall that he was given.
+  claim if hour_of(tick) is :lauds | :vespers { result == stall_place(choir.stall_of(brother)) }
+
   match hour_of(tick) {
     :going_out | :work => work.post_of(brother, tick, heard)
     :going_up | :night => bed_place(choir.stall_of(brother))

@@ -39,8 +39,15 @@ pub type Year {
   claim every dose in @doses {
     if @tick - dose.tick <= ticks_per_day { not @outbreak.has(dose.patient) }
   }
+  // Everyone stays in his stall until a move is ordered.
+  claim every pub method except [order] {
+    @choir == old @choir and @orders == old @orders and @seed == old @seed
+  }
 
 pub fn Year.new(seed: Int) -> Year {
+  claim result.seed == seed and result.tick == 0
+  claim result.orders.is_empty() and result.waiting.is_empty() and result.doses.is_empty()
+
   var rng = random.new(seed), choir = Choir()
   for seated, brother in brothers { choir.move(brother, rng.below(seated + 1)) }
   Year { seed, choir, whereabouts: routine.at_first_dawn(choir) }
@@ -56,9 +63,30 @@ pub fn Year.carol(self) -> List<Hiccup> {
   @score.notes[..day_of(@tick) + (if is_inked { 1 } else { 0 })]
 }
 
+// A brother who's moved gets the stall that was chosen, and one who's offered a cure joins the
+// line.
+spec fn is_carried_out(request: Request, before: Year, after: Year) -> Bool {
+  match request {
+    :move(brother, stall) => after.choir.stall_of(brother) == stall
+      and after.choir.others(brother) == before.choir.others(brother)
+      and after.waiting == before.waiting
+    :cure(patient) if before.waiting.has(patient) => identical(after, before)
+    :cure(patient) => after.waiting == before.waiting + [patient] and after.choir == before.choir
+  }
+}
+
 // A request that would change nothing is ignored.
 pub fn Year.order(edit self, request: Request) {
   claim identical(@outbreak, old @outbreak) and identical(@score, old @score)
+  claim identical(self, Year { ..old self, choir: @choir, waiting: @waiting, orders: @orders })
+  claim if @is_over() { identical(self, old self) } else { is_carried_out(request, old self, self) }
+
+  // A link is made from the orders, so they have to be just the requests that changed something.
+  claim if @choir == old @choir and @waiting == old @waiting {
+    @orders == old @orders
+  } else {
+    @orders == old @orders + [Order { tick: @tick, request }]
+  }
 
   if @is_over() { return }
   match request {
@@ -140,6 +168,8 @@ pub fn Year.step(edit self) {
 }
 
 pub fn Year.run_until(edit self, tick: Tick) {
+  claim @tick == max(old @tick, tick)
+
   while @tick < tick { @step() }
 }
 

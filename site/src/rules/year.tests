@@ -82,3 +82,16 @@ test "however one meddles, every cure arrives and no note in ink changes" (
   year.run_until(year.tick + 400)
   expect year.waiting.is_empty()
 }
+
+test "a brother who's moved at any hour is standing in that stall by the next day's evening prayers" (
+  seed: u32,
+  tick: Tick,
+  brother: Brother,
+  stall: Stall,
+) {
+  set_time_limit(120s)
+  var year = year_at(seed, tick % (ticks_per_year - 240))
+  year.order(:move(brother, stall))
+  year.run_until((year.tick / 240 + 1) * 240 + 152)
+  expect year.whereabouts.place_of(brother) == grounds.Place { x: 534 + 76 * stall, y: 540 }
+}

@@ -79,3 +79,10 @@ test "in summer, poppies grow in the gaps that were left in spring" {
     expect shows(tab, 587.0 - 7.0 * F64(sown_at), 642.0, red) == is_gap
   }
 }
+
+test "partway through the year, the days so far have their notes and the rest have none" {
+  // This is the third day of autumn, and the points are those of the four sides.
+  tab = open_paused("1-3900")
+  expect shows(tab, 896.0, 45.0, green) and shows(tab, 1570.0, 356.0, blue)
+  expect shows(tab, 1143.0, 919.0, yellow) and not shows(tab, 56.0, 334.0, orange)
+}

@@ -27,7 +27,12 @@ pub table Hour | starts: Int | ends: Int | title: Str {
 }
 
 // The feast counts as part of the last day.
-pub fn day_of(tick: Tick) -> Int { min(tick / ticks_per_day, days_per_year - 1) }
+pub fn day_of(tick: Tick) -> Int {
+  claim 0 <= result < 28 and result * ticks_per_day <= tick
+  claim if tick == ticks_per_year { result == 27 } else { tick < (result + 1) * ticks_per_day }
+
+  min(tick / ticks_per_day, days_per_year - 1)
+}
 
 pub fn day_of_season(tick: Tick) -> Int { day_of(tick) % days_per_season }
 

@@ -14,12 +14,17 @@ pub type Score { pub readonly heard: List<Hiccup>, pub readonly notes: List<Hicc
   claim every hiccup in @heard {
     day_of(hiccup.tick) < @notes.size and hiccup.loudness <= @notes[day_of(hiccup.tick)].loudness
   }
+  // If two are equally loud, the earlier one keeps the note.
+  claim every hiccup in @heard {
+    note = @notes[day_of(hiccup.tick)]
+    if hiccup.loudness == note.loudness { note.tick <= hiccup.tick }
+  }
 
 pub fn Score.new() -> Score { Score { heard: [], notes: [] } }
 
-// If two are equally loud, the earlier one keeps the note.
 pub fn Score.hear(edit self, hiccup: Hiccup) {
   proved require @notes.size - 1 <= day_of(hiccup.tick) <= @notes.size
+  proved require every earlier in @heard { earlier.tick < hiccup.tick }
   claim @heard == old @heard + [hiccup]
   claim @notes.size == day_of(hiccup.tick) + 1
   claim every earlier in 0..day_of(hiccup.tick) { @notes[earlier] == old @notes[earlier] }

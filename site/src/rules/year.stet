@@ -35,6 +35,18 @@ pub type Year {
 }
   // No day goes without a note.
   claim @score.notes.size == day_of(@tick) + (if time_of_day(@tick) >= first_fit { 1 } else { 0 })
+  // Nothing is heard before its time.
+  claim every hiccup in @score.heard { hiccup.tick <= @tick }
+  // The goose is as loud as can be, and no brother ever is.
+  claim every hiccup in @score.heard { (hiccup.who == :goose) == (hiccup.loudness == 100) }
+  // A note that's in ink never changes.
+  claim every pub method {
+    every day in 0..days_per_year {
+      if has_night_fallen(day, old @tick) {
+        has_night_fallen(day, @tick) and @score.notes[day] == old @score.notes[day]
+      }
+    }
+  }
   // A brother who's given the cure no longer has it, and it keeps off him for a day.
   claim every dose in @doses {
     if @tick - dose.tick <= ticks_per_day { not @outbreak.has(dose.patient) }
@@ -55,9 +67,24 @@ pub fn Year.new(seed: Int) -> Year {
 
 pub fn Year.is_over(self) -> Bool { @tick == ticks_per_year }
 
+spec fn has_night_fallen(day: Int, tick: Int) -> Bool {
+  tick >= day * ticks_per_day + Hour.night.starts
+}
+
 // The notes that are in ink. Each day's is added at nightfall.
 pub fn Year.carol(self) -> List<Hiccup> {
   claim if @is_over() { result == @score.notes and result.size == days_per_year }
+  claim every day: Size { (day < result.size) == has_night_fallen(day, @tick) }
+  claim result.is_prefix_of(@score.notes)
+
+  // Nobody is given a note for a hiccup that wasn't heard that day, or that was outdone.
+  claim every day in 0..result.size {
+    @score.heard.has(result[day])
+      and day_of(result[day].tick) == day
+      and every hiccup in @score.heard {
+        if day_of(hiccup.tick) == day { hiccup.loudness <= result[day].loudness }
+      }
+  }
 
   is_inked = time_of_day(@tick) >= Hour.night.starts
   @score.notes[..day_of(@tick) + (if is_inked { 1 } else { 0 })]

@@ -7,6 +7,9 @@ import ./year { Year }
 
 pub const ticks_per_second = 12.0
 
+// A jump lasts long enough to be seen.
+claim F64(jump_length) >= ticks_per_second
+
 pub table Pace | title: Str | rate: F64 {
   amble        | "Amble"    | 1.0
   trot         | "Trot"     | 3.0

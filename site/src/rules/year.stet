@@ -5,7 +5,7 @@ import ./cast { Brother, Who, brothers }
 import ./choir { Choir }
 import ./grounds { Stall, Whereabouts, are_close }
 import ./mischief { Outlook, first_fit }
-import ./outbreak { Outbreak, is_fairly_caught }
+import ./outbreak { Case, Outbreak, is_fairly_caught, is_truly_recorded }
 import ./routine
 import ./score { Hiccup, Score }
 
@@ -51,6 +51,10 @@ pub type Year {
   claim every dose in @doses {
     if @tick - dose.tick <= ticks_per_day { not @outbreak.has(dose.patient) }
   }
+  // Nobody catches it, is heard or is cured except as time passes, so `step` has those claims.
+  claim every pub method except [step, run_until] {
+    @outbreak == old @outbreak and @score == old @score and @doses == old @doses
+  }
   // Everyone stays in his stall until a move is ordered.
   claim every pub method except [order] {
     @choir == old @choir and @orders == old @orders and @seed == old @seed
@@ -59,6 +63,8 @@ pub type Year {
 pub fn Year.new(seed: Int) -> Year {
   claim result.seed == seed and result.tick == 0
   claim result.orders.is_empty() and result.waiting.is_empty() and result.doses.is_empty()
+  claim result.outbreak.cases == [Case { who: :anselm, since: 0 }]
+    and result.outbreak.jumps.is_empty()
 
   var rng = random.new(seed), choir = Choir()
   for seated, brother in brothers { choir.move(brother, rng.below(seated + 1)) }
@@ -145,10 +151,30 @@ spec fn was_dosed(before: Year, after: Year, who: Who) -> Bool {
   after.doses.size > before.doses.size and after.doses.last() is some(dose) and dose.patient == who
 }
 
+spec fn is_slept_off(case: Case, tick: Tick) -> Bool {
+  time_of_day(tick) == Hour.night.ends - 1 and tick - case.since > 2 * ticks_per_day
+}
+
 pub fn Year.step(edit self) {
   claim @tick == min(old @tick + 1, ticks_per_year)
   claim is_fairly_caught(old @outbreak, @outbreak, @whereabouts, @tick)
+  claim is_truly_recorded(old @outbreak, @outbreak, @whereabouts, @tick)
   claim is_fairly_dosed(old self, self, @tick)
+
+  // A brother only loses it by a cure, or overnight once he's had it for two days.
+  claim every case in old @outbreak.cases {
+    case.who == :goose
+      or @outbreak.has(case.who)
+      or was_dosed(old self, self, case.who)
+      or is_slept_off(case, @tick)
+  }
+
+  // He does sleep it off then, unless he's the last to have it.
+  claim every case in @outbreak.cases {
+    if is_slept_off(case, @tick) {
+      every other in @outbreak.cases { other.who == case.who }
+    }
+  }
 
   // The goose takes it if everyone is cured, and at no other time.
   claim if not old @outbreak.has(:goose) {
@@ -231,6 +257,7 @@ fn Year.exposed_to(self, giver: Who) -> List<Brother> {
 
 fn Year.give_cure(edit self, tick: Tick) {
   claim is_fairly_caught(old @outbreak, @outbreak, @whereabouts, tick)
+  claim is_truly_recorded(old @outbreak, @outbreak, @whereabouts, tick)
   claim is_fairly_dosed(old self, self, tick)
   claim identical(self, Year { ..old self, outbreak: @outbreak, waiting: @waiting, doses: @doses })
 
@@ -247,7 +274,19 @@ fn sleep_it_off(edit outbreak: Outbreak, tick: Tick) {
     if outbreak.has(who) { (old outbreak).has(who) }
   }
 
-  for case in copy outbreak.cases {
+  for at, case in copy outbreak.cases {
+    invariant identical(outbreak.jumps, old outbreak.jumps)
+    invariant every left in outbreak.cases { (old outbreak).cases.has(left) }
+    invariant every was in old outbreak.cases {
+      outbreak.has(was.who) or mischief.has_run_its_course(was, tick)
+    }
+
+    invariant every was in (old outbreak).cases[..at] {
+      if mischief.has_run_its_course(was, tick) and outbreak.has(was.who) {
+        every other in outbreak.cases { other.who == was.who }
+      }
+    }
+
     invariant every who: Who {
       if outbreak.has(who) { (old outbreak).has(who) }
     }

@@ -77,3 +77,18 @@ test "the words are about each season's leading singer, or the earliest if there
     "Dunstan rang across the snow.",
   ]
 }
+
+test "the goose hops for her own note" {
+  set_time_limit(120s)
+  expect year_of(meddled).carol()[0].who == :goose
+  tab = open_paused(meddled)
+  tab.click("Play")
+
+  // This is her belly, where she stands at the end of the line. The first note is at five seconds.
+  wait(4500ms)
+  expect shows(tab, 1344.0, 819.0, habits[8])
+  wait(1s)
+  expect not shows(tab, 1344.0, 819.0, habits[8])
+  wait(1s)
+  expect shows(tab, 1344.0, 819.0, habits[8])
+}

@@ -37,6 +37,11 @@ fn hic(who: Who, volume: F64) -> Tone {
 }
 
 fn tones_of(beat: Beat, year: Year) -> List<Tone> {
+  // Each note sounds at its owner's pitch.
+  claim if beat.part is :note(day) and year.carol().get(day) is some(note) {
+    result.first()?.pitch == note.who.voice
+  }
+
   seconds = beat.length / ticks_per_second
   singer = beat.part.singers(year)[0]
   match beat.part {

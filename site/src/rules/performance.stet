@@ -14,6 +14,10 @@ const lilt = [2.0, 1.0, 2.0, 1.0, 2.0, 1.0, 3.0]
 
 pub const beats: List<Beat> = arrange()
 
+// The 28 days are sung in order, twice through, and then come the amen and a last hiccup.
+claim beats.size == 59 and every i in 0..56 { beats[i].part == :note(i % 28) }
+claim beats[56].part == :amen(0) and beats[57].part == :amen(1) and beats[58].part == :last_hiccup
+
 fn arrange() -> List<Beat> {
   var arranged = List<Beat>(), start = gathering_length + 10.0
   for eighth in [4.0, 3.0] {
@@ -34,6 +38,10 @@ fn arrange() -> List<Beat> {
 pub fn beat_at(time: F64) -> Beat? { beats.last_where(beat => beat.start <= time) }
 
 pub fn Part.singers(self, year: Year) -> List<Who> {
+  // Each note is sung by whoever earned it, and nobody who's well has the last hiccup.
+  claim if self is :note(day) and year.carol().get(day) is some(note) { result == [note.who] }
+  claim if self == :last_hiccup { result.size == 1 and year.outbreak.has(result[0]) }
+
   match self {
     :note(day) => [year.score.notes[day].who]
     :amen(_) => Who.all

@@ -8,10 +8,22 @@ import ./work
 // Hyphens mark the syllables.
 fn line_for(score: Score, season: Season) -> Text {
   singers = score.notes.filter(note => season_of(note.tick) == season).map(note => note.who)
-  lead = singers.max_by(who => singers.count(other => other == who)) else return ""
+  lead = lead_of(singers) else return ""
   has_slipped = not work.slips(score.heard, lead, season).is_empty()
   "{lead.sung} {deed(lead, season, has_slipped)}{if season is :summer | :winter { "." } else { "," }}"
 }
+
+fn lead_of(singers: [Who]) -> Who? {
+  claim (result is none) == singers.is_empty()
+  claim if result is some(lead) {
+    singers.has(lead)
+      and every who in singers { notes_won(who, singers) <= notes_won(lead, singers) }
+  }
+
+  singers.max_by(who => notes_won(who, singers))
+}
+
+fn notes_won(who: Who, singers: [Who]) -> Int { singers.count(other => other == who) }
 
 pub fn words_for(score: Score, season: Season) -> Text { line_for(score, season).replace("-", "") }
 

@@ -20,3 +20,8 @@ test "a line is about whoever won most notes, and only tells of a mishap that ha
   score.hear(Hiccup { tick: 2 * 240 + 80, who: :hugo, loudness: 20 })
   expect syllables_for(score, :spring) == ["Hu", "go ", "sent ", "a ", "sock ", "a", "stray,"]
 }
+
+test "in a tie, the line goes to whoever won a note first" {
+  expect lead_of([:felix, :hugo, :bruno, :bruno, :hugo]) == :hugo
+  expect lead_of([:felix, :hugo, :bruno, :hugo, :bruno]) == :hugo
+}

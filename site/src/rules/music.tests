@@ -1,0 +1,18 @@
+import ./keepsake
+
+test "at any frame rate, each hiccup and each note sounds once, and the goose's are honks" {
+  set_time_limit(120s)
+  year = keepsake.relive("1-6720-20c0-900m70") else panic("not a year")
+  frame = each(0.25, 1.0, 23.7)
+  var tones = List<Tone>(), now = 0.0
+  while now < 7400.0 {
+    tones += tones_between(year, now, now + frame).filter(tone => tone.timbre != :hum)
+    now += frame
+  }
+
+  // The amen's two chords of four, and the last hiccup, come after these.
+  expected = year.score.heard + year.carol() + year.carol()
+  expect year.carol()[0].who == :goose and tones.size == expected.size + 9
+  expect tones[..expected.size].map(tone => (tone.pitch, tone.timbre == :honk))
+    == expected.map(hiccup => (hiccup.who.voice, hiccup.who == :goose))
+}

@@ -28,6 +28,18 @@ test "a link opens its year, and a reload carries on from where that has got to"
   expect tab.texts(css(".date > *")) == ["Summer, day 2", "At work"]
 }
 
+test "a reload keeps a cure and a move that were ordered a moment before" {
+  tab = open_paused("1-100")
+  tab.click("Hugo")
+  tab.click("Offer a sip of well water")
+  tab.click("Hugo")
+  tab.click("Stall 1, where Godric sits")
+  tab.reload()
+  expect tab.texts(css(".choir .name"))[0] == "Hugo"
+  tab.click("Hugo")
+  expect tab.is_disabled("Agnes is bringing his cure")
+}
+
 test "a damaged link says so, and begins a new year" {
   tab = open_tab("/?year=1-99999")
   expect tab.is_visible("That link is smudged, so here is a new year instead.")

@@ -1,4 +1,4 @@
-import test_tabs { css }
+import test_tabs { css, wait }
 import ./helpers { open_paused }
 
 with test_tabs
@@ -28,4 +28,15 @@ test "an unfinished year is only thrown away after asking" {
   tab.click("Begin again")
   expect tab.texts(css(".date > *")) == ["Spring, day 1", "Dawn prayers"]
   expect tab.count(css("dialog")) == 0
+}
+
+test "the year waits while the chronicle is open, and goes on when it's closed" {
+  tab = open_paused("1-20")
+  tab.click("Play")
+  tab.click("Chronicle")
+  wait(30s)
+  tab.click("Close the book")
+  expect tab.texts(css(".date > *")) == ["Spring, day 1", "Dawn prayers"]
+  wait(3s)
+  expect tab.texts(css(".date > *")) == ["Spring, day 1", "Off to work"]
 }

@@ -81,6 +81,10 @@ pub fn set_pace(chosen: Pace) {
 pub fn choose(brother: Brother?) { @chosen = brother }
 
 pub fn order(request: Request) {
+  // Whatever is asked for reaches the year, and nothing else does.
+  claim Year.order.calls.size == 1
+  claim before Year.order(_, ordered) { ordered == request }
+
   @playing.year.order(request)
   @chosen = none
 }

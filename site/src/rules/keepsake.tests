@@ -28,3 +28,10 @@ test "damaged text gives no year" {
 }
 
 expect relive("7-480-20c0-100m35")?.choir.seats[5] == :dunstan
+
+// If this fails, then links that people have already sent will play another carol.
+test "an old link still plays its carol" {
+  year = relive("77-6720-152c3-900m70-2000c2-3500m47-5200c6") else panic("not a year")
+  initials = year.carol().map(note => note.who.called.first_bytes(1))
+  expect initials.join("") == "AAHHEFF" + "DDFBAAC" + "FAAEEDA" + "ACFGGHG"
+}

@@ -1,3 +1,4 @@
+import ./keepsake
 import ./work
 
 fn year_at(seed: Int, tick: Tick) -> Year {
@@ -94,4 +95,30 @@ test "a brother who's moved at any hour is standing in that stall by the next da
   year.order(:move(brother, stall))
   year.run_until((year.tick / 240 + 1) * 240 + 152)
   expect year.whereabouts.place_of(brother) == grounds.Place { x: 534 + 76 * stall, y: 540 }
+}
+
+// Generated lists of orders mostly run out in spring, so this goes on meddling until the feast.
+test "meddled with all year, cures come within a day, nobody is whisked about, and a link holds" (
+  seed: u32,
+) {
+  set_time_limit(120s)
+  var year = Year(seed), rng = random.new(seed), offered_at = List.filled(8, 0)
+  ticks_between_orders = [3, 25, 200][seed % 3]
+  while not year.is_over() {
+    if rng.below(ticks_between_orders) == 0 {
+      brother = brothers[rng.below(8)]
+      if not year.waiting.has(brother) { offered_at[Int(brother)] = year.tick }
+      year.order(if rng.chance(0.5) { :cure(brother) } else { :move(brother, rng.below(8)) })
+    }
+
+    before = year.whereabouts
+    year.step()
+    expect year.waiting.all(patient => year.tick - offered_at[Int(patient)] < 240)
+    expect Who.all.all(who => {
+      (from, to) = (before.place_of(who), year.whereabouts.place_of(who))
+      F64(to.x - from.x).hypot(F64(to.y - from.y)) < 60.0 and 100 < to.x < 1500 and 300 < to.y < 900
+    })
+  }
+
+  expect keepsake.relive(keepsake.write(year)) == year
 }

@@ -32,14 +32,9 @@ pub fn Choir.move(edit self, brother: Brother, stall: Stall) {
   claim @seats[stall] == brother and @stall_of(brother) == stall
   claim @others(brother) == old @others(brother)
 
-  spec from = @stall_of(brother)
-  prove @seats == @seats[..from] + [brother] + @seats[from + 1..]
   _ = @seats.remove(@stall_of(brother))
   spec rest = @seats
-  prove rest == (old @seats)[..from] + (old @seats)[from + 1..]
   prove rest.filter(other => other != brother) == old @others(brother)
-  prove rest == rest[..stall] + rest[stall..]
   @seats.insert(stall, brother)
-  prove @seats == rest[..stall] + [brother] + rest[stall..]
   prove is_permutation(@seats, old @seats)
 }

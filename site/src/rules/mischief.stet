@@ -56,6 +56,8 @@ fn start_of_fit(seed: Int, tick: Tick) -> Int {
 
 // Nobody can outdo a goose.
 pub fn loudness(who: Who, edit rng: Rng) -> Loudness {
+  claim (result == 100) == (who == :goose)
+
   if who == :goose { 100 } else { 20 + rng.below(76) }
 }
 

@@ -270,6 +270,12 @@ fn Year.give_cure(edit self, tick: Tick) {
 }
 
 fn sleep_it_off(edit outbreak: Outbreak, tick: Tick) {
+  claim identical(outbreak.jumps, old outbreak.jumps)
+  claim every left in outbreak.cases { (old outbreak).cases.has(left) }
+  claim every was in old outbreak.cases {
+    outbreak.has(was.who) or mischief.has_run_its_course(was, tick)
+  }
+
   claim every who: Who {
     if outbreak.has(who) { (old outbreak).has(who) }
   }

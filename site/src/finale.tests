@@ -1,13 +1,10 @@
 import test_tabs { css, open_tab, wait }
-import ./helpers {
-  blue, green, open_paused, orange, pink, purple, red, shows, teal, year_of, yellow,
-}
+import ./helpers { habits, open_paused, shows, year_of }
 import ./rules/cast { Who }
 
 with test_tabs
 
 const meddled = "1-6720-20c0-900m70"
-const habits: List<Text> = [green, red, yellow, purple, orange, blue, teal, pink, "#fffdf6"]
 
 test "the last night runs into the feast, where each day has a flag in its singer's color" {
   set_time_limit(120s)
@@ -26,15 +23,15 @@ test "the last night runs into the feast, where each day has a flag in its singe
 }
 
 test "the brothers hop one at a time, in the order of the notes" {
-  set_time_limit(120s)
+  set_time_limit(4m)
   year = year_of("1-6720")
   tab = open_paused("1-6720")
   tab.click("Play")
   wait(4500ms)
 
-  // A brother is in the air if his hem isn't where he stands. This watches the first ten notes.
+  // A brother is in the air if his hem isn't where he stands. This watches both times through.
   var hoppers = List<Who>()
-  for _ in 0..24 {
+  for _ in 0..114 {
     wait(250ms)
     aloft = year.choir.seats.filter(brother => {
       not shows(tab, 242.0 + 136.0 * F64(year.choir.stall_of(brother)), 821.0, habits[Int(brother)])
@@ -44,7 +41,8 @@ test "the brothers hop one at a time, in the order of the notes" {
     for brother in aloft { hoppers.push(brother) }
   }
 
-  expect without_repeats(hoppers) == without_repeats(year.score.notes[..10].map(note => note.who))
+  singers = year.score.notes.map(note => note.who)
+  expect without_repeats(hoppers) == without_repeats(singers + singers)
 }
 
 fn without_repeats(singers: [Who]) -> List<Who> {

@@ -46,3 +46,6 @@ pub const blue = "#3574e6"
 pub const teal = "#17b8b8"
 pub const pink = "#f672b4"
 pub const lime = "#d4f52c"
+
+// In the order of `Who.all`.
+pub const habits: List<Text> = [green, red, yellow, purple, orange, blue, teal, pink, "#fffdf6"]

@@ -1,6 +1,7 @@
 // These read the canvas back, at points that were worked out by hand.
-import test_tabs
-import ./helpers { blue, green, lime, open_paused, orange, red, shows, yellow }
+import test_tabs { css }
+import ./art/stave
+import ./helpers { blue, green, habits, lime, open_paused, orange, red, shows, year_of, yellow }
 import ./rules/calendar { Season }
 import ./rules/cast { Who }
 import ./rules/work
@@ -85,4 +86,22 @@ test "partway through the year, the days so far have their notes and the rest ha
   tab = open_paused("1-3900")
   expect shows(tab, 896.0, 45.0, green) and shows(tab, 1570.0, 356.0, blue)
   expect shows(tab, 1143.0, 919.0, yellow) and not shows(tab, 56.0, 334.0, orange)
+}
+
+test "each of a meddled year's 28 notes is on the stave in its owner's color" {
+  set_time_limit(120s)
+  keepsake = "1-6715-20c0-900m70"
+  (tab, notes) = (open_paused(keepsake), year_of(keepsake).score.notes)
+  for day in 0..28 {
+    (x, y) = stave.seat_of(day, notes[day].who).point
+    expect shows(tab, x, y, habits[Int(notes[day].who)])
+  }
+}
+
+test "today's loudest is penciled in once there's been a hiccup" {
+  (tick, is_penciled) = each((11, false), (12, true))
+  (tab, canvas) = (open_paused("1-{tick}"), css(".picture canvas"))
+  scale = tab.bounding_box(canvas).width / 1600.0
+  seen = tab.color_at(canvas, 896.0 * scale, 54.0 * scale)
+  expect (50 < seen.a < 160 and seen.g > seen.r + 50) == is_penciled
 }

@@ -31,6 +31,12 @@ table steps_up(voice: Int) -> Int {
   else => 5
 }
 
+// The semitones above middle C of each line and space, from the ledger line up.
+const written_pitches = [0, 2, 4, 5, 7, 9, 11, 12, 14, 16, 17, 19]
+
+// Someone who reads the stave gets the tune that the choir sings.
+claim every who: Who { written_pitches.get(steps_up(who.voice) + 6) == who.voice }
+
 pub fn distance_of(day: Int) -> F64 {
   first_bar
     + bar_length * F64(day / days_per_season)

@@ -26,3 +26,20 @@ test "a jump on the first dawn takes as long in a hurry as at an amble" {
   playback.advance(2.0, pace)
   expect playback.now().is_near(28.0, 0.001)
 }
+
+test "between two ticks, everyone is drawn on the way from where they were to where they are" {
+  var playback = Playback(Year(1)), earlier = Year(1)
+
+  // This is a quarter of a tick after tick 50, when they're all on their way to work.
+  playback.advance((32.0 + 50.25) / 12.0, :amble)
+  earlier.run_until(49)
+  for who in Who.all {
+    (from, to) = (earlier.whereabouts.place_of(who), playback.year.whereabouts.place_of(who))
+    (x, y) = playback.position_of(who)
+    expect x.is_near(F64(3 * from.x + to.x) / 4.0, 0.001)
+    expect y.is_near(F64(3 * from.y + to.y) / 4.0, 0.001)
+  }
+
+  (across, down) = playback.velocity_of(:edmund)
+  expect across > 0 and down > 0
+}

@@ -102,3 +102,22 @@ test "a jump on the year's very last tick is seen from end to end, while the cho
   wait(4s)
   expect shows(tab, 1320.0, 725.0, lime) and not shows(tab, 1208.0, 684.0, lime)
 }
+
+// Midway through a short hop it's about a stall's width from the taker at most, on the giver's
+// side.
+fn shows_short_hop(tab: BrowserTab, year: Year, giver: Who, taker: Who) -> Bool {
+  (from, to) = (head_of(giver, year), head_of(taker, year))
+  apart = (from.0 - to.0).hypot(from.1 - to.1)
+  [75.0, 55.0, 35.0].any(out => {
+    part = out / apart
+    shows(tab, to.0 + (from.0 - to.0) * part, to.1 + (from.1 - to.1) * part - 44.0, lime)
+  })
+}
+
+// The goose gives it to Hugo from beside his stall, and is at once sent to the end of the choir.
+test "a jump doesn't stretch when its giver is called away" {
+  keepsake = "1-163-20c0-156c1"
+  (tab, year) = (open_paused(keepsake), year_of(keepsake))
+  expect not shows_midway(tab, year, :goose, :hugo)
+  expect shows_short_hop(tab, year, :goose, :hugo)
+}

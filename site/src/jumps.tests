@@ -1,7 +1,10 @@
 // "You can see it jump", read back from the canvas for each kind of jump.
+import random
 import test_tabs { BrowserTab, wait }
 import ./helpers { lime, open_paused, shows, year_of }
-import ./rules/cast { Who }
+import ./rules/cast { Who, brothers }
+import ./rules/keepsake { write }
+import ./rules/outbreak { Jump }
 import ./rules/year { Year }
 
 with test_tabs
@@ -120,4 +123,29 @@ test "a jump doesn't stretch when its giver is called away" {
   (tab, year) = (open_paused(keepsake), year_of(keepsake))
   expect not shows_midway(tab, year, :goose, :hugo)
   expect shows_short_hop(tab, year, :goose, :hugo)
+}
+
+// Meddles with one year after another, until a jump is midway and its pair are far apart.
+fn parted_in_mid_jump(seed: Int, is_from_goose: Bool) -> (Year, Jump) {
+  var rng = random.new(seed), year = Year(seed)
+  loop {
+    if year.is_over() { year = Year(rng.below(1000)) }
+    if rng.chance(0.1) {
+      brother = brothers[rng.below(8)]
+      year.order(if rng.chance(0.3) { :cure(brother) } else { :move(brother, rng.below(8)) })
+    }
+
+    year.step()
+    jump = year.outbreak.jumps.last_where(made => made.tick + 7 == year.tick) else continue
+    (from, to) = (head_of(jump.giver, year), head_of(jump.taker, year))
+    if (jump.giver == :goose) == is_from_goose and (from.0 - to.0).hypot(from.1 - to.1) > 250.0 {
+      return (year, jump)
+    }
+  }
+}
+
+test "however far the two have parted, a jump is drawn as the short hop that it was" {
+  set_time_limit(4m)
+  (year, jump) = parted_in_mid_jump(each(0..4), each(true, false))
+  expect shows_short_hop(open_paused(write(year)), year, jump.giver, jump.taker)
 }

@@ -9,11 +9,14 @@ import ./colors { berry, color_of, fizz, mix, white }
 import ./figures { crown_of }
 import ./frame { Frame }
 import ./lettering { letter }
-import ./motion { Point, hump, lob, ramp }
+import ./motion { Point, hump, lob, ramp, toward }
 import ./pen { Pen }
 
 const jump_height = 60.0
 const shout_length = 11.0
+
+// The heads of two who are close by are about this far apart at most.
+const longest_jump = 150.0
 
 pub fn draw_hiccups(pen: Pen, frame: Frame, playback: Playback) {
   for hiccup in frame.recent(shout_length) { draw_shout(pen, hiccup, frame, playback) }
@@ -30,11 +33,12 @@ pub fn draw_hiccups(pen: Pen, frame: Frame, playback: Playback) {
   draw_jumps(pen, frame, who => crown_of(who, frame, playback))
 }
 
-// `crown` gives the top of someone's head.
+// `crown` gives the top of someone's head. If the two part in mid-jump, it keeps with the taker.
 pub fn draw_jumps(pen: Pen, frame: Frame, crown: fn(Who) -> Point) {
   for jump in frame.year.outbreak.in_the_air(frame.whole_ticks()) {
     part = frame.since(jump.tick) / F64(jump_length)
-    draw_jump(pen, crown(jump.giver), crown(jump.taker), part)
+    landing = crown(jump.taker)
+    draw_jump(pen, toward(landing, crown(jump.giver), longest_jump), landing, part)
   }
 }
 

@@ -12,6 +12,12 @@ pub fn between(from: Point, to: Point, part: F64) -> Point {
   (blend(from.0, to.0, part), blend(from.1, to.1, part))
 }
 
+// Goes up to `most` of the distance to `goal`, in a straight line.
+pub fn toward(from: Point, goal: Point, most: F64) -> Point {
+  distance = (goal.0 - from.0).hypot(goal.1 - from.1)
+  if distance <= most { goal } else { between(from, goal, most / distance) }
+}
+
 // Rises from 0 to 1 as `value` goes from `low` to `high`, and stays there.
 pub fn ramp(value: F64, low: F64, high: F64) -> F64 {
   ((value - low) / (high - low)).clamp(0.0, 1.0)

@@ -46,6 +46,25 @@ test "a damaged link says so, and begins a new year" {
   expect tab.is_visible("Spring, day 1")
 }
 
+test "a damaged link leaves the tab's own year alone" {
+  tab = open_paused("1-300-20c0")
+  tab.visit("/?year=oops")
+  expect tab.is_visible("Spring, day 2") and tab.has_text(css("body"), "That link is smudged")
+}
+
+test "a link only takes the place of the tab's own year after asking, and that waits meanwhile" {
+  (answer, date) = each(("Keep this one", "Spring, day 2"), ("Open the link", "Spring, day 5"))
+  tab = open_tab("/?year=1-300-20c0")
+  tab.set_frame_rate(4)
+  tab.visit("/?year=2-1000")
+  expect tab.stored(:session, "year") == "1-300-20c0"
+  wait(30s)
+  tab.click(answer)
+  expect tab.is_visible(date)
+  tab.reload()
+  expect tab.is_visible(date) and tab.count(css("dialog")) == 0
+}
+
 test "it fits a phone's width, and a laptop's height too" {
   tab = open_paused("1-170")
   tab.resize(1280, 650)

@@ -90,3 +90,12 @@ test "the goose hops for her own note" {
   wait(1s)
   expect shows(tab, 1344.0, 819.0, habits[8])
 }
+
+test "a finished carol is only thrown away after asking" {
+  set_time_limit(120s)
+  tab = open_paused(meddled)
+  tab.click("Another year")
+  expect tab.stored(:session, "year") == meddled
+  tab.click("Keep this one")
+  expect tab.is_visible("Midwinter")
+}

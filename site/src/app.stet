@@ -8,11 +8,14 @@ import ./finale { Encore, Verse }
 import ./picture { Picture }
 import ./rules/calendar { date_of, hour_of }
 import ./rules/chronicle
-import ./rules/playback { Pace }
+import ./rules/playback { Pace, Playback }
 import ./speaker { Speaker, WebAudio }
 import ./watching
 
 with Speaker = WebAudio {}
+
+// A year is only put on as the page opens and looks for the one that it kept, or after asking.
+claim before Playback.new(_) { Storage.get called or dialog.confirm returned true }
 
 view Page() {
   <main>

@@ -42,7 +42,7 @@ test "a reload keeps a cure and a move that were ordered a moment before" {
 
 test "a damaged link says so, and begins a new year" {
   tab = open_tab("/?year=1-99999")
-  expect tab.is_visible("That link is smudged, so here is a new year instead.")
+  expect tab.is_visible("That link is smudged, so here is a year of your own.")
   expect tab.is_visible("Spring, day 1")
 }
 

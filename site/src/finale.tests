@@ -64,6 +64,7 @@ test "a friend who opens the link gets the same carol, and can go on to a year o
   expect friend.count(css(".verse span")) == 4
   expect friend.texts(css(".verse span")) == tab.texts(css(".verse span"))
   friend.click("Another year")
+  friend.click("Begin again")
   expect friend.is_visible("Spring, day 1")
 }
 

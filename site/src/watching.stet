@@ -24,19 +24,23 @@ pub var is_paused = window.match_media("(prefers-reduced-motion: reduce)").match
 // The brother whose card is open.
 pub var chosen: Brother? = none
 pub var is_reading = false
+var is_asking = false
 
 fn new_year() -> Year { Year(Random.below(1_000_000)) }
 
+// A year that the tab already has comes first, even before a link.
 fn opening_year() -> Year {
-  text = router.query("year") else Storage.get(:session, "year") else ""
-  keepsake.relive(text) else new_year()
+  kept = keepsake.relive(Storage.get(:session, "year") else "")
+  kept else keepsake.relive(router.query("year") else "") else new_year()
 }
 
-// A link is taken out of the address once it's open, or a reload would go back to it.
-task put_link_away {
+// A link is taken out of the address once it's dealt with, or a reload would go back to it.
+task follow_link {
   link = router.query("year") else return
-  if keepsake.relive(link) is none {
-    toasts.show("That link is smudged, so here is a new year instead.", kind: :warning)
+  match keepsake.relive(link) {
+    none => toasts.show("That link is smudged, so here is a year of your own.", kind: :warning)
+    some(linked) if linked == @playing.year => {}
+    some(linked) => _ = await leave_for(linked, "Open the link")
   }
 
   window.history.replace_state(none, "", window.location.pathname)
@@ -49,7 +53,7 @@ task remember {
 }
 
 task play {
-  run while not @is_paused and not @is_reading and @chosen is none
+  run while not @is_paused and not @is_reading and not @is_asking and @chosen is none
 
   var last_frame = await Window.next_frame()
   loop {
@@ -91,17 +95,25 @@ pub fn order(request: Request) {
 
 pub fn set_reading(is_open: Bool) { @is_reading = is_open }
 
+// Gives false if the person would rather keep the year that they have.
+fn leave_for(year: Year, accept: Str) -> Bool {
+  (question, detail) = if @is_feast {
+    ("Leave this carol behind?", "Only a link that you've copied can bring it back.")
+  } else {
+    ("Leave this year's carol unfinished?", "")
+  }
+
+  @is_asking = true
+  agrees = await dialog.confirm(question, detail: detail, accept: accept, decline: "Keep this one")
+  @is_asking = false
+  if agrees { @playing = Playback(year) }
+  agrees
+}
+
 pub action start_over() {
   skip if running
 
-  if not @is_feast {
-    question = "Leave this year's carol unfinished?"
-    if not await dialog.confirm(question, accept: "Begin again", decline: "Keep this one") {
-      return
-    }
-  }
-
-  @playing = Playback(new_year())
+  if not await leave_for(new_year(), "Begin again") { return }
   @is_reading = false
   @is_paused = false
 }

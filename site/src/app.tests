@@ -97,3 +97,11 @@ test "nothing that a person clicks breaks the page" {
   tab.resize(800, 800)
   tab.run_random_steps(30)
 }
+
+test "if the browser won't keep the year, the page says so, once" {
+  tab = open_paused("1-300")
+  tab.set_storage_full(true)
+  tab.click("Trot")
+  wait(4s)
+  expect tab.screen().split_text("This browser won't keep the year").list().size == 2
+}

@@ -17,6 +17,9 @@ with Speaker = WebAudio {}
 // A year is only put on as the page opens and looks for the one that it kept, or after asking.
 claim before Playback.new(_) { Storage.get called or dialog.confirm returned true }
 
+// Every save goes through the one function that claims to warn if it's refused.
+claim never uses Storage.set except [watching.save]
+
 view Page() {
   <main>
     <h1 class="sr-only">"The Year of the Hiccup"</h1>

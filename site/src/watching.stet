@@ -25,6 +25,7 @@ pub var is_paused = window.match_media("(prefers-reduced-motion: reduce)").match
 pub var chosen: Brother? = none
 pub var is_reading = false
 var is_asking = false
+var has_warned = false
 
 fn new_year() -> Year { Year(Random.below(1_000_000)) }
 
@@ -49,7 +50,21 @@ task follow_link {
 task remember {
   restart on hour_of(@playing.year.tick), @playing.year.orders.size, @playing.year.seed, @is_feast
 
-  _ = Storage.set(:session, "year", keepsake.write(@playing.year))
+  save(@playing.year)
+}
+
+pub fn save(year: Year) {
+  claim after Storage.set(_, _, _) returned false { warn_of_loss called }
+
+  _ = Storage.set(:session, "year", keepsake.write(year))
+}
+
+// There's a save every few seconds, and one warning is enough.
+fn warn_of_loss() {
+  if @has_warned { return }
+  @has_warned = true
+  warning = "This browser won't keep the year, so a reload will lose it."
+  toasts.show(warning, kind: :warning, duration: 0s)
 }
 
 task play {

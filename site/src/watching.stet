@@ -56,7 +56,7 @@ task remember {
 pub fn save(year: Year) {
   claim after Storage.set(_, _, _) returned false { warn_of_loss called }
 
-  _ = Storage.set(:session, "year", keepsake.write(year))
+  if not Storage.set(:session, "year", keepsake.write(year)) { warn_of_loss() }
 }
 
 // There's a save every few seconds, and one warning is enough.

@@ -27,6 +27,11 @@ test "damaged text gives no year" {
   expect relive(text) is none
 }
 
+test "a link that has lost its last digit doesn't move Anselm in Hugo's place" {
+  expect relive("1-6720-20c0-900m70") is not none
+  expect relive("1-6720-20c0-900m7") is none
+}
+
 expect relive("7-480-20c0-100m35")?.choir.seats[5] == :dunstan
 
 // If this fails, then links that people have already sent will play another carol.

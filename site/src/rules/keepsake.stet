@@ -7,14 +7,15 @@ import ./year { Order, Year }
 
 pub fn write(year: Year) -> Text {
   var text = "{year.seed}-{year.tick}"
-  for order in year.orders {
-    text.add(match order.request {
-      :cure(patient) => "-{order.tick}c{Int(patient)}"
-      :move(brother, stall) => "-{order.tick}m{Int(brother)}{stall}"
-    })
-  }
-
+  for order in year.orders { text.add("-{write_order(order)}") }
   text
+}
+
+fn write_order(order: Order) -> Text {
+  match order.request {
+    :cure(patient) => "{order.tick}c{Int(patient)}"
+    :move(brother, stall) => "{order.tick}m{Int(brother)}{stall}"
+  }
 }
 
 // The year is lived over again, so no text can make one that breaks the rules.
@@ -35,6 +36,9 @@ pub fn relive(text: Str) -> Year? {
 }
 
 fn read_order(text: Str) -> Order? {
+  // Nothing that's missing from a damaged order is guessed at.
+  claim if result is some(found) { write_order(found) == text }
+
   is_cure = text.has('c')
   (time, some(rest)) = text.cut(if is_cure { 'c' } else { 'm' }) else return none
   tick = try Tick.of(try time.parse_digits(10))

@@ -43,9 +43,11 @@ fn read_order(text: Str) -> Order? {
   (time, some(rest)) = text.cut(if is_cure { 'c' } else { 'm' }) else return none
   tick = try Tick.of(try time.parse_digits(10))
   number = try rest.parse_digits(10)
-  if is_cure {
-    return Order { tick, request: :cure(try brothers.get(number)) }
+  order = if is_cure {
+    Order { tick, request: :cure(try brothers.get(number)) }
+  } else {
+    Order { tick, request: :move(try brothers.get(number / 10), try Stall.of(number % 10)) }
   }
 
-  Order { tick, request: :move(try brothers.get(number / 10), try Stall.of(number % 10)) }
+  if write_order(order) == text { order } else { none }
 }

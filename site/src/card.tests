@@ -122,3 +122,14 @@ test "each of a card's stalls moves him to that very stall" {
   tab.drag("Godric", "Bruno")
   expect tab.texts(css(".choir .name")).last() == "Godric"
 }
+
+test "Anselm can't be offered a cure until he's had the year's first hiccup" {
+  tab = open_paused("1-0")
+  tab.click("Anselm")
+  expect tab.is_disabled(css("dialog .offer"))
+  tab.click("Leave him be")
+  tab.click("Play")
+  wait(3s)
+  tab.click("Anselm")
+  expect tab.is_enabled("Offer a sip of well water")
+}

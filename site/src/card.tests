@@ -133,3 +133,21 @@ test "Anselm can't be offered a cure until he's had the year's first hiccup" {
   tab.click("Anselm")
   expect tab.is_enabled("Offer a sip of well water")
 }
+
+test "whatever cures are offered at the first dawn, a brother is the first to hiccup" {
+  set_time_limit(4m)
+  tab = open_paused("1-{each(0, 10, 12)}")
+  tab.resize(600, 800)
+  for name in each(seating[2..5], seating[..3]) {
+    tab.click(name)
+    tab.click(
+      if tab.is_enabled(css("dialog .offer")) { css("dialog .offer") } else { "Leave him be" }
+    )
+  }
+
+  tab.click("Hurry")
+  wait(3s)
+  tab.click("Chronicle")
+  expect tab.texts(css(".days li", showing: "hiccups at dawn"))
+    == ["Brother Anselm hiccups at dawn prayers. Nobody mentions it."]
+}

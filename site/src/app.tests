@@ -78,7 +78,7 @@ test "it fits a phone's width, and a laptop's height too" {
 
 test "a whole year can be watched, and a cure given on the way is in its chronicle" {
   set_time_limit(4m)
-  tab = open_paused("1-0")
+  tab = open_paused("1-12")
   tab.resize(480, 800)
   tab.click("Anselm")
   tab.click("Offer a sip of well water")

@@ -12,6 +12,7 @@ import ./watching
 pub view Card(brother: Brother) {
   live has_hiccup = watching.playing.year.outbreak.has(brother)
   live is_waiting = watching.playing.year.waiting.has(brother)
+  live is_too_soon = watching.playing.year.is_too_soon_to_cure(brother)
   live cure = season_of(watching.playing.year.tick).cure
 
   <dialog.Dialog class="brother" aria-label={brother.title()} on.close={watching.choose(none)}>
@@ -32,8 +33,18 @@ pub view Card(brother: Brother) {
             "He is quite well, thank you."
           }
         </p>
-        <button class="offer" disabled={@is_waiting} on.click={watching.order(:cure(brother))}>
-          if @is_waiting { "Agnes is bringing his cure" } else { "Offer {@cure}" }
+        <button
+          class="offer"
+          disabled={@is_waiting or @is_too_soon}
+          on.click={watching.order(:cure(brother))}
+        >
+          if @is_waiting {
+            "Agnes is bringing his cure"
+          } else if @is_too_soon {
+            "Wait for his first hiccup"
+          } else {
+            "Offer {@cure}"
+          }
         </button>
       </div>
     </div>

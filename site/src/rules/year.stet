@@ -73,6 +73,12 @@ pub fn Year.new(seed: Int) -> Year {
 
 pub fn Year.is_over(self) -> Bool { @tick == ticks_per_year }
 
+// The year opens with a brother's hiccup, so the page offers him no cure before it. `order` would
+// still accept one, so that a link which has one plays the carol that it always did.
+pub fn Year.is_too_soon_to_cure(self, brother: Brother) -> Bool {
+  @score.heard.is_empty() and @outbreak.has(brother)
+}
+
 spec fn has_night_fallen(day: Int, tick: Int) -> Bool {
   tick >= day * ticks_per_day + Hour.night.starts
 }

@@ -151,3 +151,10 @@ test "whatever cures are offered at the first dawn, a brother is the first to hi
   expect tab.texts(css(".days li", showing: "hiccups at dawn"))
     == ["Brother Anselm hiccups at dawn prayers. Nobody mentions it."]
 }
+
+test "on a phone, the hiccup's mark is on Hugo's name and not beside the next" {
+  tab = open_paused("1-175-20c0")
+  tab.resize(390, 800)
+  expect sufferers(tab) == ["Hugo"]
+  expect tab.bounding_box(css(".choir .bubble")).overlaps(tab.bounding_box("Hugo"))
+}

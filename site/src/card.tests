@@ -158,3 +158,17 @@ test "on a phone, the hiccup's mark is on Hugo's name and not beside the next" {
   expect sufferers(tab) == ["Hugo"]
   expect tab.bounding_box(css(".choir .bubble")).overlaps(tab.bounding_box("Hugo"))
 }
+
+test "at any width the names fit, and each mark touches its own brother's name and no other" {
+  set_time_limit(4m)
+  tab = open_paused(each("1-175", "1-175-20c0", "2-700"))
+  for width in [320, 360, 430, 570, 600, 900, 1280] {
+    tab.resize(width, 800)
+    expect not tab.overflows_horizontally(css("html"))
+    names = seating.map(name => (name, tab.bounding_box(name)))
+    for i, mark in tab.bounding_boxes(css(".choir .bubble")) {
+      touched = names.filter(name => name.1.overlaps(mark)).map(name => name.0)
+      expect touched == [sufferers(tab)[i]]
+    }
+  }
+}

@@ -171,9 +171,9 @@ button.offer { height: auto; padding: 0.55rem 1rem; background: #ffd93b; white-s
   .picture .zoomable-buttons { position: static; justify-content: center }
   .date { display: flex; align-items: baseline; gap: 0.6rem }
   .news { flex-basis: 100%; height: 2.5em }
-  .choir { display: grid; grid-template-columns: repeat(4, 1fr); width: 100% }
+  .choir { display: grid; grid-template-columns: repeat(4, minmax(0, 1fr)); width: 100% }
   .choir .sortable-handle { width: 0.7rem; padding: 0 }
-  button.name { padding-inline: 0.3rem; font-size: 0.75rem }
+  button.name { flex: 1; min-width: 0; padding-inline: 0; font-size: min(0.75rem, 3.2vw) }
   .stalls { grid-template-columns: repeat(4, 1fr) }
   .likeness h2 { font-size: 1.15rem }
 }

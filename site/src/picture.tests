@@ -105,3 +105,14 @@ test "today's loudest is penciled in once there's been a hiccup" {
   seen = tab.color_at(canvas, 896.0 * scale, 54.0 * scale)
   expect (50 < seen.a < 160 and seen.g > seen.r + 50) == is_penciled
 }
+
+test "a louder hiccup is seen to be louder, with a higher hop and a bigger shout" {
+  // Both are Anselm's, in his stall at dawn prayers.
+  (tick, loudness) = each((12, 27), (492, 79))
+  expect year_of("1-{tick}").score.heard.last()?.loudness == loudness
+  (tab, is_loud) = (open_paused("1-{tick + 2}"), loudness > 50)
+
+  // A high hop lifts his hem past the first point, and only a big shout reaches the second.
+  expect shows(tab, 676.0, 511.0, green) == not is_loud
+  expect shows(tab, 788.0, 362.0, "#c1e0c1") == is_loud
+}

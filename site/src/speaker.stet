@@ -35,12 +35,14 @@ fn start_audio() {
   if @audio is none and window.supports("AudioContext") { @audio = AudioContext() }
 }
 
+fn frequency_of(pitch: Int) -> F64 { middle_c * (F64(pitch) / 12.0).exp2() }
+
 fn sound(tone: Tone) {
   context = @audio else return
   patch = patch_for(tone.timbre)
   start = context.current_time
   (end, level) = (start + tone.seconds + release, 0.3 * tone.volume)
-  frequency = middle_c * (F64(tone.pitch) / 12.0).exp2()
+  frequency = frequency_of(tone.pitch)
 
   source = OscillatorNode(context, type: patch.wave)
   source.frequency.set_value_at_time(frequency * patch.scoop, start)

@@ -44,3 +44,7 @@ test "the browser accepts the tones" with test_tabs {
   wait(8s)
   expect tab.attribute("Sound", "aria-pressed") == "true"
 }
+
+test "the choir is at concert pitch" {
+  expect frequency_of(9).is_near(440.0, 0.1) and frequency_of(-3).is_near(220.0, 0.1)
+}

@@ -16,3 +16,13 @@ test "at any frame rate, each hiccup and each note sounds once, and the goose's 
   expect tones[..expected.size].map(tone => (tone.pitch, tone.timbre == :honk))
     == expected.map(hiccup => (hiccup.who.voice, hiccup.who == :goose))
 }
+
+test "of any two hiccups, the louder sounds louder" {
+  year = keepsake.relive("1-1000-20c0") else panic("not a year")
+  tones = tones_between(year, 0.0, 1000.0)
+  for i, one in year.score.heard {
+    for j, other in year.score.heard {
+      expect (tones[i].volume > tones[j].volume) == (one.loudness > other.loudness)
+    }
+  }
+}

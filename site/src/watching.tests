@@ -1,6 +1,6 @@
 // Whatever a person does, the tab keeps their year until they've agreed to leave it.
-import test_tabs { BrowserTab, css }
-import ./helpers { open_paused, year_of }
+import test_tabs { BrowserTab, css, wait }
+import ./helpers { green, open_paused, shows, year_of }
 
 with test_tabs
 
@@ -40,4 +40,18 @@ test "no address throws the year away" {
     tab.press("escape")
     expect still_has(tab, own)
   }
+}
+
+// In each pair, Anselm has the first day's note in ink only in the second.
+test "a link that's accepted is drawn and kept, however like the tab's own year it is" {
+  set_time_limit(4m)
+  (own, link) =
+    each(("1-6720-20c0", "1-6720-20c1"), ("1-6720-20c0", "1-6720-900c0"), ("1-10", "1-250"))
+  tab = open_paused(own)
+  tab.visit("/?year={link}")
+  wait(500ms)
+  expect not shows(tab, 896.0, 45.0, green)
+  tab.click("Open the link")
+  wait(500ms)
+  expect (shows(tab, 896.0, 45.0, green), tab.stored(:session, "year") == link) == (true, true)
 }

@@ -5,6 +5,7 @@ import ./art/frame { page_height, page_width }
 import ./art/motion { Point }
 import ./art/scene { Easel }
 import ./rules/cast { Brother }
+import ./rules/year { Order }
 import ./watching
 
 const most_pixels_across = 2800
@@ -47,7 +48,7 @@ fn follow(event: PointerEvent) {
 }
 
 // All that can make one frame differ from the last.
-data Subject { seed: Int, now: F64, order_count: Int, named: Brother?, pixels: Int }
+data Subject { seed: Int, now: F64, orders: List<Order>, named: Brother?, pixels: Int }
 
 fn paint(canvas: HTMLCanvasElement) {
   var easel = Easel.for_canvas(canvas) else return
@@ -60,7 +61,7 @@ fn paint(canvas: HTMLCanvasElement) {
     wanted = Subject {
       seed: year.seed,
       now: watching.playing.now(),
-      order_count: year.orders.size,
+      orders: year.orders,
       named: @pointed_at,
       pixels: canvas.width,
     }

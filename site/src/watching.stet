@@ -3,7 +3,7 @@ import browser
 import router
 import widgets/dialog
 import widgets/toasts
-import ./rules/calendar { hour_of }
+import ./rules/calendar { day_of, hour_of }
 import ./rules/cast { Brother }
 import ./rules/keepsake
 import ./rules/music
@@ -48,7 +48,11 @@ task follow_link {
 }
 
 task remember {
-  restart on hour_of(@playing.year.tick), @playing.year.orders.size, @playing.year.seed, @is_feast
+  restart on day_of(@playing.year.tick),
+    hour_of(@playing.year.tick),
+    @playing.year.orders,
+    @playing.year.seed,
+    @is_feast
 
   save(@playing.year)
 }

@@ -77,6 +77,15 @@ test "the words are about each season's leading singer, or the earliest if there
   ]
 }
 
+test "an old link with a cure in it still has its verse" {
+  expect open_paused("77-6720-20c0").texts(css(".verse span")) == [
+    "Edmund shook the buds of May,",
+    "Felix made the inkpot spray.",
+    "Anselm left a bit to mow,",
+    "Godric zigzagged through the snow.",
+  ]
+}
+
 test "the goose hops for her own note" {
   set_time_limit(120s)
   expect year_of(meddled).carol()[0].who == :goose

@@ -1,3 +1,6 @@
+import codec
+import random
+import sha256
 import ./year { Request }
 
 test "a keepsake gives back the very same year" (seed: u32, meddling: List<(u8, Request)>) {
@@ -39,4 +42,33 @@ test "an old link still plays its carol" {
   year = relive("77-6720-152c3-900m70-2000c2-3500m47-5200c6") else panic("not a year")
   initials = year.carol().map(note => note.who.called.first_bytes(1))
   expect initials.join("") == "AAHHEFF" + "DDFBAAC" + "FAAEEDA" + "ACFGGHG"
+}
+
+// The same goes for this one, whose links crowd their orders round each season's end.
+test "a hundred old links still have every hiccup, jump, cure and note where it was" {
+  set_time_limit(120s)
+  var story = ""
+  for seed in 0..100 {
+    var link = "{seed}-6720", rng = random.new(seed)
+    for tick in 0..6720 {
+      if rng.below(if (tick + 30) % 1680 < 40 { 10 } else { 300 }) > 0 { continue }
+      brother = rng.below(8)
+      link.add(
+        if rng.chance(0.7) { "-{tick}c{brother}" } else { "-{tick}m{brother}{rng.below(8)}" }
+      )
+    }
+
+    year = relive(link) else panic("not a year")
+    for hiccup in year.score.heard + year.carol() {
+      story.add("{hiccup.tick} {hiccup.who.name} {hiccup.loudness},")
+    }
+
+    for jump in year.outbreak.jumps {
+      story.add("{jump.tick} {jump.giver.name} {jump.taker.name},")
+    }
+
+    for dose in year.doses { story.add("{dose.tick} {dose.patient.name},") }
+  }
+
+  expect codec.hex(sha256.sha256(story)).first_bytes(16) == "caa458f7018e165f"
 }

@@ -40,3 +40,15 @@ test "the year waits while the chronicle is open, and goes on when it's closed" 
   wait(3s)
   expect tab.texts(css(".date > *")) == ["Spring, day 1", "Off to work"]
 }
+
+test "a cure that's offered in spring's last moment is still well water when it comes" {
+  tab = open_paused("77-1679")
+  tab.click("Bruno")
+  tab.click("Offer a sip of well water")
+  tab.click("Play")
+  wait(1s)
+  tab.click("Chronicle")
+  expect tab.texts(css(".days h3")).last() == "Summer, day 1"
+  expect tab.texts(css(".days ul:last-of-type li", showing: "accepts"))
+    == ["Brother Bruno accepts a sip of well water, to be on the safe side."]
+}

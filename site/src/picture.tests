@@ -116,3 +116,12 @@ test "a louder hiccup is seen to be louder, with a higher hop and a bigger shout
   expect shows(tab, 676.0, 511.0, green) == not is_loud
   expect shows(tab, 788.0, 362.0, "#c1e0c1") == is_loud
 }
+
+const honey = "#ffb62e"
+const apple = "#8fd14f"
+
+test "Agnes brings Cuthbert summer's honey, holds it while she's with him, and then has the apple" {
+  set_time_limit(120s)
+  (tick, x, cure) = each((3377, 690.0, honey), (3390, 790.0, honey), (3397, 675.0, apple))
+  expect shows(open_paused("77-{tick}-3359c1-3359c2-3360c5"), x, 504.0, cure)
+}

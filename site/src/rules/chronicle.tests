@@ -1,3 +1,5 @@
+import random
+import ./cast { Brother, brothers }
 import ./keepsake
 
 fn lines_of(text: Str, day: Int) -> List<Text> {
@@ -23,4 +25,34 @@ test "cures from two seasons wait in one line, and each brother gets his own" {
     "Brother Cuthbert accepts a spoonful of honey, and is cured.",
     "Brother Felix accepts a bite of sour apple, and is cured.",
   ]
+}
+
+// Plays a whole year, in which the cures crowd round each season's end. It also gives each cure
+// that was taken up, in the words that the card had for it.
+fn year_of_cures(seed: Int) -> (Year, List<(Brother, Text)>) {
+  var year = Year(seed), rng = random.new(seed), offered = List<(Brother, Text)>()
+  while not year.is_over() {
+    while rng.chance(if (year.tick + 30) % 1680 < 40 { 0.1 } else { 0.003 }) {
+      (brother, earlier) = (brothers[rng.below(8)], year.orders.size)
+      year.order(:cure(brother))
+      if year.orders.size > earlier { offered.push((brother, Season.all[year.tick / 1680].cure)) }
+    }
+
+    year.step()
+  }
+
+  (year, offered)
+}
+
+fn all_lines(year: Year) -> List<Text> {
+  List.filled_by(28, day => day).flat_map(day => entries_for(year, day)).map(entry => entry.words)
+}
+
+test "whenever cures are offered, those that are accepted are the same ones, in order" (seed: u32) {
+  set_time_limit(120s)
+  (year, offered) = year_of_cures(seed)
+  for i, line in all_lines(year).filter(words => words.contains("accepts")) {
+    (brother, cure) = offered[i]
+    expect line.cut(',').0 == "Brother {brother.called} accepts {cure}"
+  }
 }

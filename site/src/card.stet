@@ -11,7 +11,7 @@ import ./watching
 
 pub view Card(brother: Brother) {
   live has_hiccup = watching.playing.year.outbreak.has(brother)
-  live is_waiting = watching.playing.year.waiting.has(brother)
+  live is_waiting = watching.playing.year.is_waiting(brother)
   live is_too_soon = watching.playing.year.is_too_soon_to_cure(brother)
   live cure = season_of(watching.playing.year.tick).cure
 

@@ -113,7 +113,8 @@ fn goose_faces_left(frame: Frame, playback: Playback) -> Bool {
 
 fn draw_agnes(pen: Pen, frame: Frame, playback: Playback) {
   is_moving = playback.velocity_of(:goose) != (0, 0)
-  is_on_errand = frame.year.visit() is not none or not frame.year.waiting.is_empty()
+  errand = frame.year.errand()
+  is_on_errand = errand is not none
   is_aloft = frame.year.whereabouts.place_of(:goose).y < grounds.choir_floor
   stance: Stance = if is_moving and (is_on_errand or is_aloft) {
     :flying((frame.now * 2.2).sin())
@@ -126,7 +127,7 @@ fn draw_agnes(pen: Pen, frame: Frame, playback: Playback) {
   waddle = if is_moving { 0.1 * (frame.now * 1.8).sin() } else { 0.0 }
   pen.at((0, 0), turn: waddle, flip: goose_faces_left(frame, playback), () => {
     draw_goose(pen, stance, is_startled(:goose, frame))
-    if is_on_errand { pen.at((46, -56), () => draw_cure(pen, frame.season())) }
+    if errand is some(offer) { pen.at((46, -56), () => draw_cure(pen, offer.season)) }
   })
 }
 

@@ -67,7 +67,7 @@ fn about_jump(jump: Jump) -> Entry {
 
 fn about_dose(dose: Dose) -> Entry {
   ending = if dose.was_needed { "and is cured" } else { "to be on the safe side" }
-  words = "{dose.patient.title()} accepts {season_of(dose.tick).cure}, {ending}."
+  words = "{dose.patient.title()} accepts {dose.season.cure}, {ending}."
   Entry { tick: dose.tick, who: dose.patient, words }
 }
 

@@ -1,6 +1,8 @@
 // One year at the abbey, a tick at a time. The same seed and the same orders give the same year.
 import random
-import ./calendar { Hour, Tick, day_of, days_per_year, ticks_per_day, ticks_per_year, time_of_day }
+import ./calendar {
+  Hour, Season, Tick, day_of, days_per_year, season_of, ticks_per_day, ticks_per_year, time_of_day,
+}
 import ./cast { Brother, Who, brothers }
 import ./choir { Choir }
 import ./grounds { Stall, Whereabouts, are_close }
@@ -19,9 +21,18 @@ const cure_lasts = 240
 pub type Request = cure(Brother) | move(Brother, Stall)
 pub data Order { tick: Tick, request: Request }
 
-pub data Dose { tick: Tick, patient: Brother, was_needed: Bool }
+// Each season has its own cure, and `season` is the one in which it was offered.
+pub data Offer { patient: Brother, season: Season }
+pub data Dose { tick: Tick, patient: Brother, season: Season, was_needed: Bool }
 
-// `waiting` has the brothers whose cures the goose has still to bring.
+spec fn Order.offer(self) -> Offer? {
+  :cure(patient) = @request else return none
+  Offer { patient, season: season_of(@tick) }
+}
+
+fn Dose.offer(self) -> Offer { Offer { patient: @patient, season: @season } }
+
+// `waiting` has the cures that the goose has still to bring.
 pub type Year {
   pub readonly seed: Int,
   pub readonly tick: Tick = 0,
@@ -30,7 +41,7 @@ pub type Year {
   pub readonly outbreak: Outbreak = Outbreak(),
   pub readonly score: Score = Score(),
   pub readonly orders: List<Order> = [],
-  pub readonly waiting: List<Brother> = [],
+  pub readonly waiting: List<Offer> = [],
   pub readonly doses: List<Dose> = [],
 }
   // No day goes without a note.
@@ -51,6 +62,8 @@ pub type Year {
   claim every dose in @doses {
     if @tick - dose.tick <= ticks_per_day { not @outbreak.has(dose.patient) }
   }
+  // Each cure that was offered has been given as it was offered, or is in line, and never both.
+  claim @orders.filter_map(order => order.offer()) == @doses.map(dose => dose.offer()) + @waiting
   // Nobody catches it, is heard or is cured except as time passes, so `step` has those claims.
   claim every pub method except [step, run_until] {
     @outbreak == old @outbreak and @score == old @score and @doses == old @doses
@@ -77,6 +90,10 @@ pub fn Year.is_over(self) -> Bool { @tick == ticks_per_year }
 // still accept one, so that a link which has one plays the carol that it always did.
 pub fn Year.is_too_soon_to_cure(self, brother: Brother) -> Bool {
   @score.heard.is_empty() and @outbreak.has(brother)
+}
+
+pub fn Year.is_waiting(self, brother: Brother) -> Bool {
+  @waiting.any(offer => offer.patient == brother)
 }
 
 spec fn has_night_fallen(day: Int, tick: Int) -> Bool {
@@ -109,8 +126,9 @@ spec fn is_carried_out(request: Request, before: Year, after: Year) -> Bool {
     :move(brother, stall) => after.choir.stall_of(brother) == stall
       and after.choir.others(brother) == before.choir.others(brother)
       and after.waiting == before.waiting
-    :cure(patient) if before.waiting.has(patient) => identical(after, before)
-    :cure(patient) => after.waiting == before.waiting + [patient] and after.choir == before.choir
+    :cure(patient) if before.is_waiting(patient) => identical(after, before)
+    :cure(patient) => after.choir == before.choir
+      and after.waiting == before.waiting + [Offer { patient, season: season_of(before.tick) }]
   }
 }
 
@@ -129,8 +147,8 @@ pub fn Year.order(edit self, request: Request) {
 
   if @is_over() { return }
   match request {
-    :cure(patient) if @waiting.has(patient) => return
-    :cure(patient) => @waiting.push(patient)
+    :cure(patient) if @is_waiting(patient) => return
+    :cure(patient) => @waiting.push(Offer { patient, season: season_of(@tick) })
     :move(brother, stall) if @choir.stall_of(brother) == stall => return
     :move(brother, stall) => @choir.move(brother, stall)
   }
@@ -143,7 +161,7 @@ spec fn is_fairly_dosed(before: Year, after: Year, tick: Int) -> Bool {
   if after.doses == before.doses { return after.waiting == before.waiting }
   after.doses.last() is some(dose)
     and after.doses == before.doses + [dose]
-    and before.waiting == [dose.patient] + after.waiting
+    and before.waiting == [dose.offer()] + after.waiting
     and dose.tick == tick
     and dose.was_needed == before.outbreak.has(dose.patient)
     and after.is_goose_near(dose.patient)
@@ -189,7 +207,7 @@ pub fn Year.step(edit self) {
   }
 
   // Once she's free and has reached him, only a hiccup or the night's last tick delays his cure.
-  claim if old @waiting.first() is some(patient) and @is_goose_near(patient) {
+  claim if old @waiting.first()?.patient is some(patient) and @is_goose_near(patient) {
     was_dosed(old self, self, patient)
       or old @is_over()
       or old @visit() is not none
@@ -241,14 +259,17 @@ pub fn Year.visit(self) -> Dose? {
   if @tick - dose.tick < visit_length { dose } else { none }
 }
 
+// The cure that the goose is carrying. She holds on to each until her visit is over.
+pub fn Year.errand(self) -> Offer? {
+  if @visit() is some(dose) { dose.offer() } else { @waiting.first() }
+}
+
 fn Year.move_everyone(edit self, tick: Tick) {
   claim identical(self, Year { ..old self, whereabouts: @whereabouts })
 
   routine.walk_brothers(edit @whereabouts, tick, @choir, @score.heard)
-  if @visit() is some(dose) {
-    routine.fly_goose_to(edit @whereabouts, dose.patient)
-  } else if @waiting.first() is some(patient) {
-    routine.fly_goose_to(edit @whereabouts, patient)
+  if @errand() is some(offer) {
+    routine.fly_goose_to(edit @whereabouts, offer.patient)
   } else {
     routine.waddle_goose(edit @whereabouts, tick, @outbreak.has(:goose))
   }
@@ -267,10 +288,10 @@ fn Year.give_cure(edit self, tick: Tick) {
   claim is_fairly_dosed(old self, self, tick)
   claim identical(self, Year { ..old self, outbreak: @outbreak, waiting: @waiting, doses: @doses })
 
-  patient = @waiting.first() else return
+  Offer { patient, season } = @waiting.first() else return
   if @visit() is not none { return }
   if not are_close(@whereabouts.place_of(patient), @whereabouts.place_of(:goose)) { return }
-  @doses.push(Dose { tick, patient, was_needed: @outbreak.has(patient) })
+  @doses.push(Dose { tick, patient, season, was_needed: @outbreak.has(patient) })
   @outbreak.cure(patient, @whereabouts, tick)
   _ = @waiting.remove(0)
 }

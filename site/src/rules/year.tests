@@ -107,13 +107,13 @@ test "meddled with all year, cures come within a day, nobody is whisked about, a
   while not year.is_over() {
     if rng.below(ticks_between_orders) == 0 {
       brother = brothers[rng.below(8)]
-      if not year.waiting.has(brother) { offered_at[Int(brother)] = year.tick }
+      if not year.is_waiting(brother) { offered_at[Int(brother)] = year.tick }
       year.order(if rng.chance(0.5) { :cure(brother) } else { :move(brother, rng.below(8)) })
     }
 
     before = year.whereabouts
     year.step()
-    expect year.waiting.all(patient => year.tick - offered_at[Int(patient)] < 240)
+    expect year.waiting.all(offer => year.tick - offered_at[Int(offer.patient)] < 240)
     expect Who.all.all(who => {
       (from, to) = (before.place_of(who), year.whereabouts.place_of(who))
       F64(to.x - from.x).hypot(F64(to.y - from.y)) < 60.0 and 100 < to.x < 1500 and 300 < to.y < 900

@@ -52,3 +52,12 @@ test "a cure that's offered in spring's last moment is still well water when it 
   expect tab.texts(css(".days ul:last-of-type li", showing: "accepts"))
     == ["Brother Bruno accepts a sip of well water, to be on the safe side."]
 }
+
+test "a cure that's still in line at the feast is put by, in the chronicle's last line" {
+  tab = open_paused("77-6720-6719c1-6719c0")
+  tab.click("Chronicle")
+  expect tab.is_visible("Brother Bruno accepts a cold key down the back, and is cured.")
+  expect tab.texts(css(".days li")).last()
+    == "Brother Anselm's cure is put by until after the feast."
+  expect tab.count(css(".days li"), showing: "put by") == 1
+}

@@ -48,11 +48,26 @@ fn all_lines(year: Year) -> List<Text> {
   List.filled_by(28, day => day).flat_map(day => entries_for(year, day)).map(entry => entry.words)
 }
 
-test "whenever cures are offered, those that are accepted are the same ones, in order" (seed: u32) {
+test "by the feast, each cure has been accepted as offered or put by, just once and in order" (
+  seed: u32,
+) {
   set_time_limit(120s)
   (year, offered) = year_of_cures(seed)
-  for i, line in all_lines(year).filter(words => words.contains("accepts")) {
+  lines = all_lines(year)
+  accepted = lines.filter(line => line.contains("accepts"))
+  for i, line in accepted {
     (brother, cure) = offered[i]
     expect line.cut(',').0 == "Brother {brother.called} accepts {cure}"
   }
+
+  put_by = offered[accepted.size..].map(((brother, _)) => {
+    "Brother {brother.called}'s cure is put by until after the feast."
+  })
+
+  expect lines.filter(line => line.contains("put by")) == put_by
+  expect lines[lines.size - put_by.size..] == put_by
+}
+
+test "nothing is put by if nothing was offered, or before the feast" {
+  expect not lines_of(each("77-6720", "77-6719-6719c0"), 27).any(line => line.contains("put by"))
 }

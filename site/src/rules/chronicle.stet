@@ -1,10 +1,10 @@
 // The year in words. Every line is worked out from the year's own records.
-import ./calendar { Hour, Season, Tick, day_of, season_of, ticks_per_day }
+import ./calendar { Hour, Season, Tick, day_of, season_of, ticks_per_day, ticks_per_year }
 import ./cast { Who }
 import ./outbreak { Jump }
 import ./score { Hiccup }
 import ./work
-import ./year { Dose, Order, Year }
+import ./year { Dose, Offer, Order, Year }
 
 pub data Entry { tick: Tick, who: Who, words: Text }
 
@@ -32,6 +32,7 @@ pub fn entries_for(year: Year, day: Int) -> List<Entry> {
   entries += year.outbreak.jumps.filter(jump => day_of(jump.tick) == day).map(about_jump)
   if year.carol().get(day) is some(note) { entries.push(about_note(note)) }
   entries += year.orders.filter(order => day_of(order.tick) == day).map(about_order)
+  if year.is_over() and day == day_of(year.tick) { entries += year.waiting.map(about_put_by) }
   entries.sorted_by(entry => entry.tick)
 }
 
@@ -69,6 +70,11 @@ fn about_dose(dose: Dose) -> Entry {
   ending = if dose.was_needed { "and is cured" } else { "to be on the safe side" }
   words = "{dose.patient.title()} accepts {dose.season.cure}, {ending}."
   Entry { tick: dose.tick, who: dose.patient, words }
+}
+
+fn about_put_by(offer: Offer) -> Entry {
+  words = "{offer.patient.title()}'s cure is put by until after the feast."
+  Entry { tick: ticks_per_year, who: offer.patient, words }
 }
 
 fn about_order(order: Order) -> Entry {

@@ -4,6 +4,7 @@ import widgets/dialog
 import widgets/toasts
 import ./book { Book }
 import ./card { Card, ChoirRow }
+import ./copier { BrowserClipboard, Copier }
 import ./finale { Encore, Verse }
 import ./picture { Picture }
 import ./rules/calendar { date_of, hour_of }
@@ -12,6 +13,7 @@ import ./rules/playback { Pace, Playback }
 import ./speaker { Speaker, WebAudio }
 import ./watching
 
+with Copier = BrowserClipboard {}
 with Speaker = WebAudio {}
 
 // A year is only put on as the page opens and looks for the one that it kept, or after asking.

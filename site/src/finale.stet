@@ -1,6 +1,7 @@
 // What's under the picture once the year is over.
 import browser
 import widgets/toasts
+import ./copier { Copier }
 import ./rules/calendar { Season }
 import ./rules/keepsake
 import ./rules/verse
@@ -28,7 +29,7 @@ action copy_link() {
   skip if running
 
   page = "{window.location.origin}{window.location.pathname}"
-  if await Clipboard.write("{page}?year={keepsake.write(watching.playing.year)}") {
+  if await Copier.write("{page}?year={keepsake.write(watching.playing.year)}") is :copied {
     toasts.show("Copied. The link opens at this feast.")
   } else {
     toasts.show("This browser wouldn't copy it.", kind: :error)

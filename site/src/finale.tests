@@ -109,3 +109,21 @@ test "a finished carol is only thrown away after asking" {
   tab.click("Keep this one")
   expect tab.is_visible("Midwinter")
 }
+
+type Refusal {}
+
+Refusal is Copier {
+  fn write(self, _text: Str) -> Copier.write { :refused }
+}
+
+test "if the browser won't copy the link, it's shown until it's dismissed"
+    with Copier = Refusal {} {
+  set_time_limit(120s)
+  tab = open_paused("77-6720-20c0")
+  tab.resize(320, 600)
+  tab.click("Copy a link to this carol")
+  wait(1m)
+  expect tab.screen().contains("/?year=77-6720-20c0")
+  tab.click("Done")
+  expect not tab.screen().contains("?year=")
+}

@@ -127,3 +127,25 @@ test "if the browser won't copy the link, it's shown until it's dismissed"
   tab.click("Done")
   expect not tab.screen().contains("?year=")
 }
+
+test "however copying fails, and however long the link, all of it can be selected on a phone"
+    with Copier = Refusal {} {
+  set_time_limit(4m)
+  orders = List.filled_by(each(1, 300), i => "-{20 + 20 * i}m0{7 * (i % 2)}")
+  year = "77-6720{orders.join("")}"
+  tab = open_paused(year)
+  tab.resize(320, 600)
+  for answer in [Copier.write.refused, :timed_out, :malformed] {
+    Copier.write.answer_next(answer)
+    tab.click("Copy a link to this carol")
+    expect tab.screen().contains("/?year={year}")
+    link = tab.value("The link to this carol")
+    expect link.starts_with("http") and link == Copier.write.calls.last()?.args.text
+    expect tab.is_focused("The link to this carol")
+    box = tab.bounding_box(css("dialog"))
+    expect box.x >= 0.0 and box.x + box.width <= 320.0 and box.y + box.height <= 600.0
+    expect not tab.overflows_horizontally(css("html, dialog, textarea"))
+    tab.press("escape")
+    expect tab.count(css("dialog")) == 0
+  }
+}

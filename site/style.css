@@ -143,6 +143,14 @@ button.offer { height: auto; padding: 0.55rem 1rem; background: #ffd93b; white-s
 .stalls strong { font-size: 1.2rem }
 .stalls .bubble { right: calc(50% - 0.55rem) }
 
+.uncopied {
+  width: 100%;
+  max-height: 40dvh;
+  margin-top: 0.6rem;
+  field-sizing: content;
+  word-break: break-all;
+}
+
 .days { max-height: 60dvh; overflow-y: auto }
 .days h3 { margin-block: 0.8rem 0.2rem }
 .days ul { margin: 0; padding: 0; list-style: none }

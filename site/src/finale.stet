@@ -1,11 +1,14 @@
 // What's under the picture once the year is over.
 import browser
+import widgets/dialog
 import widgets/toasts
 import ./copier { Copier }
 import ./rules/calendar { Season }
 import ./rules/keepsake
 import ./rules/verse
 import ./watching
+
+var uncopied_link: Text? = none
 
 pub view Verse() {
   <p class="verse">
@@ -23,15 +26,34 @@ pub view Encore() {
     <button on.click={copy_link()}>"Copy a link to this carol"</button>
     <button on.click={watching.start_over()}>"Another year"</button>
   </div>
+  if @uncopied_link is some(link) { <LinkToCopy link={link}/> }
+}
+
+// A click outside doesn't close it, since a drag to select the link may well end there.
+view LinkToCopy(link: Str) {
+  <dialog.AlertDialog aria-label="Copy the link by hand" on.close={@uncopied_link = none}>
+    <p>"This browser wouldn't copy it, so here is the link to copy by hand."</p>
+    <textarea
+      class="uncopied"
+      aria-label="The link to this carol"
+      rows="3"
+      readonly
+      autofocus
+      value={link}
+      on.mount={element.select()}
+    ></textarea>
+    <button on.click={@uncopied_link = none}>"Done"</button>
+  </dialog.AlertDialog>
 }
 
 action copy_link() {
   skip if running
 
   page = "{window.location.origin}{window.location.pathname}"
-  if await Copier.write("{page}?year={keepsake.write(watching.playing.year)}") is :copied {
+  link = "{page}?year={keepsake.write(watching.playing.year)}"
+  if await Copier.write(link) is :copied {
     toasts.show("Copied. The link opens at this feast.")
   } else {
-    toasts.show("This browser wouldn't copy it.", kind: :error)
+    @uncopied_link = link
   }
 }

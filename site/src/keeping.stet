@@ -1,0 +1,1 @@
+// What's saved in the browser.

@@ -1,3 +1,4 @@
+import random
 import test_tabs { BrowserTab, becomes_true, css, open_blank_tab, wait }
 
 with test_tabs
@@ -15,6 +16,34 @@ fn open(address: Str) -> BrowserTab {
 // The day, the hour and the seating are enough to tell these tests' years apart.
 fn scene(tab: BrowserTab) -> List<Text> { tab.texts(css(".date > *, .choir .name, .verse span")) }
 
+fn pause(tab: BrowserTab) {
+  if tab.is_visible("Pause") { tab.click("Pause") }
+}
+
+fn watch(tab: BrowserTab, time: Duration) {
+  if tab.is_visible("Play") { tab.click("Play") }
+  wait(time)
+  tab.click("Pause")
+}
+
+fn move_hugo(tab: BrowserTab) {
+  tab.click("Hugo")
+  tab.click(css(".stalls > :nth-child(1 of :enabled)"))
+}
+
+fn ask_to_begin(tab: BrowserTab) {
+  tab.click("Chronicle")
+  tab.click(css(".book button", text: "Begin a new year"))
+}
+
+// What someone who came back now would see.
+fn scene_on_return() -> List<Text> {
+  tab = open("/")
+  seen = scene(tab)
+  tab.close()
+  seen
+}
+
 fn chronicle(tab: BrowserTab) -> List<Text> {
   tab.click("Chronicle")
   lines = tab.texts(css(".days li"))
@@ -28,8 +57,7 @@ test "a year outlasts its tab, with its seating, its notes and its orders, and o
   expect scene(tab)[..2] == ["Spring, day 1", "Dawn prayers"]
   tab.click("Bruno")
   tab.click("Offer a sip of well water")
-  tab.click("Hugo")
-  tab.click(css(".stalls > :nth-child(1 of :enabled)"))
+  move_hugo(tab)
   tab.click("Hurry")
   expect becomes_true(1m, () => tab.is_visible("Summer, day 2"))
   (left, told) = (scene(tab), chronicle(tab))
@@ -42,4 +70,50 @@ test "a year outlasts its tab, with its seating, its notes and its orders, and o
   expect told.has("Agnes the goose is sent to Brother Bruno.")
   expect told.any(line => line.starts_with("Brother Hugo is given stall"))
   expect told.count(line => line.starts_with("The day's note")) == 8
+}
+
+type Step = open_page | open_link | watch | glance | order | begin | reload | bad_link | close
+
+test "whatever is done in several tabs, each has its own year, and the last own one in use is kept" {
+  set_time_limit(10m)
+  var rng = random.new(each(0..3)), steps = Step.all[..] + Step.all
+  rng.shuffle(edit steps)
+
+  // Each tab is listed with whether its year is the person's own.
+  var tabs: List<(BrowserTab, Bool)> = [(open("/"), true), (open("/?year=1-300"), false)]
+  for (tab, _) in tabs { pause(tab) }
+  var kept = scene(tabs[0].0)
+  for step in steps {
+    if step == :open_page { tabs.push((open("/"), true)) }
+    if step == :open_link { tabs.push((open("/?year=2-900"), false)) }
+    at = if step is :open_page | :open_link { tabs.size - 1 } else { rng.below(tabs.size) }
+    (tab, was_own) = tabs.remove(at)
+    (before, others) = (scene(tab), tabs.map(other => scene(other.0)))
+    match step {
+      :watch => watch(tab, 6s)
+      :glance => watch(tab, 750ms)
+      :order => move_hugo(tab)
+      :begin => {
+        ask_to_begin(tab)
+        tab.click("Begin again")
+      }
+      :reload | :bad_link => {
+        if step == :reload { tab.reload() } else { tab.visit("/?year=x") }
+        expect scene(tab) == before
+      }
+      :open_page | :open_link | :close => {}
+    }
+
+    // This gives a year that plays by itself the chance to take the kept year's place.
+    wait(750ms)
+    pause(tab)
+    is_own = was_own or step == :begin
+    if is_own and (before == kept or step is :watch | :glance | :order | :begin) {
+      kept = scene(tab)
+    }
+
+    expect tabs.map(other => scene(other.0)) == others
+    if step == :close and not tabs.is_empty() { tab.close() } else { tabs.push((tab, is_own)) }
+    expect scene_on_return() == kept
+  }
 }

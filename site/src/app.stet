@@ -6,6 +6,7 @@ import ./book { Book }
 import ./card { Card, ChoirRow }
 import ./copier { BrowserClipboard, Copier }
 import ./finale { Encore, Verse }
+import ./keeping
 import ./picture { Picture }
 import ./rules/calendar { date_of, hour_of }
 import ./rules/chronicle
@@ -17,10 +18,10 @@ with Copier = BrowserClipboard {}
 with Speaker = WebAudio {}
 
 // A year is only put on as the page opens and looks for the one that it kept, or after asking.
-claim before Playback.new(_) { Storage.get called or dialog.confirm returned true }
+claim before Playback.new(_) { keeping.look called or dialog.confirm returned true }
 
 // Every save goes through the one function that claims to warn if it's refused.
-claim never uses Storage.set except [watching.save]
+claim never uses Storage.set except [keeping.save]
 
 view Page() {
   <main>

@@ -117,3 +117,92 @@ test "whatever is done in several tabs, each has its own year, and the last own 
     expect scene_on_return() == kept
   }
 }
+
+// Has a browser keep this text, as if from an earlier visit.
+fn leave_behind(text: Str) {
+  tab = open_blank_tab()
+  tab.store(:local, "year", text)
+  tab.close()
+}
+
+test "of two tabs, the one that was watched last is kept, whichever is closed last" {
+  set_time_limit(4m)
+  first = open("/")
+  pause(first)
+  second = open("/")
+  ask_to_begin(second)
+  second.click("Begin again")
+  pause(second)
+  watch(first, 25s)
+  watch(second, 25s)
+  (in_first, in_second) = (scene(first), scene(second))
+  expect in_first != in_second
+
+  reloaded = each(first, second)
+  reloaded.reload()
+  expect (scene(first), scene(second)) == (in_first, in_second)
+  second.close()
+  wait(10s)
+  first.close()
+  expect scene_on_return() == in_second
+}
+
+test "if two tabs play at once, the one that plays longer is kept, and a hidden one doesn't count" {
+  set_time_limit(4m)
+  (first, second) = (open("/"), open("/"))
+  ask_to_begin(second)
+  second.click("Begin again")
+  wait(1s)
+  first.hide()
+  wait(1s)
+  expect scene_on_return() == scene(second)
+  first.show()
+  second.close()
+  wait(1s)
+  expect scene_on_return() == scene(first)
+}
+
+test "a finished year opens at its feast, which only counts as watched while it's being sung" {
+  set_time_limit(4m)
+  leave_behind("77-6715-20c0")
+  feast = open("/")
+  feast.click("Play")
+  wait(45s)
+  expect scene_on_return()[..3] == ["Midwinter", "The feast", "Edmund shook the buds of May,"]
+
+  other = open("/")
+  other.click("Another year")
+  other.click("Begin again")
+  other.close()
+  wait(1s)
+  expect scene_on_return()[0] == "Spring, day 1"
+  feast.click("Sing it aloud")
+  wait(1s)
+  expect scene_on_return()[0] == "Midwinter"
+}
+
+test "a link that's opened over the tab's own year leaves that kept, even after a reload" {
+  set_time_limit(4m)
+  leave_behind("1-2000-20c0")
+  tab = open("/")
+  tab.visit("/?year=1-300")
+  tab.click("Open the link")
+  expect tab.is_visible("Pause")
+  tab.reload()
+  move_hugo(tab)
+  wait(6s)
+  expect (scene(tab)[0], scene_on_return()[0]) == ("Spring, day 2", "Summer, day 2")
+}
+
+test "a year that an older page saved in a tab opens, and is kept unless it may be a link's" {
+  set_time_limit(4m)
+  (saved, shown, kept) =
+    each(("1-300-20c0", "Spring, day 2", "Spring, day 2"), ("1-6720", "Midwinter", "Summer, day 2"))
+  leave_behind("2-2000")
+  tab = open_blank_tab()
+  tab.store(:session, "year", saved)
+  tab.visit("/")
+  tab.set_frame_rate(4)
+  watch(tab, 1s)
+  expect (scene(tab)[0], scene_on_return()[0]) == (shown, kept)
+}

@@ -3,7 +3,8 @@ import browser
 import router
 import widgets/dialog
 import widgets/toasts
-import ./rules/calendar { day_of, hour_of }
+import ./keeping
+import ./rules/calendar { hour_of }
 import ./rules/cast { Brother }
 import ./rules/keepsake
 import ./rules/music
@@ -15,24 +16,29 @@ import ./speaker { Speaker }
 // A hidden tab gets no frames, so a long gap counts as a short one, and no day passes unwatched.
 const longest_frame_ms = 250.0
 
-pub var playing = Playback(opening_year())
+var opening = keeping.look().opening(new_seed())
+pub var playing = Playback(@opening.year)
 pub live is_feast = @playing.year.is_over()
 pub var pace = Pace.amble
 pub var is_audible = false
-pub var is_paused = window.match_media("(prefers-reduced-motion: reduce)").matches
+pub var is_paused = @opening.is_paused or prefers_stillness()
+
+// It's false for a year that came from a link.
+var is_own = @opening.is_own
 
 // The brother whose card is open.
 pub var chosen: Brother? = none
 pub var is_reading = false
 var is_asking = false
-var has_warned = false
 
-fn new_year() -> Year { Year(Random.below(1_000_000)) }
+fn new_seed() -> Int { Random.below(1_000_000) }
 
-// A year that the tab already has comes first, even before a link.
-fn opening_year() -> Year {
-  kept = keepsake.relive(Storage.get(:session, "year") else "")
-  kept else keepsake.relive(router.query("year") else "") else new_year()
+fn prefers_stillness() -> Bool {
+  window.match_media("(prefers-reduced-motion: reduce)").matches
+}
+
+task arrive {
+  keeping.save(@playing.year, @is_own, is_in_use: @opening.source == :new)
 }
 
 // A link is taken out of the address once it's dealt with, or a reload would go back to it.
@@ -41,35 +47,14 @@ task follow_link {
   match keepsake.relive(link) {
     none => toasts.show("That link is smudged, so here is a year of your own.", kind: :warning)
     some(linked) if linked == @playing.year => {}
-    some(linked) => _ = await leave_for(linked, "Open the link")
+    some(linked) => _ = await leave_for(linked, is_new: false)
   }
 
   window.history.replace_state(none, "", window.location.pathname)
 }
 
-task remember {
-  restart on day_of(@playing.year.tick),
-    hour_of(@playing.year.tick),
-    @playing.year.orders,
-    @playing.year.seed,
-    @is_feast
-
-  save(@playing.year)
-}
-
-pub fn save(year: Year) {
-  claim after Storage.set(_, _, _) returned false { warn_of_loss called }
-
-  if not Storage.set(:session, "year", keepsake.write(year)) { warn_of_loss() }
-}
-
-// There's a save every few seconds, and one warning is enough.
-fn warn_of_loss() {
-  if @has_warned { return }
-  @has_warned = true
-  warning = "This browser won't keep the year, so a reload will lose it."
-  toasts.show(warning, kind: :warning, duration: 0s)
-}
+// This is called whenever a year is put on, watched or given an order.
+fn remember() { keeping.save(@playing.year, @is_own, is_in_use: true) }
 
 task play {
   run while not @is_paused and not @is_reading and not @is_asking and @chosen is none
@@ -83,8 +68,12 @@ task play {
 }
 
 fn advance(seconds: F64) {
-  before = @playing.now()
+  (before, hour, was_feast) = (@playing.now(), hour_of(@playing.year.tick), @is_feast)
   @playing.advance(seconds, @pace)
+
+  // Whichever tab is being watched takes the kept place back, unless its carol is over.
+  is_displaced = not @playing.is_sung_out() and @is_own and keeping.has_another_tab_saved()
+  if is_displaced or hour_of(@playing.year.tick) != hour or @is_feast != was_feast { remember() }
   if not @is_audible { return }
   for tone in music.tones_between(@playing.year, before, @playing.now()) { Speaker.play(tone) }
 }
@@ -109,32 +98,36 @@ pub fn order(request: Request) {
   claim before Year.order(_, ordered) { ordered == request }
 
   @playing.year.order(request)
+  remember()
   @chosen = none
 }
 
 pub fn set_reading(is_open: Bool) { @is_reading = is_open }
 
 // Gives false if the person would rather keep the year that they have.
-fn leave_for(year: Year, accept: Str) -> Bool {
+fn leave_for(year: Year, is_new: Bool) -> Bool {
   (question, detail) = if @is_feast {
     ("Leave this carol behind?", "Only a link that you've copied can bring it back.")
   } else {
     ("Leave this year's carol unfinished?", "")
   }
 
+  accept = if is_new { "Begin again" } else { "Open the link" }
   @is_asking = true
   agrees = await dialog.confirm(question, detail: detail, accept: accept, decline: "Keep this one")
   @is_asking = false
-  if agrees { @playing = Playback(year) }
-  agrees
+  if not agrees { return false }
+  @playing = Playback(year)
+  @is_own = is_new
+  @is_paused = not is_new and prefers_stillness()
+  remember()
+  true
 }
 
 pub action start_over() {
   skip if running
 
-  if not await leave_for(new_year(), "Begin again") { return }
-  @is_reading = false
-  @is_paused = false
+  if await leave_for(Year(new_seed()), is_new: true) { @is_reading = false }
 }
 
 pub fn sing_aloud() {

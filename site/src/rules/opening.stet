@@ -1,0 +1,41 @@
+// Which year the page opens on.
+import ./keepsake { relive }
+import ./year { Year }
+
+// What's in the tab's storage, the address and the browser's storage. `own_seed` is the seed of the
+// tab's year if that's the person's own, and is empty if it came from a link.
+pub data Found { in_tab: Text?, own_seed: Text?, link: Text?, kept: Text? }
+
+pub type Source = tab | link | kept | new
+pub data Opening { year: Year, source: Source, is_own: Bool = true, is_paused: Bool = false }
+
+fn year_in(text: Text?) -> Year? { relive(try text) }
+
+pub fn Found.opening(self, new_seed: Int) -> Opening {
+  // The tab's year comes first, then a link's, and then the one that the browser kept.
+  claim if year_in(@in_tab) is some(year) {
+    result.source == :tab and result.year == year
+  } else if year_in(@link) is some(year) {
+    result.source == :link and result.year == year and not result.is_own
+  } else if year_in(@kept) is some(year) {
+    result.source == :kept and result.year == year and result.is_own and result.is_paused
+  } else {
+    result.source == :new and result.year.tick == 0 and result.is_own and not result.is_paused
+  }
+
+  // Opening the page neither begins a year that would replace the kept one, nor sets one playing.
+  claim if year_in(@kept) is some(kept) and result.is_own and result.year != kept {
+    result.source != :new and result.is_paused
+  }
+
+  if year_in(@in_tab) is some(year) {
+    // An older page didn't say whose it was, but only made links to finished years.
+    is_own = if @own_seed is some(seed) { seed == "{year.seed}" } else { not year.is_over() }
+    is_paused = is_own and @kept is not none and @kept != @in_tab
+    return Opening { year, source: :tab, is_own, is_paused }
+  }
+
+  if year_in(@link) is some(year) { return Opening { year, source: :link, is_own: false } }
+  if year_in(@kept) is some(year) { return Opening { year, source: :kept, is_paused: true } }
+  Opening { year: Year(new_seed), source: :new }
+}

@@ -16,10 +16,13 @@
 
 /* The picture is as large as it can be with the controls still in view. */
 main {
-  --picture-width: min(100%, max(42rem, (100dvh - 7rem) * 1600 / 960));
+  --desk-height: 7rem;
+  --picture-width: min(100%, max(42rem, (100dvh - var(--desk-height)) * 1600 / 960));
   min-height: 100dvh;
   align-content: center;
 }
+
+main:has(.welcome) { --desk-height: 10rem }
 
 .picture { container-type: inline-size; width: var(--picture-width); margin-inline: auto }
 .picture .over-brother { cursor: pointer }
@@ -60,6 +63,7 @@ button[aria-pressed="true"]:enabled { background: #ffd93b }
 }
 
 .desk p { margin: 0 }
+.desk.welcome { justify-content: center; font-size: 1rem; font-weight: 700 }
 .date { display: grid; flex: 0 0 9.5rem; white-space: nowrap; line-height: 1.25 }
 .date strong { font-size: 1.1rem }
 .news { flex: 1 1 0; font-style: italic; font-size: 1rem; line-height: 1.25 }

@@ -26,6 +26,7 @@ claim never uses Storage.set except [keeping.save]
 view Page() {
   <main>
     <h1 class="sr-only">"The Year of the Hiccup"</h1>
+    if watching.is_welcoming { <Welcome/> }
     <Picture/>
     <div class="desk">
       <Date/>
@@ -53,6 +54,13 @@ view Page() {
     <dialog.ConfirmDialog/>
     <toasts.ToastList/>
   </main>
+}
+
+view Welcome() {
+  <div class="desk welcome">
+    <p>"This is the year you left."</p>
+    <button on.click={watching.start_over()}>"Begin a new one"</button>
+  </div>
 }
 
 view Date() {

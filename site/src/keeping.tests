@@ -3,6 +3,8 @@ import test_tabs { BrowserTab, becomes_true, css, open_blank_tab, wait }
 
 with test_tabs
 
+const welcome = "This is the year you left."
+
 // This doesn't ask for reduced motion, so the page decides whether to play. A small window is
 // quicker to paint.
 fn open(address: Str) -> BrowserTab {
@@ -55,6 +57,7 @@ test "a year outlasts its tab, with its seating, its notes and its orders, and o
   set_time_limit(4m)
   tab = open("/")
   expect scene(tab)[..2] == ["Spring, day 1", "Dawn prayers"]
+  expect not tab.is_visible(welcome)
   tab.click("Bruno")
   tab.click("Offer a sip of well water")
   move_hugo(tab)
@@ -65,7 +68,7 @@ test "a year outlasts its tab, with its seating, its notes and its orders, and o
 
   again = open("/")
   wait(10s)
-  expect scene(again) == left
+  expect scene(again) == left and again.is_visible(welcome)
   expect again.is_visible("Play") and chronicle(again) == told
   expect told.has("Agnes the goose is sent to Brother Bruno.")
   expect told.any(line => line.starts_with("Brother Hugo is given stall"))
@@ -205,4 +208,41 @@ test "a year that an older page saved in a tab opens, and is kept unless it may 
   tab.set_frame_rate(4)
   watch(tab, 1s)
   expect (scene(tab)[0], scene_on_return()[0]) == (shown, kept)
+}
+
+test "someone who comes back is offered a new year, which asks first" {
+  set_time_limit(4m)
+  left = each("1-2000-20c0", "1-6720-20c0")
+  leave_behind(left)
+  tab = open("/")
+  tab.click("Begin a new one")
+  tab.click("Keep this one")
+  expect tab.is_visible(welcome) and tab.stored(:local, "year") == left
+  tab.click("Begin a new one")
+  tab.click("Begin again")
+  expect not tab.is_visible(welcome) and tab.is_visible("Pause")
+  expect scene(tab)[0] == "Spring, day 1" and scene_on_return() == scene(tab)
+}
+
+test "the welcome fits a phone and a laptop, and goes once the year plays on" {
+  set_time_limit(120s)
+  leave_behind("1-2000")
+  tab = open("/")
+  expect not tab.overflows_horizontally(css("html"))
+  tab.resize(1280, 650)
+  names = tab.bounding_box(css(".choir"))
+  expect tab.is_visible(welcome) and names.y + names.height <= 650.0
+  watch(tab, 500ms)
+  expect not tab.is_visible(welcome)
+}
+
+test "if the kept year can't be read, the page says so and begins at dawn" {
+  set_time_limit(120s)
+  kept: Text? = each(none, "", "1-6721", "1-300-900m7")
+  if kept is some(text) { leave_behind(text) }
+  tab = open("/")
+  expect scene(tab)[..2] == ["Spring, day 1", "Dawn prayers"]
+  expect tab.is_visible("Pause") and not tab.is_visible(welcome)
+  expect tab.is_visible("The year that this browser kept can't be read, so here is a new one.")
+    == (kept is not none)
 }

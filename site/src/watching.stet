@@ -26,6 +26,9 @@ pub var is_paused = @opening.is_paused or prefers_stillness()
 // It's false for a year that came from a link.
 var is_own = @opening.is_own
 
+// Someone who comes back to their year is told so, until they play on or leave it.
+pub var is_welcoming = @opening.source == :kept
+
 // The brother whose card is open.
 pub var chosen: Brother? = none
 pub var is_reading = false
@@ -39,6 +42,8 @@ fn prefers_stillness() -> Bool {
 
 task arrive {
   keeping.save(@playing.year, @is_own, is_in_use: @opening.source == :new)
+  if not @opening.is_kept_unreadable { return }
+  toasts.show("The year that this browser kept can't be read, so here is a new one.", kind: :warning, duration: 0s)
 }
 
 // A link is taken out of the address once it's dealt with, or a reload would go back to it.
@@ -59,6 +64,7 @@ fn remember() { keeping.save(@playing.year, @is_own, is_in_use: true) }
 task play {
   run while not @is_paused and not @is_reading and not @is_asking and @chosen is none
 
+  @is_welcoming = false
   var last_frame = await Window.next_frame()
   loop {
     now = await Window.next_frame()
@@ -119,6 +125,7 @@ fn leave_for(year: Year, is_new: Bool) -> Bool {
   if not agrees { return false }
   @playing = Playback(year)
   @is_own = is_new
+  @is_welcoming = false
   @is_paused = not is_new and prefers_stillness()
   remember()
   true

@@ -7,7 +7,7 @@ import ./year { Year }
 pub data Found { in_tab: Text?, own_seed: Text?, link: Text?, kept: Text? }
 
 pub type Source = tab | link | kept | new
-pub data Opening { year: Year, source: Source, is_own: Bool = true, is_paused: Bool = false }
+pub data Opening { year: Year, source: Source, is_own: Bool = true, is_paused: Bool = false, is_kept_unreadable: Bool = false }
 
 fn year_in(text: Text?) -> Year? { relive(try text) }
 
@@ -37,5 +37,5 @@ pub fn Found.opening(self, new_seed: Int) -> Opening {
 
   if year_in(@link) is some(year) { return Opening { year, source: :link, is_own: false } }
   if year_in(@kept) is some(year) { return Opening { year, source: :kept, is_paused: true } }
-  Opening { year: Year(new_seed), source: :new }
+  Opening { year: Year(new_seed), source: :new, is_kept_unreadable: @kept is not none }
 }

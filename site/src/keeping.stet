@@ -1,4 +1,5 @@
 // What's saved. Each tab has its year, and the browser keeps one of the person's own.
+import page
 import router
 import widgets/toasts
 import ./rules/keepsake
@@ -17,6 +18,8 @@ pub fn look() -> Found {
     kept: Storage.get(:local, "year"),
   }
 }
+
+pub fn saved_in(area: page.StorageArea) -> Year? { keepsake.relive(try Storage.get(area, "year")) }
 
 pub fn has_another_tab_saved() -> Bool { Storage.get(:local, "year") != @last_kept }
 

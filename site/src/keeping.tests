@@ -246,3 +246,30 @@ test "if the kept year can't be read, the page says so and begins at dawn" {
   expect tab.is_visible("The year that this browser kept can't be read, so here is a new one.")
     == (kept is not none)
 }
+
+test "a friend's link leaves the kept year alone, and the question before a new year names it" {
+  set_time_limit(4m)
+  leave_behind("5-1930-20c1-30m70")
+  own = scene_on_return()
+  tab = open("/?year=1-6720")
+  expect tab.is_visible("The feast") and tab.count(css("dialog")) == 0
+  wait(10s)
+  tab.click("Another year")
+  expect tab.has_text(css("dialog"), "Your own year, at Summer, day 2, would be lost")
+  tab.click("Keep this one")
+  tab.close()
+  expect own[0] == "Summer, day 2" and scene_on_return() == own
+}
+
+test "if another tab changes the kept year behind the question, it's asked again" {
+  set_time_limit(120s)
+  tab = open("/")
+  ask_to_begin(tab)
+  tab.store(:local, "year", "2-4000")
+  tab.click("Begin again")
+  wait(1s)
+  expect tab.has_text(css("dialog"), "Your other year, at Autumn, day 3, would be lost")
+  expect tab.stored(:local, "year") == "2-4000"
+  tab.click("Begin again")
+  expect scene_on_return()[0] == "Spring, day 1"
+}

@@ -7,6 +7,7 @@ import ./keeping
 import ./rules/calendar { hour_of }
 import ./rules/cast { Brother }
 import ./rules/keepsake
+import ./rules/losses { Stakes }
 import ./rules/music
 import ./rules/performance
 import ./rules/playback { Pace, Playback }
@@ -43,7 +44,11 @@ fn prefers_stillness() -> Bool {
 task arrive {
   keeping.save(@playing.year, @is_own, is_in_use: @opening.source == :new)
   if not @opening.is_kept_unreadable { return }
-  toasts.show("The year that this browser kept can't be read, so here is a new one.", kind: :warning, duration: 0s)
+  toasts.show(
+    "The year that this browser kept can't be read, so here is a new one.",
+    kind: :warning,
+    duration: 0s,
+  )
 }
 
 // A link is taken out of the address once it's dealt with, or a reload would go back to it.
@@ -110,19 +115,33 @@ pub fn order(request: Request) {
 
 pub fn set_reading(is_open: Bool) { @is_reading = is_open }
 
+fn cost_of_leaving(is_for_new_year: Bool) -> Text {
+  Stakes { shown: @playing.year, is_own: @is_own, kept: keeping.saved_in(:local) }.of_leaving(
+    is_for_new_year
+  )
+}
+
 // Gives false if the person would rather keep the year that they have.
 fn leave_for(year: Year, is_new: Bool) -> Bool {
-  (question, detail) = if @is_feast {
-    ("Leave this carol behind?", "Only a link that you've copied can bring it back.")
+  question = if @is_feast {
+    "Leave this carol behind?"
   } else {
-    ("Leave this year's carol unfinished?", "")
+    "Leave this year's carol unfinished?"
   }
 
   accept = if is_new { "Begin again" } else { "Open the link" }
-  @is_asking = true
-  agrees = await dialog.confirm(question, detail: detail, accept: accept, decline: "Keep this one")
-  @is_asking = false
-  if not agrees { return false }
+  loop {
+    detail = cost_of_leaving(is_new)
+    @is_asking = true
+    agrees =
+      await dialog.confirm(question, detail: detail, accept: accept, decline: "Keep this one")
+    @is_asking = false
+    if not agrees { return false }
+
+    // Another tab may have changed the kept year meanwhile, and the answer wasn't about that.
+    if cost_of_leaving(is_new) == detail { break }
+  }
+
   @playing = Playback(year)
   @is_own = is_new
   @is_welcoming = false

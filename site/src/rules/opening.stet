@@ -7,7 +7,14 @@ import ./year { Year }
 pub data Found { in_tab: Text?, own_seed: Text?, link: Text?, kept: Text? }
 
 pub type Source = tab | link | kept | new
-pub data Opening { year: Year, source: Source, is_own: Bool = true, is_paused: Bool = false, is_kept_unreadable: Bool = false }
+
+pub data Opening {
+  year: Year,
+  source: Source,
+  is_own: Bool = true,
+  is_paused: Bool = false,
+  is_kept_unreadable: Bool = false,
+}
 
 fn year_in(text: Text?) -> Year? { relive(try text) }
 

@@ -1,0 +1,31 @@
+import ./keepsake { relive }
+
+fn leaving(shown: Str, is_own: Bool, kept: Str, is_for_new_year: Bool = true) -> Text {
+  year = relive(shown) else panic("not a year")
+  Stakes { shown: year, is_own, kept: relive(kept) }.of_leaving(is_for_new_year)
+}
+
+test "no other year is named if the kept one is a save of this one, or there's none" {
+  kept = each("1-300-20c0-290m70", "1-290-20c0", "1-10", "")
+  expect leaving("1-300-20c0-290m70", is_own: true, kept) == ""
+}
+
+test "a kept year is named if it has another seed or other orders, or has got further" {
+  kept = each("2-300-20c0", "1-300-20c1", "1-300", "1-300-20c0-30c1", "1-400-20c0")
+  expect leaving("1-300-20c0", is_own: true, kept)
+    == "Your other year, at Spring, day 2, would be lost too, since this browser keeps only one."
+}
+
+test "a friend's year is never taken for the person's own, unless it's the very same" {
+  expect leaving("1-6720", is_own: false, "1-2000").contains("Your own year, at Summer, day 2,")
+  expect leaving("1-6720", is_own: false, "2-6720").contains("Your own year, at Midwinter,")
+  expect leaving("1-6720", is_own: false, "1-6720")
+    == "Only a link that you've copied can bring it back."
+}
+
+test "opening a link only loses a year that isn't the kept one" {
+  expect leaving("1-6720", is_own: true, "1-6720", is_for_new_year: false)
+    == "This browser has kept it, and a new tab will open on it."
+  expect leaving("1-6720", is_own: true, "2-300", is_for_new_year: false)
+    == "Only a link that you've copied can bring it back."
+}

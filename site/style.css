@@ -74,6 +74,11 @@ button[aria-pressed="true"]:enabled { background: #ffd93b }
 .encore button.offer { padding-block: 0.3rem }
 .verse { display: grid; grid-template-columns: auto auto; justify-content: center; column-gap: 0.6rem }
 
+/* A warning stays until it's dismissed, so it's kept clear of the controls. */
+@media (width >= 36rem) {
+  .toasts { --toasts-inset: 1rem 1rem auto auto }
+}
+
 /* The row of names */
 
 .choir {

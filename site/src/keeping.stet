@@ -1,14 +1,15 @@
 // What's saved. Each tab has its year, and the browser keeps one of the person's own.
-import page
 import router
 import widgets/toasts
 import ./rules/keepsake
+import ./rules/losses { Refusal, Refused }
 import ./rules/opening { Found }
 import ./rules/year { Year }
 
 // What the browser had just after this tab last asked it to keep a year.
 var last_kept: Text? = none
-var has_warned = false
+var warning: Text? = none
+var is_warning_dismissed = false
 
 pub fn look() -> Found {
   Found {
@@ -19,12 +20,11 @@ pub fn look() -> Found {
   }
 }
 
-pub fn saved_in(area: page.StorageArea) -> Year? { keepsake.relive(try Storage.get(area, "year")) }
+pub fn kept_year() -> Year? { keepsake.relive(try Storage.get(:local, "year")) }
 
 pub fn has_another_tab_saved() -> Bool { Storage.get(:local, "year") != @last_kept }
 
-// The tab saves any year, and the browser keeps it too if it's the person's own and they're using
-// it.
+// The tab saves any year, but the browser only keeps one of the person's own that's in use.
 pub fn save(year: Year, is_own: Bool, is_in_use: Bool) {
   claim before Storage.set(area, _, _) { area == :session or (is_own and is_in_use) }
   claim after Storage.set(_, _, _) returned false { warn_of_loss called }
@@ -34,16 +34,32 @@ pub fn save(year: Year, is_own: Bool, is_in_use: Bool) {
   // In this order, a save that's cut short can't pass off a link's year as the person's own.
   is_in_tab = Storage.set(:session, "own seed", if is_own { "{year.seed}" } else { "" })
     and Storage.set(:session, "year", text)
-  if not is_in_tab { warn_of_loss() }
-  if not (is_own and is_in_use) { return }
-  if not Storage.set(:local, "year", text) { warn_of_loss() }
+  if not (is_own and is_in_use) {
+    if not is_in_tab { warn_of_loss(:tab, year, is_own) }
+    return
+  }
+
+  is_in_browser = Storage.set(:local, "year", text)
   @last_kept = Storage.get(:local, "year")
+  match (is_in_tab, is_in_browser) {
+    (true, true) => {}
+    (true, false) => warn_of_loss(:only_browser, year, is_own)
+    (false, true) => warn_of_loss(:only_tab, year, is_own)
+    (false, false) => warn_of_loss(:both, year, is_own)
+  }
 }
 
-// There's a save every few seconds, and one warning is enough.
-fn warn_of_loss() {
-  if @has_warned { return }
-  @has_warned = true
-  warning = "This browser won't keep the year, so a reload will lose it."
-  toasts.show(warning, kind: :warning, duration: 0s)
+fn warn_of_loss(refused: Refused, year: Year, is_own: Bool) {
+  (in_tab, kept) = (Storage.get(:session, "year"), Storage.get(:local, "year"))
+  @warning = Refusal { refused, seed: year.seed, is_own, in_tab, kept }.warning()
+}
+
+// There's a save every few seconds, and one warning is enough. Its words follow the latest refusal.
+task warn {
+  run while not @is_warning_dismissed
+  restart on @warning
+
+  words = @warning else return
+  _ = await toasts.show_with_button(words, "OK", kind: :warning, duration: 0s)
+  @is_warning_dismissed = true
 }

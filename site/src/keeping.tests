@@ -273,3 +273,36 @@ test "if another tab changes the kept year behind the question, it's asked again
   tab.click("Begin again")
   expect scene_on_return()[0] == "Spring, day 1"
 }
+
+fn warnings(tab: BrowserTab) -> Int {
+  tab.screen().lines().count(line => line.contains("won't keep"))
+}
+
+test "a browser that keeps nothing gets one warning that the year will be lost, and plays on" {
+  set_time_limit(120s)
+  tab = open_blank_tab()
+  tab.set_storage_full(true)
+  tab.visit("/")
+  tab.set_frame_rate(4)
+  wait(6s)
+  expect warnings(tab) == 1
+  expect tab.has_text(css("body"), "so a reload or closing this tab will lose it.")
+  tab.click("OK")
+  wait(6s)
+  expect warnings(tab) == 0 and tab.is_visible("At work")
+}
+
+test "a browser that has filled up gets one warning, and only loses what that says" {
+  set_time_limit(120s)
+  leave_behind("1-2000")
+  tab = open_blank_tab()
+  tab.set_storage_full(true)
+  tab.visit("/")
+  tab.set_frame_rate(4)
+  saved = scene(tab)
+  tab.click("Hurry")
+  watch(tab, 1s)
+  expect warnings(tab) == 1
+  expect tab.has_text(css("body"), "closing this tab will lose everything since its last save.")
+  expect scene(tab) != saved and scene_on_return() == saved
+}

@@ -116,9 +116,8 @@ pub fn order(request: Request) {
 pub fn set_reading(is_open: Bool) { @is_reading = is_open }
 
 fn cost_of_leaving(is_for_new_year: Bool) -> Text {
-  Stakes { shown: @playing.year, is_own: @is_own, kept: keeping.saved_in(:local) }.of_leaving(
-    is_for_new_year
-  )
+  stakes = Stakes { shown: @playing.year, is_own: @is_own, kept: keeping.kept_year() }
+  stakes.of_leaving(is_for_new_year)
 }
 
 // Gives false if the person would rather keep the year that they have.

@@ -11,6 +11,8 @@ pub fn write(year: Year) -> Text {
   text
 }
 
+pub fn has_seed(text: Str, seed: Int) -> Bool { text.starts_with("{seed}-") }
+
 fn write_order(order: Order) -> Text {
   match order.request {
     :cure(patient) => "{order.tick}c{Int(patient)}"

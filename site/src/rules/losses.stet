@@ -1,5 +1,6 @@
 // What someone stands to lose, in words.
 import ./calendar { date_of }
+import ./keepsake
 import ./year { Year }
 
 // `shown` is the year on the screen, and `kept` is the one that the browser has.
@@ -32,4 +33,33 @@ fn Stakes.is_save_of_shown(self, saved: Year) -> Bool {
   saved.seed == @shown.seed
     and saved.tick <= @shown.tick
     and later_orders.all(order => order.tick >= saved.tick)
+}
+
+// Which of a save's two places wouldn't take it. With `tab`, the browser wasn't asked.
+pub type Refused = tab | only_tab | only_browser | both
+
+// `in_tab` and `kept` are the keepsakes that those places still have.
+pub data Refusal { refused: Refused, seed: Int, is_own: Bool, in_tab: Text?, kept: Text? }
+
+pub fn Refusal.warning(self) -> Text {
+  by_closing = if @is_own { @lost_by_going_back_to(@kept) } else { "it" }
+  by_reload = if @in_tab is none { by_closing } else { @lost_by_going_back_to(@in_tab) }
+  opening = "This browser won't keep the year"
+  match @refused {
+    :only_browser => "{opening}, so closing this tab will lose {by_closing}."
+    :only_tab => "{opening} for this tab, so a reload may lose your place."
+    :tab if @is_own => "{opening}, so a reload or closing this tab may lose what happens next."
+    _ if by_reload == by_closing =>
+      "{opening}, so a reload or closing this tab will lose {by_reload}."
+    else =>
+      "{opening}, so closing this tab will lose {by_closing}, and a reload will lose {by_reload}."
+  }
+}
+
+fn Refusal.lost_by_going_back_to(self, saved: Text?) -> Text {
+  if saved is some(text) and keepsake.has_seed(text, @seed) {
+    "everything since its last save"
+  } else {
+    "it"
+  }
 }

@@ -1,8 +1,6 @@
-import ./keepsake { relive }
-
 fn leaving(shown: Str, is_own: Bool, kept: Str, is_for_new_year: Bool = true) -> Text {
-  year = relive(shown) else panic("not a year")
-  Stakes { shown: year, is_own, kept: relive(kept) }.of_leaving(is_for_new_year)
+  year = keepsake.relive(shown) else panic("not a year")
+  Stakes { shown: year, is_own, kept: keepsake.relive(kept) }.of_leaving(is_for_new_year)
 }
 
 test "no other year is named if the kept one is a save of this one, or there's none" {
@@ -28,4 +26,31 @@ test "opening a link only loses a year that isn't the kept one" {
     == "This browser has kept it, and a new tab will open on it."
   expect leaving("1-6720", is_own: true, "2-300", is_for_new_year: false)
     == "Only a link that you've copied can bring it back."
+}
+
+const the_rest = "everything since its last save"
+
+// Each row has what the tab and the browser still hold, for a year whose seed is 7.
+test "a warning says just what a reload and a closed tab will lose" {
+  rows: List<(Refused, Bool, Text?, Text?, Text)> = [
+    (:only_browser, true, "7-90", none, "closing this tab will lose it"),
+    (:only_browser, true, "7-90", "77-32", "closing this tab will lose it"),
+    (:only_browser, true, "7-90", "7-32", "closing this tab will lose {the_rest}"),
+    (:only_tab, true, none, "7-90", "a reload may lose your place"),
+    (:both, true, none, none, "a reload or closing this tab will lose it"),
+    (:both, true, none, "7-32", "a reload or closing this tab will lose {the_rest}"),
+    (
+      :both,
+      true,
+      "7-32",
+      "8-9",
+      "closing this tab will lose it, and a reload will lose {the_rest}",
+    ),
+    (:tab, true, none, "7-32", "a reload or closing this tab may lose what happens next"),
+    (:tab, false, none, "7-32", "a reload or closing this tab will lose it"),
+  ]
+
+  for (refused, is_own, in_tab, kept, loss) in rows {
+    expect Refusal { refused, seed: 7, is_own, in_tab, kept }.warning().ends_with(", so {loss}.")
+  }
 }

@@ -16,13 +16,16 @@
 
 /* The picture is as large as it can be with the controls still in view. */
 main {
-  --desk-height: 7rem;
+  --banner-height: 0rem;
+  --verse-height: 0rem;
+  --desk-height: calc(7rem + var(--banner-height) + var(--verse-height));
   --picture-width: min(100%, max(42rem, (100dvh - var(--desk-height)) * 1600 / 960));
   min-height: 100dvh;
   align-content: center;
 }
 
-main:has(.welcome) { --desk-height: 10rem }
+main:has(.welcome) { --banner-height: 3rem }
+main:has(.verse) { --verse-height: 2.5rem }
 
 .picture { container-type: inline-size; width: var(--picture-width); margin-inline: auto }
 .picture .over-brother { cursor: pointer }
@@ -72,7 +75,7 @@ button[aria-pressed="true"]:enabled { background: #ffd93b }
 .paces[hidden] { display: none }
 .encore { flex: 1; justify-content: center }
 .encore button.offer { padding-block: 0.3rem }
-.verse { display: grid; grid-template-columns: auto auto; justify-content: center; column-gap: 0.6rem }
+.verse { display: grid; justify-content: center }
 
 /* A warning stays until it's dismissed, so it's kept clear of the controls. */
 @media (width >= 36rem) {
@@ -181,7 +184,7 @@ button.offer { height: auto; padding: 0.55rem 1rem; background: #ffd93b; white-s
   .desk { flex-wrap: wrap; justify-content: space-between }
   .hint { text-align: start }
   .news:has(.verse) { height: auto; flex-basis: 100% }
-  .verse { grid-template-columns: auto; justify-content: start }
+  .verse { justify-content: start }
 }
 
 @media (width < 36rem) {

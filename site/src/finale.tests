@@ -77,6 +77,19 @@ test "the words are about each season's leading singer, or the earliest if there
   ]
 }
 
+test "the verse is set as four lines, one under another, and the buttons stay in view" {
+  set_time_limit(120s)
+  tab = open_paused("77-6720-20c0")
+  for width in [320, 1000, 1280, 1900] {
+    tab.resize(width, 650)
+    lines = tab.bounding_boxes(css(".verse span"))
+    expect lines.size == 4 and lines.all(line => line.x == lines[0].x and line.height < 25.0)
+    for i in 1..4 { expect lines[i].y >= lines[i - 1].y + lines[i - 1].height }
+    buttons = tab.bounding_box(css(".encore"))
+    expect buttons.y + buttons.height <= 650.0 and not tab.overflows_horizontally(css("html"))
+  }
+}
+
 test "an old link with a cure in it still has its verse" {
   expect open_paused("77-6720-20c0").texts(css(".verse span")) == [
     "Edmund shook the buds of May,",

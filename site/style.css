@@ -22,6 +22,7 @@ main {
   --picture-width: min(100%, max(42rem, (100dvh - var(--desk-height)) * 1600 / 960));
   min-height: 100dvh;
   align-content: center;
+  outline: none;
 }
 
 main:has(.welcome) { --banner-height: 3rem }
@@ -74,7 +75,7 @@ button[aria-pressed="true"]:enabled { background: #ffd93b }
 .controls { align-items: center; gap: 0.7rem }
 .paces[hidden] { display: none }
 .encore { flex: 1; justify-content: center }
-.encore button.offer { padding-block: 0.3rem }
+:is(.encore, .welcome) button.offer { padding-block: 0.3rem }
 .verse { display: grid; justify-content: center }
 
 /* A warning stays until it's dismissed, so it's kept clear of the controls. */
@@ -189,6 +190,7 @@ button.offer { height: auto; padding: 0.55rem 1rem; background: #ffd93b; white-s
 
 @media (width < 36rem) {
   .picture .zoomable-buttons { position: static; justify-content: center }
+  .welcome p { flex-basis: 100%; text-align: center }
   .date { display: flex; align-items: baseline; gap: 0.6rem }
   .news { flex-basis: 100%; height: 2.5em }
   .choir { display: grid; grid-template-columns: repeat(4, minmax(0, 1fr)); width: 100% }

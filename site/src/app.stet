@@ -24,7 +24,8 @@ claim before Playback.new(_) { keeping.look called or dialog.confirm returned tr
 claim never uses Storage.set except [keeping.save]
 
 view Page() {
-  <main>
+  // It takes the focus when the button that had it goes.
+  <main tabindex="-1">
     <h1 class="sr-only">"The Year of the Hiccup"</h1>
     if watching.is_welcoming { <Welcome/> }
     <Picture/>
@@ -59,6 +60,7 @@ view Page() {
 view Welcome() {
   <div class="desk welcome">
     <p>"This is the year you left."</p>
+    <button class="offer" on.click={watching.set_paused(false)}>"Carry on"</button>
     <button on.click={watching.start_over()}>"Begin a new one"</button>
   </div>
 }
@@ -82,7 +84,7 @@ view Controls() {
     <button
       class="icon"
       aria-label={if watching.is_paused { "Play" } else { "Pause" }}
-      on.click={watching.toggle_pause()}
+      on.click={watching.set_paused(not watching.is_paused)}
     >
       <Icon name={if watching.is_paused { icons.play } else { icons.pause }}/>
     </button>

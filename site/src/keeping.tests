@@ -224,6 +224,17 @@ test "someone who comes back is offered a new year, which asks first" {
   expect scene(tab)[0] == "Spring, day 1" and scene_on_return() == scene(tab)
 }
 
+test "the welcome's first button carries on with the year" {
+  set_time_limit(120s)
+  leave_behind("1-2000-20c0")
+  tab = open("/")
+  expect tab.texts(css(".welcome button")) == ["Carry on", "Begin a new one"]
+  tab.click("Carry on")
+  wait(5s)
+  expect not tab.is_visible(welcome) and scene(tab)[..2] == ["Summer, day 2", "The bell calls"]
+  expect scene_on_return() == scene(tab)
+}
+
 test "the welcome fits a phone and a laptop, and goes once the year plays on" {
   set_time_limit(120s)
   leave_behind("1-2000")

@@ -94,7 +94,7 @@ pub fn set_audible(is_on: Bool) {
   if is_on { Speaker.wake() }
 }
 
-pub fn toggle_pause() { @is_paused = not @is_paused }
+pub fn set_paused(is_on: Bool) { @is_paused = is_on }
 
 pub fn set_pace(chosen: Pace) {
   @pace = chosen

@@ -56,6 +56,15 @@ test "the picker's hiccup takes a bough off the tree" {
   expect not shows(open_paused("1-{slip + 62}"), 1282.0, 688.0, red)
 }
 
+test "the fallen boughs are bare wood, and however many there are, Edmund isn't hidden" {
+  set_time_limit(120s)
+  tab = open_paused(each("77-4900", "4-4915"))
+  expect shows(tab, 1338.0, 848.0, "#c98f55") and shows(tab, 1460.0, 832.0, "#c98f55")
+
+  // These are his belt and his hem.
+  expect shows(tab, 1255.0, 812.0, "#fffdf6") and shows(tab, 1274.0, 823.0, orange)
+}
+
 test "the snow path swerves where the shoveler hiccuped" {
   slip = first_slip(:godric, :winter) - 21 * 240
   peak = F64(slip / 240 * 60 + slip % 240 - 62 + 6)

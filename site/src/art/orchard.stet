@@ -1,7 +1,8 @@
 // The apple tree, and the hives beside it.
+import math { pi }
 import ../rules/calendar { Season, day_of_season }
 import ../rules/work { bough_count }
-import ./colors { berry, blossom, dark_wood, flame, leaf, straw, white, wood }
+import ./colors { berry, blossom, cream, dark_wood, flame, leaf, straw, white, wood }
 import ./frame { Frame }
 import ./motion { Point, between, hump, ramp, scatter }
 import ./pen { Pen }
@@ -11,7 +12,10 @@ const fork: Point = (0, -92)
 
 // From the fork to the tip of each bough, in the order in which they can come down.
 const boughs: List<Point> = [(-82, -44), (76, -46), (-52, -108), (52, -110)]
-expect boughs.size == bough_count
+
+// Where each one's broken end comes to rest, from the roots.
+const resting_places: List<Point> = [(-4, 12), (118, -8), (-44, -24), (116, -52)]
+expect boughs.size == bough_count and resting_places.size == bough_count
 
 table foliage(season: Season) -> Str {
   :spring => blossom
@@ -31,13 +35,14 @@ pub fn draw_orchard(pen: Pen, frame: Frame) {
   jolted = frame.since_slip(:edmund)
   shake = 0.04 * (jolted * 1.8).sin() * (1.0 - ramp(jolted, 0.0, 14.0))
   pen.at(roots, turn: shake, () => draw_tree(pen, frame))
+  if frame.season() == :autumn { pen.at(roots, () => draw_fallen_boughs(pen, frame)) }
   pen.at(roots, () => draw_windfall(pen, fruit(frame.season()), jolted))
   draw_hives(pen, frame)
 }
 
 // This goes in front of the brothers.
 pub fn draw_harvest(pen: Pen, frame: Frame) {
-  if frame.season() == :autumn { pen.at(roots, () => draw_pickings(pen, frame)) }
+  if frame.season() == :autumn { pen.at(roots, () => draw_basket(pen, frame)) }
 }
 
 fn draw_tree(pen: Pen, frame: Frame) {
@@ -46,7 +51,9 @@ fn draw_tree(pen: Pen, frame: Frame) {
     draw_bough(pen, (0, -140), frame.season())
     for i, tip in reverse boughs {
       if i < fallen {
-        draw_limb(pen, between((0, 0), tip, 0.3))
+        stump = between((0, 0), tip, 0.3)
+        draw_limb(pen, stump)
+        pen.at(stump, turn: (-tip.1).atan2(-tip.0), () => draw_splinters(pen))
       } else {
         draw_bough(pen, tip, frame.season())
       }
@@ -79,17 +86,51 @@ fn draw_bough(pen: Pen, tip: Point, season: Season) {
   }
 }
 
-// The basket fills through the week, and each hiccup brings a bough down beside it.
-fn draw_pickings(pen: Pen, frame: Frame) {
+// Each of the picker's hiccups brings one down.
+fn draw_fallen_boughs(pen: Pen, frame: Frame) {
   for i, slip in frame.slips(:edmund, :autumn) {
     tip = boughs.get(i) else break
     drop = ramp(frame.since(slip), 1.0, 8.0).powi(2)
-    side = tip.0.sign()
-    level = (-tip.1 / tip.0.abs()).atan() * side
-    rest = (side * (-14.0 - F64(i / 2) * 62.0), -20.0 + F64(i / 2) * 8.0)
-    pen.at(between(fork, rest, drop), turn: level * drop, () => draw_bough(pen, tip, :autumn))
+    end = between(fork, resting_places[i], drop)
+
+    // Those on the right tumble over, or they'd seem to be growing from the trunk.
+    tilt = motion.blend((tip.1 / tip.0.abs()).atan(), if tip.0 < 0.0 { 0.0 } else { pi }, drop)
+    pen.at(end, scale: 0.85, turn: tilt, flip: tip.0 < 0.0, () => draw_broken_bough(pen))
+  }
+}
+
+// It lies to the right of its broken end, and the fall has stripped most of its leaves.
+fn draw_broken_bough(pen: Pen) {
+  sticks: List<(List<Point>, F64)> = [
+    ([(4, 0), (36, -4), (62, 1)], 10.0),
+    ([(62, 1), (96, -4)], 5.0),
+    ([(34, -4), (50, -19), (68, -23)], 4.0),
+    ([(58, 1), (78, 12)], 4.0),
+  ]
+
+  for (stick, width) in sticks { pen.line(stick, width: width + 7.0) }
+  for (stick, width) in sticks { pen.line(stick, color: wood, width: width) }
+  draw_splinters(pen)
+  for twig in [(96.0, -4.0), (68.0, -23.0)] {
+    pen.at(twig, () => {
+      pen.shape([(0, 0), (6, -9), (20, -8), (13, 3)], foliage(:autumn), width: 3.0)
+    })
   }
 
+  pen.oval((84, 12), 7, 7, berry, width: 3.0)
+}
+
+// The raw wood where a bough has snapped, which points to the left.
+fn draw_splinters(pen: Pen) {
+  pen.shape(
+    [(4, -8), (-15, -11), (-7, -4), (-21, 0), (-7, 3), (-13, 10), (4, 8)],
+    cream,
+    width: 3.0,
+  )
+}
+
+// It fills through the week.
+fn draw_basket(pen: Pen, frame: Frame) {
   for i in 0..day_of_season(frame.tick) {
     pen.oval((-172.0 + F64(i % 3) * 11.0, -10.0 - F64(i / 3) * 9.0), 7, 7, berry, width: 3.0)
   }

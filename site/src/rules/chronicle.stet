@@ -4,7 +4,7 @@ import ./cast { Who }
 import ./outbreak { Jump }
 import ./score { Hiccup }
 import ./work
-import ./year { Dose, Offer, Order, Year }
+import ./year { Dose, Offer, Order, Recovery, Year }
 
 pub data Entry { tick: Tick, who: Who, words: Text }
 
@@ -31,6 +31,7 @@ pub fn entries_for(year: Year, day: Int) -> List<Entry> {
   entries += year.doses.filter(dose => day_of(dose.tick) == day).map(about_dose)
   entries += year.outbreak.jumps.filter(jump => day_of(jump.tick) == day).map(about_jump)
   if year.carol().get(day) is some(note) { entries.push(about_note(note)) }
+  entries += year.recoveries.filter(recovery => day_of(recovery.tick) == day).map(about_recovery)
   entries += year.orders.filter(order => day_of(order.tick) == day).map(about_order)
   if year.is_over() and day == day_of(year.tick) { entries += year.waiting.map(about_put_by) }
   entries.sorted_by(entry => entry.tick)
@@ -70,6 +71,11 @@ fn about_dose(dose: Dose) -> Entry {
   ending = if dose.was_needed { "and is cured" } else { "to be on the safe side" }
   words = "{dose.patient.title()} accepts {dose.season.cure}, {ending}."
   Entry { tick: dose.tick, who: dose.patient, words }
+}
+
+fn about_recovery(recovery: Recovery) -> Entry {
+  Recovery { tick, who } = recovery
+  Entry { tick, who, words: "{who.title()} has slept it off." }
 }
 
 fn about_put_by(offer: Offer) -> Entry {

@@ -71,3 +71,32 @@ test "by the feast, each cure has been accepted as offered or put by, just once 
 test "nothing is put by if nothing was offered, or before the feast" {
   expect not lines_of(each("77-6720", "77-6719-6719c0"), 27).any(line => line.contains("put by"))
 }
+
+test "a day ends with whoever has slept it off, oldest case first" {
+  expect lines_of("77-4900", 2).ends_with([
+    "The day's note goes to Brother Dunstan.",
+    "Brother Anselm has slept it off.",
+    "Brother Dunstan has slept it off.",
+  ])
+}
+
+test "neither a brother who's cured nor the goose is said to have slept it off" {
+  expect not lines_of("77-6720-20c0", each(0, 1)).any(line => line.contains("slept"))
+}
+
+test "all year, just the brothers who lose it without a cure are said to sleep it off" (seed: u32) {
+  set_time_limit(120s)
+  var year = Year(seed), rng = random.new(seed), expected = List<Text>()
+  while not year.is_over() {
+    if rng.chance(0.003) { year.order(:cure(brothers[rng.below(8)])) }
+    oldest_first = year.outbreak.cases.sorted_by(case => case.since).map(case => case.who)
+    year.step()
+    for who in oldest_first {
+      is_cured = year.doses.any(dose => dose.patient == who and dose.tick == year.tick)
+      if who == :goose or is_cured or year.outbreak.has(who) { continue }
+      expected.push("Brother {who.called} has slept it off.")
+    }
+  }
+
+  expect all_lines(year).filter(line => line.contains("slept")) == expected
+}

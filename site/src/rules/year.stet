@@ -25,6 +25,9 @@ pub data Order { tick: Tick, request: Request }
 pub data Offer { patient: Brother, season: Season }
 pub data Dose { tick: Tick, patient: Brother, season: Season, was_needed: Bool }
 
+// A brother has slept it off.
+pub data Recovery { tick: Tick, who: Who }
+
 spec fn Order.offer(self) -> Offer? {
   :cure(patient) = @request else return none
   Offer { patient, season: season_of(@tick) }
@@ -43,6 +46,7 @@ pub type Year {
   pub readonly orders: List<Order> = [],
   pub readonly waiting: List<Offer> = [],
   pub readonly doses: List<Dose> = [],
+  pub readonly recoveries: List<Recovery> = [],
 }
   // No day goes without a note.
   claim @score.notes.size == day_of(@tick) + (if time_of_day(@tick) >= first_fit { 1 } else { 0 })
@@ -67,6 +71,7 @@ pub type Year {
   // Nobody catches it, is heard or is cured except as time passes, so `step` has those claims.
   claim every pub method except [step, run_until] {
     @outbreak == old @outbreak and @score == old @score and @doses == old @doses
+      and @recoveries == old @recoveries
   }
   // Everyone stays in his stall until a move is ordered.
   claim every pub method except [order] {
@@ -200,6 +205,11 @@ pub fn Year.step(edit self) {
     }
   }
 
+  // Each brother who loses it without a cure is recorded, oldest case first, and nobody else is.
+  claim @recoveries == old @recoveries + if @doses == old @doses {
+    recoveries_among(old @outbreak.cases, @outbreak, @tick)
+  } else { [] }
+
   // The goose takes it if everyone is cured, and at no other time.
   claim if not old @outbreak.has(:goose) {
     @outbreak.has(:goose)
@@ -236,7 +246,9 @@ pub fn Year.step(edit self) {
 
     @score.hear(Hiccup { tick, who: case.who, loudness: mischief.loudness(case.who, edit rng) })
   } else if time_of_day(tick) == Hour.night.ends - 1 {
+    at_bedtime = @outbreak.cases
     sleep_it_off(edit @outbreak, tick)
+    @recoveries += recoveries_among(at_bedtime, @outbreak, tick)
   } else {
     @give_cure(tick)
   }
@@ -294,6 +306,11 @@ fn Year.give_cure(edit self, tick: Tick) {
   @doses.push(Dose { tick, patient, season, was_needed: @outbreak.has(patient) })
   @outbreak.cure(patient, @whereabouts, tick)
   _ = @waiting.remove(0)
+}
+
+fn recoveries_among(cases: [Case], now: Outbreak, tick: Tick) -> List<Recovery> {
+  ended = cases.filter(case => case.who != :goose and not now.has(case.who))
+  ended.map(case => Recovery { tick, who: case.who })
 }
 
 fn sleep_it_off(edit outbreak: Outbreak, tick: Tick) {

@@ -165,7 +165,7 @@ button.offer { height: auto; padding: 0.55rem 1rem; background: #ffd93b; white-s
 }
 
 .days { max-height: 60dvh; overflow-y: auto }
-.days h3 { margin-block: 0.8rem 0.2rem }
+.days h3 { margin-block: 0.8rem 0.2rem; scroll-margin-top: 0.8rem; outline: none }
 .days ul { margin: 0; padding: 0; list-style: none }
 .days li { display: flex; align-items: baseline; gap: 0.5rem }
 

@@ -7,6 +7,13 @@ import ./rules/chronicle
 import ./watching
 
 pub view Book() {
+  // The focus goes there too, so that a keyboard or a screen reader starts from the same day.
+  task open_at_the_day_on_the_screen {
+    heading = "day-{day_of(watching.playing.year.tick)}"
+    Window.focus(heading)
+    Window.scroll_to(heading)
+  }
+
   <dialog.Dialog class="book" aria-label="The chronicle" on.close={watching.set_reading(false)}>
     <h2>"The chronicle"</h2>
     <button class="icon close" aria-label="Close the book" on.click={watching.set_reading(false)}>
@@ -22,7 +29,7 @@ pub view Book() {
 view Day(day: Int) {
   live entries = chronicle.entries_for(watching.playing.year, day)
 
-  <h3>{date_of(day * ticks_per_day)}</h3>
+  <h3 id="day-{day}" tabindex="-1">{date_of(day * ticks_per_day)}</h3>
   if @entries.is_empty() { <p>"Nothing to report yet."</p> }
   <ul>
     for i, entry in @entries key i {

@@ -1,5 +1,5 @@
 import test_tabs { css, wait }
-import ./helpers { open_paused }
+import ./helpers { is_in_view, open_paused }
 
 with test_tabs
 
@@ -60,4 +60,14 @@ test "a cure that's still in line at the feast is put by, in the chronicle's las
   expect tab.texts(css(".days li")).last()
     == "Brother Anselm's cure is put by until after the feast."
   expect tab.count(css(".days li"), showing: "put by") == 1
+}
+
+test "the chronicle opens at the day on the screen" {
+  set_time_limit(120s)
+  (year, date) = each(("77-4900", "Autumn, day 7"), ("77-6720", "Winter, day 7"))
+  tab = open_paused(year)
+  tab.resize(each(320, 1280), 600)
+  tab.click("Chronicle")
+  expect is_in_view(tab, date) and not is_in_view(tab, "Spring, day 1")
+  expect tab.is_focused(css(".days h3", text: date))
 }

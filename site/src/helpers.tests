@@ -14,6 +14,12 @@ pub fn open_paused(keepsake: Str) -> BrowserTab {
   tab
 }
 
+// Whether the open chronicle has been scrolled to this date.
+pub fn is_in_view(tab: BrowserTab, date: Str) -> Bool {
+  (page, heading) = (tab.bounding_box(css(".days")), tab.bounding_box(css(".days h3", text: date)))
+  page.y <= heading.y and heading.y + heading.height <= page.y + page.height
+}
+
 // These take points in the drawing's own units, of which there are 1600 across.
 fn on_screen(tab: BrowserTab, units: F64) -> F64 {
   units * tab.bounding_box(css(".picture canvas")).width / 1600.0

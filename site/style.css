@@ -74,6 +74,7 @@ button[aria-pressed="true"]:enabled { background: #ffd93b }
 .controls, .paces { display: flex; gap: 0.3rem }
 .controls { align-items: center; gap: 0.7rem }
 .paces[hidden] { display: none }
+.hum { min-width: 8.4rem; padding-inline: 0.3rem }
 .encore { flex: 1; justify-content: center }
 :is(.encore, .welcome) button.offer { padding-block: 0.3rem }
 .verse { display: grid; justify-content: center }
@@ -179,7 +180,7 @@ button.offer { height: auto; padding: 0.55rem 1rem; background: #ffd93b; white-s
   background: var(--habit);
 }
 
-@media (width < 62rem) {
+@media (width < 72rem) {
   .news { flex-basis: 50%; height: 3.75em; align-content: center; font-size: 0.9rem }
   .controls { flex-wrap: wrap; gap: 0.4rem }
   .desk { flex-wrap: wrap; justify-content: space-between }

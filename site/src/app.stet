@@ -102,6 +102,17 @@ view Controls() {
       <Icon name={if watching.is_audible { icons.volume_2 } else { icons.volume_x }}/>
       "Sound"
     </button>
+    if not watching.is_feast { <Hum/> }
     <button on.click={watching.set_reading(true)}>"Chronicle"</button>
   </div>
+}
+
+view Hum() {
+  <button
+    class="hum"
+    disabled={watching.playing.year.carol().is_empty()}
+    on.click={if watching.is_humming { watching.stop_humming() } else { watching.start_humming() }}
+  >
+    if watching.is_humming { "Stop humming" } else { "Hum it so far" }
+  </button>
 }

@@ -3,7 +3,7 @@ import browser
 import extra/zoomable { Zoomable }
 import ./art/frame { page_height, page_width }
 import ./art/motion { Point }
-import ./art/scene { Easel }
+import ./art/scene { Easel, Overlay }
 import ./rules/cast { Brother }
 import ./rules/year { Order }
 import ./watching
@@ -48,7 +48,7 @@ fn follow(event: PointerEvent) {
 }
 
 // All that can make one frame differ from the last.
-data Subject { seed: Int, now: F64, orders: List<Order>, named: Brother?, pixels: Int }
+data Subject { seed: Int, now: F64, orders: List<Order>, overlay: Overlay, pixels: Int }
 
 fn paint(canvas: HTMLCanvasElement) {
   var easel = Easel.for_canvas(canvas) else return
@@ -62,11 +62,11 @@ fn paint(canvas: HTMLCanvasElement) {
       seed: year.seed,
       now: watching.playing.now(),
       orders: year.orders,
-      named: @pointed_at,
+      overlay: Overlay { named: @pointed_at, hummed: watching.hummed },
       pixels: canvas.width,
     }
 
-    if painted != wanted { easel.paint(watching.playing, wanted.named) }
+    if painted != wanted { easel.paint(watching.playing, wanted.overlay) }
     painted = wanted
     _ = await Window.next_frame()
   }

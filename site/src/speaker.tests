@@ -1,5 +1,5 @@
-import test_tabs { wait }
-import ./helpers { open_paused }
+import test_tabs { css, wait }
+import ./helpers { green, open_paused, shows }
 import ./rules/keepsake
 
 type Listener {}
@@ -35,6 +35,48 @@ test "singing it aloud starts again from the first note, and ends with a hiccup"
     (keepsake.relive("1-6720") else panic("not a year")).score.notes.map(note => note.who.voice)
   expect tones.filter(tone => tone.timbre == :voice).map(tone => tone.pitch)[..56] == tune + tune
   expect tones.last()?.timbre == :hiccup and tab.is_visible("Sing it again")
+}
+
+fn pitches() -> List<Int> { Speaker.play.calls.map(call => call.args.tone.pitch) }
+
+test "humming turns the sound on, plays just the inked notes, and leaves the year paused"
+    with test_tabs, Speaker = Listener {} {
+  tab = open_paused("77-800")
+  tab.click("Hum it so far")
+  wait(4s)
+  expect pitches() == [12, 12, 2] and tab.attribute("Sound", "aria-pressed") == "true"
+  expect tab.texts(css(".date > *")) == ["Spring, day 4", "At work"]
+  expect tab.is_visible("Play") and tab.is_enabled("Hum it so far")
+  expect tab.stored(:session, "year") == "77-800"
+}
+
+test "there's nothing to hum until the first nightfall, and then that note hops on the stave"
+    with test_tabs, Speaker = Listener {} {
+  set_time_limit(120s)
+  expect open_paused("77-203").is_disabled("Hum it so far")
+  tab = open_paused("77-204")
+  tab.set_frame_rate(12)
+  wait(250ms)
+  expect not shows(tab, 896.0, 86.0, green)
+  tab.click("Hum it so far")
+  wait(550ms)
+  expect shows(tab, 896.0, 86.0, green) and not shows(tab, 896.0, 45.0, green)
+  wait(2s)
+  expect pitches() == [12]
+}
+
+test "a year that's playing waits for the humming, and goes on when that ends or is stopped"
+    with test_tabs, Speaker = Listener {} {
+  set_time_limit(120s)
+  tab = open_paused("77-1798")
+  tab.click("Play")
+  tab.click("Hum it so far")
+  wait(1900ms)
+  expect tab.is_visible("At work") and pitches() == [12, 12, 2, 0]
+  is_stopped = each(true, false)
+  if is_stopped { tab.click("Stop humming") } else { wait(2250ms) }
+  wait(2s)
+  expect tab.is_visible("The bell calls") and pitches().size == if is_stopped { 4 } else { 7 }
 }
 
 test "the browser accepts the tones" with test_tabs {

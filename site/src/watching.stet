@@ -10,7 +10,7 @@ import ./rules/keepsake
 import ./rules/losses { Stakes }
 import ./rules/music
 import ./rules/performance
-import ./rules/playback { Pace, Playback }
+import ./rules/playback { Pace, Playback, ticks_per_second }
 import ./rules/year { Request, Year }
 import ./speaker { Speaker }
 
@@ -34,6 +34,10 @@ pub var is_welcoming = @opening.source == :kept
 pub var chosen: Brother? = none
 pub var is_reading = false
 var is_asking = false
+
+// How far the humming has got, in the feast's time.
+pub var hummed: F64? = none
+pub live is_humming = @hummed is not none
 
 fn new_seed() -> Int { Random.below(1_000_000) }
 
@@ -67,13 +71,22 @@ task follow_link {
 fn remember() { keeping.save(@playing.year, @is_own, is_in_use: true) }
 
 task play {
-  run while not @is_paused and not @is_reading and not @is_asking and @chosen is none
+  run while not @is_paused
+    and not @is_reading
+    and not @is_asking
+    and @chosen is none
+    and not @is_humming
 
   @is_welcoming = false
+  await each_frame(seconds => advance(seconds))
+}
+
+// `pass` is given the seconds since the last frame.
+fn each_frame(pass: fn(F64)) {
   var last_frame = await Window.next_frame()
   loop {
     now = await Window.next_frame()
-    advance(min(now - last_frame, longest_frame_ms) / 1000.0)
+    pass(min(now - last_frame, longest_frame_ms) / 1000.0)
     last_frame = now
   }
 }
@@ -89,16 +102,42 @@ fn advance(seconds: F64) {
   for tone in music.tones_between(@playing.year, before, @playing.now()) { Speaker.play(tone) }
 }
 
+pub fn start_humming() {
+  set_audible(true)
+  @hummed = performance.humming_starts
+}
+
+pub fn stop_humming() { @hummed = none }
+
+task hum {
+  run while @is_humming
+
+  await each_frame(seconds => hum_on(seconds))
+}
+
+fn hum_on(seconds: F64) {
+  claim never uses Storage.set
+
+  before = @hummed else return
+  now = before + seconds * ticks_per_second
+  @hummed = if performance.is_hummed_out(@playing.year, now) { none } else { now }
+  if not @is_audible { return }
+  for tone in music.hummed_between(@playing.year, before, now) { Speaker.play(tone) }
+}
+
 pub fn set_audible(is_on: Bool) {
   @is_audible = is_on
   if is_on { Speaker.wake() }
 }
 
-pub fn set_paused(is_on: Bool) { @is_paused = is_on }
+pub fn set_paused(is_on: Bool) {
+  @is_paused = is_on
+  stop_humming()
+}
 
 pub fn set_pace(chosen: Pace) {
   @pace = chosen
-  @is_paused = false
+  set_paused(false)
 }
 
 pub fn choose(brother: Brother?) { @chosen = brother }
@@ -144,7 +183,7 @@ fn leave_for(year: Year, is_new: Bool) -> Bool {
   @playing = Playback(year)
   @is_own = is_new
   @is_welcoming = false
-  @is_paused = not is_new and prefers_stillness()
+  set_paused(not is_new and prefers_stillness())
   remember()
   true
 }

@@ -18,6 +18,9 @@ import ./stave
 import ./workshops
 import ./yard
 
+// What's drawn besides the year: whose name is shown, and how far any humming has got.
+pub data Overlay { named: Brother?, hummed: F64? }
+
 // All that the backdrop depends on.
 data Setting { season: Season, choir: Choir, pixels: Int }
 
@@ -41,7 +44,7 @@ pub fn Easel.for_canvas(canvas: HTMLCanvasElement) -> Easel? {
   }
 }
 
-pub fn Easel.paint(edit self, playback: Playback, named: Brother?) {
+pub fn Easel.paint(edit self, playback: Playback, overlay: Overlay) {
   frame = Frame { year: playback.year, tick: playback.year.tick, now: playback.now() }
   @prepare(frame)
   pen = @pen
@@ -56,22 +59,22 @@ pub fn Easel.paint(edit self, playback: Playback, named: Brother?) {
   if playback.year.is_over() {
     paint_feast(pen, frame, playback.part)
   } else {
-    @paint_day(frame, playback)
+    @paint_day(frame, playback, overlay)
   }
 
-  if named is some(brother) { figures.draw_name_tag(pen, brother, playback) }
+  if overlay.named is some(brother) { figures.draw_name_tag(pen, brother, playback) }
 }
 
-fn Easel.paint_day(self, frame: Frame, playback: Playback) {
+fn Easel.paint_day(self, frame: Frame, playback: Playback, overlay: Overlay) {
   figures.draw_everyone(@pen, frame, playback)
   orchard.draw_harvest(@pen, frame)
   draw_night_and_weather(@pen, frame)
   @pen.paste(@margin)
-  stave.draw_notes(@pen, frame, playback)
   if @has_afterimage and day_of_season(frame.tick) == 0 {
     @pen.faded(1.0 - ramp(frame.time_of_day(), 0.0, 10.0), () => @pen.paste(@afterimage))
   }
 
+  stave.draw_notes(@pen, frame, playback, overlay.hummed)
   hiccups.draw_hiccups(@pen, frame, playback)
 }
 

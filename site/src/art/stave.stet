@@ -1,6 +1,7 @@
 // The title, and the stave that curls round the page with a note for each day.
 import ../rules/calendar { Hour, Season, days_per_season, ticks_per_day }
 import ../rules/cast { Who, brothers }
+import ../rules/performance { Beat, beats }
 import ../rules/playback { Playback }
 import ./border { Bearing, along }
 import ./colors { color_of }
@@ -16,6 +17,7 @@ pub const first_bar = 90.0
 const note_gap = 118.0
 pub const bar_length = note_gap * 7.8
 const flight_length = 22.0
+const hop_length = 7.0
 pub const pencil = "#6d6080"
 
 // How many lines and spaces above the middle line of a treble stave a voice is written.
@@ -72,11 +74,13 @@ pub fn draw_stave(pen: Pen) {
   draw_markings(pen)
 }
 
-pub fn draw_notes(pen: Pen, frame: Frame, playback: Playback) {
+pub fn draw_notes(pen: Pen, frame: Frame, playback: Playback, hummed: F64?) {
   inked = frame.year.carol().size
   for day, note in frame.year.score.notes {
     seat = seat_of(day, note.who)
-    if day < inked {
+    if day < inked and hummed is some(time) {
+      draw_hummed_note(pen, note.who, seat, beats[day], time)
+    } else if day < inked {
       flown = ramp(frame.now - F64(day * ticks_per_day + Hour.night.starts), 0.0, flight_length)
       draw_flying_note(pen, note.who, playback.position_of(note.who), seat, flown)
     } else {
@@ -84,6 +88,14 @@ pub fn draw_notes(pen: Pen, frame: Frame, playback: Playback) {
       pen.faded(0.35, () => pen.at(seat.point, turn: seat.heading, () => draw_note(pen, note.who)))
     }
   }
+}
+
+// It hops toward the abbey, since the page's edge leaves no room the other way.
+fn draw_hummed_note(pen: Pen, who: Who, seat: Bearing, beat: Beat, time: F64) {
+  hop = hump(time - beat.start, 0.0, min(beat.length, hop_length))
+  pen.at(seat.point, turn: seat.heading, () => {
+    pen.at((0, 40.0 * hop), scale: 1.0 + 0.5 * hop, () => draw_note(pen, who))
+  })
 }
 
 // A note floats up from its sleeper like a dream.

@@ -27,6 +27,12 @@ pub fn tones_between(year: Year, from: F64, to: F64) -> List<Tone> {
   tones
 }
 
+// The same for humming, which is the tune alone.
+pub fn hummed_between(year: Year, from: F64, to: F64) -> List<Tone> {
+  begun = performance.beats_to_hum(year).filter(beat => from < beat.start <= to)
+  begun.map(beat => tones_of(beat, year)[0])
+}
+
 fn hic(who: Who, volume: F64) -> Tone {
   Tone {
     timbre: if who == :goose { :honk } else { :hiccup },

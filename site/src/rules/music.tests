@@ -26,3 +26,17 @@ test "of any two hiccups, the louder sounds louder" {
     }
   }
 }
+
+test "at any frame rate, the inked notes are hummed once each, in the carol's rhythm" {
+  year = keepsake.relive("77-2100-20c0") else panic("not a year")
+  frame = each(0.25, 1.0, 23.7)
+  var tones = List<Tone>(), now = performance.humming_starts
+  while not performance.is_hummed_out(year, now) {
+    tones += hummed_between(year, now, now + frame)
+    now += frame
+  }
+
+  expect tones.map(tone => tone.pitch) == year.score.notes[..8].map(note => note.who.voice)
+  expect tones.map(tone => (3.0 * tone.seconds).round()) == [2.0, 1.0, 2.0, 1.0, 2.0, 1.0, 3.0, 2.0]
+  expect tones[0].timbre == :honk
+}

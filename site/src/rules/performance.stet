@@ -34,6 +34,21 @@ fn arrange() -> List<Beat> {
   arranged
 }
 
+// Humming keeps the feast's time, from a breath before the first note.
+pub const humming_starts = beats[0].start - 2.0
+
+pub fn beats_to_hum(year: Year) -> List<Beat> {
+  // Each note that's in ink is hummed once, in order, and no other is.
+  claim result.size == year.carol().size
+  claim every day in 0..result.size { result[day].part == :note(day) }
+
+  beats[..year.carol().size]
+}
+
+pub fn is_hummed_out(year: Year, time: F64) -> Bool {
+  beats_to_hum(year).all(beat => beat.start + beat.length <= time)
+}
+
 // The beat that began most recently, which may be over.
 pub fn beat_at(time: F64) -> Beat? { beats.last_where(beat => beat.start <= time) }
 

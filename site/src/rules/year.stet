@@ -70,7 +70,9 @@ pub type Year {
   claim @orders.filter_map(order => order.offer()) == @doses.map(dose => dose.offer()) + @waiting
   // Nobody catches it, is heard or is cured except as time passes, so `step` has those claims.
   claim every pub method except [step, run_until] {
-    @outbreak == old @outbreak and @score == old @score and @doses == old @doses
+    @outbreak == old @outbreak
+      and @score == old @score
+      and @doses == old @doses
       and @recoveries == old @recoveries
   }
   // Everyone stays in his stall until a move is ordered.
@@ -206,9 +208,13 @@ pub fn Year.step(edit self) {
   }
 
   // Each brother who loses it without a cure is recorded, oldest case first, and nobody else is.
-  claim @recoveries == old @recoveries + if @doses == old @doses {
-    recoveries_among(old @outbreak.cases, @outbreak, @tick)
-  } else { [] }
+  claim @recoveries
+    == old @recoveries
+      + if @doses == old @doses {
+        recoveries_among(old @outbreak.cases, @outbreak, @tick)
+      } else {
+        []
+      }
 
   // The goose takes it if everyone is cured, and at no other time.
   claim if not old @outbreak.has(:goose) {

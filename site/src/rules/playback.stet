@@ -4,6 +4,7 @@ import ./cast { Brother, Who, brothers }
 import ./grounds { Whereabouts }
 import ./outbreak { jump_length }
 import ./performance
+import ./retelling { is_moment_of, marked_at, retell }
 import ./year { Year }
 
 pub const ticks_per_second = 12.0
@@ -25,19 +26,42 @@ pub fn Playback.new(take year: Year) -> Playback { Playback { before: year.where
 
 pub fn Playback.advance(edit self, seconds: F64, pace: Pace) {
   var left = seconds
-  loop {
-    rate = ticks_per_second * @rate_at(pace)
-    until_tick = (1.0 - @part) / rate
-    if left < until_tick or @year.is_over() {
-      @part += left * rate
-      return
-    }
+  while @reach_next_tick(edit left, @rate_at(pace)) { @year.step() }
+}
 
-    left -= until_tick
-    @part = 0.0
-    @before = @year.whereabouts
-    @year.step()
+// The same for a moment of today's past, which goes no further than today.
+pub fn Playback.replay(edit self, today: Year, seconds: F64, pace: Pace) {
+  proved require is_moment_of(@year, today)
+  claim is_moment_of(@year, today)
+
+  var left = seconds
+  while @year.tick < today.tick and @reach_next_tick(edit left, @rate_of_replay(today, pace)) {
+    retell(edit @year, today, @year.tick + 1)
   }
+}
+
+// Spends `seconds` on the way to the next tick, and gives false if they run out first.
+fn Playback.reach_next_tick(edit self, edit seconds: F64, rate: F64) -> Bool {
+  speed = ticks_per_second * rate
+  until_tick = (1.0 - @part) / speed
+  if seconds < until_tick or @year.is_over() {
+    @part += seconds * speed
+    return false
+  }
+
+  seconds -= until_tick
+  @part = 0.0
+  @before = @year.whereabouts
+  true
+}
+
+fn Playback.rate_of_replay(self, today: Year, pace: Pace) -> F64 {
+  claim if marked_at(today, @year.tick) is not none
+      or any jump in @year.outbreak.jumps { @year.tick - jump.tick < jump_length } {
+    0.5 <= result <= 1.0
+  }
+
+  @rate_at(if marked_at(today, @year.tick) is none { pace } else { :amble })
 }
 
 // Nobody should miss a jump, or hear the carol gabbled, because they were in a hurry.

@@ -52,6 +52,11 @@ pub type Year {
   claim @score.notes.size == day_of(@tick) + (if time_of_day(@tick) >= first_fit { 1 } else { 0 })
   // Nothing is heard before its time.
   claim every hiccup in @score.heard { hiccup.tick <= @tick }
+  // The orders are listed as they were given.
+  claim every order in @orders { order.tick <= @tick }
+  claim every later in 0..@orders.size {
+    every earlier in 0..later { @orders[earlier].tick <= @orders[later].tick }
+  }
   // The goose is as loud as can be, and no brother ever is.
   claim every hiccup in @score.heard { (hiccup.who == :goose) == (hiccup.loudness == 100) }
   // A note that's in ink never changes.

@@ -1,0 +1,62 @@
+// A year that's being watched, and any look back at it.
+import ./calendar { ticks_per_day }
+import ./performance { gathering_length }
+import ./playback { Pace, Playback }
+import ./retelling { as_it_was, is_moment_of, marked_at }
+import ./score { Hiccup }
+import ./year { Request, Year }
+
+// While there's a `past`, that's on the screen and `today` waits.
+pub type Viewing { pub readonly today: Playback, pub readonly past: Playback? = none }
+  claim if @past is some(past) {
+    is_moment_of(past.year, @today.year) and past.year.tick < @today.year.tick
+  }
+  // Nothing that's done while looking back changes the year.
+  claim every pub method {
+    if old @past is not none { @today.year == old @today.year }
+  }
+
+pub fn Viewing.new(take year: Year) -> Viewing { Viewing { today: Playback(year) } }
+
+pub fn Viewing.shown(self) -> read Playback {
+  if @past is some(past) { past } else { @today }
+}
+
+pub fn Viewing.marked(self) -> Hiccup? { marked_at(@today.year, try @past?.year.tick) }
+
+pub fn Viewing.look_back(edit self, day: Int) {
+  require 0 <= day < @today.year.carol().size
+  claim identical(@today, old @today) and @past?.year.tick == day * ticks_per_day
+
+  @past = Playback(as_it_was(@today.year, day * ticks_per_day))
+}
+
+pub fn Viewing.back_to_today(edit self) {
+  claim identical(@today, old @today) and @past is none
+
+  @past = none
+}
+
+// The past ends when it catches up with today. If that's the feast, it goes back to its start.
+pub fn Viewing.advance(edit self, seconds: F64, pace: Pace) {
+  claim if old @past is not none and not @today.year.is_over() { identical(@today, old @today) }
+
+  if edit @past is some(past) {
+    past.replay(@today.year, seconds, pace)
+    if past.year.tick < @today.year.tick { return }
+    @past = none
+    if @today.year.is_over() { @today.part = 0.0 }
+  } else {
+    @today.advance(seconds, pace)
+  }
+}
+
+pub fn Viewing.order(edit self, request: Request) {
+  // Whatever is asked for today reaches the year, and nothing else does.
+  claim Year.order.calls.size == if old @past is none { 1 } else { 0 }
+  claim before Year.order(_, ordered) { ordered == request }
+
+  if @past is none { @today.year.order(request) }
+}
+
+pub fn Viewing.sing_again(edit self) { @today.part = min(@today.part, gathering_length) }

@@ -25,7 +25,7 @@ main {
   outline: none;
 }
 
-main:has(.welcome) { --banner-height: 3rem }
+main:has(.banner) { --banner-height: 3rem }
 main:has(.verse) { --verse-height: 2.5rem }
 
 .picture { container-type: inline-size; width: var(--picture-width); margin-inline: auto }
@@ -67,7 +67,7 @@ button[aria-pressed="true"]:enabled { background: #ffd93b }
 }
 
 .desk p { margin: 0 }
-.desk.welcome { justify-content: center; font-size: 1rem; font-weight: 700 }
+.desk.banner { justify-content: center; font-size: 1rem; font-weight: 700 }
 .date { display: grid; flex: 0 0 9.5rem; white-space: nowrap; line-height: 1.25 }
 .date strong { font-size: 1.1rem }
 .news { flex: 1 1 0; font-style: italic; font-size: 1rem; line-height: 1.25 }
@@ -76,7 +76,7 @@ button[aria-pressed="true"]:enabled { background: #ffd93b }
 .paces[hidden] { display: none }
 .hum { min-width: 8.4rem; padding-inline: 0.3rem }
 .encore { flex: 1; justify-content: center }
-:is(.encore, .welcome) button.offer { padding-block: 0.3rem }
+:is(.encore, .banner) button.offer { padding-block: 0.3rem }
 .verse { display: grid; justify-content: center }
 
 /* A warning stays until it's dismissed, so it's kept clear of the controls. */
@@ -99,6 +99,9 @@ button[aria-pressed="true"]:enabled { background: #ffd93b }
   border: none;
   background: none;
 }
+
+.choir.fixed { column-gap: 0.5rem; margin: 0; padding: 0; list-style: none }
+.choir.fixed > li { display: flex; margin: 0 }
 
 button.name, .stalls button {
   background: color-mix(in srgb, var(--habit) 50%, white);
@@ -166,7 +169,8 @@ button.offer { height: auto; padding: 0.55rem 1rem; background: #ffd93b; white-s
 }
 
 .days { max-height: 60dvh; overflow-y: auto }
-.days h3 { margin-block: 0.8rem 0.2rem; scroll-margin-top: 0.8rem; outline: none }
+.day { display: flex; align-items: center; justify-content: space-between; margin: 0.8rem 0.3rem 0.2rem 0 }
+.days h3 { margin: 0; scroll-margin-top: 0.8rem; outline: none }
 .days ul { margin: 0; padding: 0; list-style: none }
 .days li { display: flex; align-items: baseline; gap: 0.5rem }
 
@@ -191,7 +195,7 @@ button.offer { height: auto; padding: 0.55rem 1rem; background: #ffd93b; white-s
 
 @media (width < 36rem) {
   .picture .zoomable-buttons { position: static; justify-content: center }
-  .welcome p { flex-basis: 100%; text-align: center }
+  .banner p { flex-basis: 100%; text-align: center }
   .date { display: flex; align-items: baseline; gap: 0.6rem }
   .news { flex-basis: 100%; height: 2.5em }
   .choir { display: grid; grid-template-columns: repeat(4, minmax(0, 1fr)); width: 100% }

@@ -8,9 +8,10 @@ import ./copier { BrowserClipboard, Copier }
 import ./finale { Encore, Verse }
 import ./keeping
 import ./picture { Picture }
-import ./rules/calendar { date_of, hour_of }
+import ./rules/calendar { date_of, date_or_feast, hour_of }
 import ./rules/chronicle
-import ./rules/playback { Pace, Playback }
+import ./rules/playback { Pace }
+import ./rules/viewing { Viewing }
 import ./speaker { Speaker, WebAudio }
 import ./watching
 
@@ -18,7 +19,7 @@ with Copier = BrowserClipboard {}
 with Speaker = WebAudio {}
 
 // A year is only put on as the page opens and looks for the one that it kept, or after asking.
-claim before Playback.new(_) { keeping.look called or dialog.confirm returned true }
+claim before Viewing.new(_) { keeping.look called or dialog.confirm returned true }
 
 // Every save goes through the one function that claims to warn if it's refused.
 claim never uses Storage.set except [keeping.save]
@@ -27,7 +28,7 @@ view Page() {
   // It takes the focus when the button that had it goes.
   <main tabindex="-1">
     <h1 class="sr-only">"The Year of the Hiccup"</h1>
-    if watching.is_welcoming { <Welcome/> }
+    if watching.is_looking_back { <LookingBack/> } else if watching.is_welcoming { <Welcome/> }
     <Picture/>
     <div class="desk">
       <Date/>
@@ -44,6 +45,8 @@ view Page() {
         <p class="hint">
           if watching.playing.year.outbreak.has(:goose) {
             "The goose has the hiccup, and there is no cure for a goose."
+          } else if watching.is_looking_back {
+            "This is the past, so no cure or move can be ordered."
           } else {
             "Click a brother to offer him a cure, or to move him to another stall."
           }
@@ -58,10 +61,17 @@ view Page() {
 }
 
 view Welcome() {
-  <div class="desk welcome">
+  <div class="desk banner welcome">
     <p>"This is the year you left."</p>
     <button class="offer" on.click={watching.set_paused(false)}>"Carry on"</button>
     <button on.click={watching.start_over()}>"Begin a new one"</button>
+  </div>
+}
+
+view LookingBack() {
+  <div class="desk banner">
+    <p role="status">"You're looking back. Today is {date_or_feast(watching.today.tick)}."</p>
+    <button class="offer" on.click={watching.back_to_today()}>"Back to today"</button>
   </div>
 }
 
@@ -110,7 +120,7 @@ view Controls() {
 view Hum() {
   <button
     class="hum"
-    disabled={watching.playing.year.carol().is_empty()}
+    disabled={watching.is_looking_back or watching.today.carol().is_empty()}
     on.click={if watching.is_humming { watching.stop_humming() } else { watching.start_humming() }}
   >
     if watching.is_humming { "Stop humming" } else { "Hum it so far" }

@@ -20,16 +20,24 @@ pub view Book() {
       <Icon name={icons.x}/>
     </button>
     <div class="days" tabindex="0">
-      for day in 0..=day_of(watching.playing.year.tick) { <Day day={day}/> }
+      for day in 0..=day_of(watching.today.tick) { <Day day={day}/> }
     </div>
     <button on.click={watching.start_over()}>"Begin a new year"</button>
   </dialog.Dialog>
 }
 
 view Day(day: Int) {
-  live entries = chronicle.entries_for(watching.playing.year, day)
+  live entries = chronicle.entries_for(watching.today, day)
+  live date = date_of(day * ticks_per_day)
 
-  <h3 id="day-{day}" tabindex="-1">{date_of(day * ticks_per_day)}</h3>
+  <div class="day">
+    <h3 id="day-{day}" tabindex="-1">{@date}</h3>
+    if day < watching.today.carol().size {
+      <button aria-label="Look back at {@date}" on.click={watching.look_back(day)}>
+        "Look back"
+      </button>
+    }
+  </div>
   if @entries.is_empty() { <p>"Nothing to report yet."</p> }
   <ul>
     for i, entry in @entries key i {

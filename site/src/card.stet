@@ -33,22 +33,27 @@ pub view Card(brother: Brother) {
             "He is quite well, thank you."
           }
         </p>
-        <button
-          class="offer"
-          disabled={@is_waiting or @is_too_soon}
-          on.click={watching.order(:cure(brother))}
-        >
-          if @is_waiting {
-            "Agnes is bringing his cure"
-          } else if @is_too_soon {
-            "Wait for his first hiccup"
-          } else {
-            "Offer {@cure}"
-          }
-        </button>
+        if watching.is_looking_back {
+          if @is_waiting { <p>"Agnes is bringing his cure."</p> }
+          <p>"You're looking back, so this is how he was."</p>
+        } else {
+          <button
+            class="offer"
+            disabled={@is_waiting or @is_too_soon}
+            on.click={watching.order(:cure(brother))}
+          >
+            if @is_waiting {
+              "Agnes is bringing his cure"
+            } else if @is_too_soon {
+              "Wait for his first hiccup"
+            } else {
+              "Offer {@cure}"
+            }
+          </button>
+        }
       </div>
     </div>
-    <Stalls brother={brother}/>
+    if not watching.is_looking_back { <Stalls brother={brother}/> }
     <button class="icon close" aria-label="Leave him be" on.click={watching.choose(none)}>
       <Icon name={icons.x}/>
     </button>
@@ -74,6 +79,16 @@ view Stalls(brother: Brother) {
 }
 
 pub view ChoirRow() {
+  if watching.is_looking_back {
+    <ul class="choir fixed" aria-label="The choir stalls">
+      for brother in watching.playing.year.choir.seats { <li><Name brother={brother}/></li> }
+    </ul>
+  } else {
+    <MovableChoirRow/>
+  }
+}
+
+view MovableChoirRow() {
   <Sortable
     class="choir"
     items={watching.playing.year.choir.seats}
@@ -83,13 +98,15 @@ pub view ChoirRow() {
     flow={:across}
     on.move={watching.order(:move(value.id, value.to.index))}
   >
-    view row(brother) {
-      <button class="name" style.--habit={color_of(brother)} on.click={watching.choose(brother)}>
-        {brother.called}
-      </button>
-      <Bubble brother={brother}/>
-    }
+    view row(brother) { <Name brother={brother}/> }
   </Sortable>
+}
+
+view Name(brother: Brother) {
+  <button class="name" style.--habit={color_of(brother)} on.click={watching.choose(brother)}>
+    {brother.called}
+  </button>
+  <Bubble brother={brother}/>
 }
 
 view Bubble(brother: Brother) {

@@ -23,6 +23,7 @@ pub view Encore() {
     <button class="offer" on.click={watching.sing_aloud()}>
       if watching.is_audible { "Sing it again" } else { "Sing it aloud" }
     </button>
+    <button on.click={watching.look_back(0)}>"Watch this year"</button>
     <button on.click={copy_link()}>"Copy a link to this carol"</button>
     <button on.click={watching.start_over()}>"Another year"</button>
   </div>

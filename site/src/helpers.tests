@@ -14,9 +14,16 @@ pub fn open_paused(keepsake: Str) -> BrowserTab {
   tab
 }
 
+pub fn date(tab: BrowserTab) -> List<Text> { tab.texts(css(".date > *")) }
+
+pub fn look_back(tab: BrowserTab, day: Str) {
+  tab.click("Chronicle")
+  tab.click("Look back at {day}")
+}
+
 // Whether the open chronicle has been scrolled to this date.
-pub fn is_in_view(tab: BrowserTab, date: Str) -> Bool {
-  (page, heading) = (tab.bounding_box(css(".days")), tab.bounding_box(css(".days h3", text: date)))
+pub fn is_in_view(tab: BrowserTab, day: Str) -> Bool {
+  (page, heading) = (tab.bounding_box(css(".days")), tab.bounding_box(css(".days h3", text: day)))
   page.y <= heading.y and heading.y + heading.height <= page.y + page.height
 }
 

@@ -1,5 +1,6 @@
 import random
 import test_tabs { BrowserTab, becomes_true, css, open_blank_tab, wait }
+import ./helpers { look_back }
 
 with test_tabs
 
@@ -283,6 +284,24 @@ test "if another tab changes the kept year behind the question, it's asked again
   expect tab.stored(:local, "year") == "2-4000"
   tab.click("Begin again")
   expect scene_on_return()[0] == "Spring, day 1"
+}
+
+test "humming and looking back don't take the kept year's place, even by catching up to a feast" {
+  set_time_limit(4m)
+  (own, last_day) = each(("77-470", "Spring, day 2"), ("77-6720", "Winter, day 7"))
+  leave_behind(own)
+  tab = open("/")
+  tab.store(:local, "year", "2-1000")
+  if own == "77-470" { tab.click("Hum it so far") }
+  wait(2s)
+  look_back(tab, last_day)
+  tab.click("Hurry")
+  expect becomes_true(10s, () => not tab.is_visible("Back to today"))
+  wait(2s)
+  expect tab.stored(:local, "year") == "2-1000" and tab.stored(:session, "year") == own
+  tab.click(if own == "77-470" { "Play" } else { "Sing it aloud" })
+  wait(500ms)
+  expect tab.stored(:local, "year") == tab.stored(:session, "year")
 }
 
 fn warnings(tab: BrowserTab) -> Int {

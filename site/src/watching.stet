@@ -10,7 +10,8 @@ import ./rules/keepsake
 import ./rules/losses { Stakes }
 import ./rules/music
 import ./rules/performance
-import ./rules/playback { Pace, Playback, ticks_per_second }
+import ./rules/playback { Pace, ticks_per_second }
+import ./rules/viewing { Viewing }
 import ./rules/year { Request, Year }
 import ./speaker { Speaker }
 
@@ -18,14 +19,23 @@ import ./speaker { Speaker }
 const longest_frame_ms = 250.0
 
 var opening = keeping.look().opening(new_seed())
-pub var playing = Playback(@opening.year)
+var viewing = Viewing(@opening.year)
+pub live today = @viewing.today.year
+pub live is_looking_back = @viewing.past is not none
+
+// These two are about what's on the screen, which may be the past.
+pub live playing = @viewing.shown()
 pub live is_feast = @playing.year.is_over()
+
 pub var pace = Pace.amble
 pub var is_audible = false
 pub var is_paused = @opening.is_paused or prefers_stillness()
 
 // It's false for a year that came from a link.
 var is_own = @opening.is_own
+
+// A feast that plays by itself at the end of a look back doesn't count as watched.
+var is_after_look_back = false
 
 // Someone who comes back to their year is told so, until they play on or leave it.
 pub var is_welcoming = @opening.source == :kept
@@ -46,7 +56,7 @@ fn prefers_stillness() -> Bool {
 }
 
 task arrive {
-  keeping.save(@playing.year, @is_own, is_in_use: @opening.source == :new)
+  keeping.save(@today, @is_own, is_in_use: @opening.source == :new)
   if not @opening.is_kept_unreadable { return }
   toasts.show(
     "The year that this browser kept can't be read, so here is a new one.",
@@ -60,7 +70,7 @@ task follow_link {
   link = router.query("year") else return
   match keepsake.relive(link) {
     none => toasts.show("That link is smudged, so here is a year of your own.", kind: :warning)
-    some(linked) if linked == @playing.year => {}
+    some(linked) if linked == @today => {}
     some(linked) => _ = await leave_for(linked, is_new: false)
   }
 
@@ -68,7 +78,7 @@ task follow_link {
 }
 
 // This is called whenever a year is put on, watched or given an order.
-fn remember() { keeping.save(@playing.year, @is_own, is_in_use: true) }
+fn remember() { keeping.save(@today, @is_own, is_in_use: true) }
 
 task play {
   run while not @is_paused
@@ -77,7 +87,6 @@ task play {
     and @chosen is none
     and not @is_humming
 
-  @is_welcoming = false
   await each_frame(seconds => advance(seconds))
 }
 
@@ -92,17 +101,48 @@ fn each_frame(pass: fn(F64)) {
 }
 
 fn advance(seconds: F64) {
-  (before, hour, was_feast) = (@playing.now(), hour_of(@playing.year.tick), @is_feast)
-  @playing.advance(seconds, @pace)
-
-  // Whichever tab is being watched takes the kept place back, unless its carol is over.
-  is_displaced = not @playing.is_sung_out() and @is_own and keeping.has_another_tab_saved()
-  if is_displaced or hour_of(@playing.year.tick) != hour or @is_feast != was_feast { remember() }
+  before = @playing.now()
+  if @is_looking_back or @is_after_look_back { replay(seconds) } else { watch(seconds) }
   if not @is_audible { return }
   for tone in music.tones_between(@playing.year, before, @playing.now()) { Speaker.play(tone) }
 }
 
+fn watch(seconds: F64) {
+  (hour, was_feast) = (hour_of(@today.tick), @is_feast)
+  @is_welcoming = false
+  @viewing.advance(seconds, @pace)
+
+  // Whichever tab is being watched takes the kept place back, unless its carol is over.
+  is_displaced = not @playing.is_sung_out() and @is_own and keeping.has_another_tab_saved()
+  if is_displaced or hour_of(@today.tick) != hour or @is_feast != was_feast { remember() }
+}
+
+fn replay(seconds: F64) {
+  claim never uses Storage.set
+
+  @viewing.advance(seconds, @pace)
+  if not @is_looking_back and not @is_feast { set_paused(true) }
+  @is_after_look_back = @is_feast
+}
+
+pub fn look_back(day: Int) {
+  claim never uses Storage.set
+
+  @viewing.look_back(day)
+  @is_reading = false
+  set_paused(prefers_stillness())
+}
+
+pub fn back_to_today() {
+  claim never uses Storage.set
+
+  @viewing.back_to_today()
+  set_paused(true)
+}
+
 pub fn start_humming() {
+  claim never uses Storage.set
+
   set_audible(true)
   @hummed = performance.humming_starts
 }
@@ -120,9 +160,9 @@ fn hum_on(seconds: F64) {
 
   before = @hummed else return
   now = before + seconds * ticks_per_second
-  @hummed = if performance.is_hummed_out(@playing.year, now) { none } else { now }
+  @hummed = if performance.is_hummed_out(@today, now) { none } else { now }
   if not @is_audible { return }
-  for tone in music.hummed_between(@playing.year, before, now) { Speaker.play(tone) }
+  for tone in music.hummed_between(@today, before, now) { Speaker.play(tone) }
 }
 
 pub fn set_audible(is_on: Bool) {
@@ -132,6 +172,7 @@ pub fn set_audible(is_on: Bool) {
 
 pub fn set_paused(is_on: Bool) {
   @is_paused = is_on
+  @is_after_look_back = false
   stop_humming()
 }
 
@@ -143,25 +184,25 @@ pub fn set_pace(chosen: Pace) {
 pub fn choose(brother: Brother?) { @chosen = brother }
 
 pub fn order(request: Request) {
-  // Whatever is asked for reaches the year, and nothing else does.
-  claim Year.order.calls.size == 1
+  // Whatever is asked for is passed on, and nothing else reaches the year.
+  claim Viewing.order.calls.size == 1
   claim before Year.order(_, ordered) { ordered == request }
 
-  @playing.year.order(request)
-  remember()
+  @viewing.order(request)
+  if not @is_looking_back { remember() }
   @chosen = none
 }
 
 pub fn set_reading(is_open: Bool) { @is_reading = is_open }
 
 fn cost_of_leaving(is_for_new_year: Bool) -> Text {
-  stakes = Stakes { shown: @playing.year, is_own: @is_own, kept: keeping.kept_year() }
+  stakes = Stakes { shown: @today, is_own: @is_own, kept: keeping.kept_year() }
   stakes.of_leaving(is_for_new_year)
 }
 
 // Gives false if the person would rather keep the year that they have.
 fn leave_for(year: Year, is_new: Bool) -> Bool {
-  question = if @is_feast {
+  question = if @today.is_over() {
     "Leave this carol behind?"
   } else {
     "Leave this year's carol unfinished?"
@@ -180,7 +221,7 @@ fn leave_for(year: Year, is_new: Bool) -> Bool {
     if cost_of_leaving(is_new) == detail { break }
   }
 
-  @playing = Playback(year)
+  @viewing = Viewing(year)
   @is_own = is_new
   @is_welcoming = false
   set_paused(not is_new and prefers_stillness())
@@ -196,6 +237,6 @@ pub action start_over() {
 
 pub fn sing_aloud() {
   set_audible(true)
-  @playing.part = min(@playing.part, performance.gathering_length)
-  @is_paused = false
+  @viewing.sing_again()
+  set_paused(false)
 }

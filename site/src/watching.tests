@@ -15,7 +15,11 @@ test "no one click on a button throws the year away, on the page or in the chron
   tab = open_paused(own)
   tab.resize(600, 800)
   if is_in_book { tab.click("Chronicle") }
-  labels = tab.texts(css(if is_in_book { "dialog button" } else { "button" }))
+  var labels = tab.texts(css(if is_in_book { "dialog button" } else { "button" }))
+
+  // There's one of these for each day, and they're told apart by their dates.
+  labels.retain(words => words != "Look back")
+  labels += tab.texts(css(".day:has(button) h3")).map(date => "Look back at {date}")
   tab.press("escape")
   expect labels.has(if is_in_book { "Begin a new year" } else { "Sound" })
 
@@ -25,6 +29,7 @@ test "no one click on a button throws the year away, on the page or in the chron
     tab.click(label)
     expect still_has(tab, own)
     while tab.count(css("dialog")) > 0 { tab.press("escape") }
+    if tab.is_visible("Back to today") { tab.click("Back to today") }
     expect still_has(tab, own)
   }
 }

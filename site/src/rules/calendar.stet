@@ -45,3 +45,7 @@ pub fn hour_of(tick: Tick) -> Hour {
 }
 
 pub fn date_of(tick: Tick) -> Text { "{season_of(tick).title}, day {day_of_season(tick) + 1}" }
+
+pub fn date_or_feast(tick: Tick) -> Text {
+  if tick == ticks_per_year { "Midwinter" } else { date_of(tick) }
+}

@@ -1,5 +1,5 @@
 // What someone stands to lose, in words.
-import ./calendar { date_of }
+import ./calendar { date_or_feast }
 import ./keepsake
 import ./year { Year }
 
@@ -19,7 +19,7 @@ pub fn Stakes.of_leaving(self, is_for_new_year: Bool) -> Text {
 
   if is_for_new_year and @kept is some(kept) and not @is_save_of_shown(kept) {
     whose = if @is_own { "Your other year" } else { "Your own year" }
-    date = if kept.is_over() { "Midwinter" } else { date_of(kept.tick) }
+    date = date_or_feast(kept.tick)
     sentences.push("{whose}, at {date}, would be lost too, since this browser keeps only one.")
   }
 

@@ -43,7 +43,9 @@ view Page() {
       } else {
         <ChoirRow/>
         <p class="hint">
-          if watching.playing.year.outbreak.has(:goose) {
+          if watching.viewing.marked() is some(hiccup) {
+            <strong>"This hiccup won {hiccup.who.title()} the day's note."</strong>
+          } else if watching.playing.year.outbreak.has(:goose) {
             "The goose has the hiccup, and there is no cure for a goose."
           } else if watching.is_looking_back {
             "This is the past, so no cure or move can be ordered."

@@ -1,6 +1,7 @@
-// Looking back, as the words and the controls show it.
-import test_tabs { becomes_true, css, open_tab, role, wait }
-import ./helpers { date, is_in_view, look_back, open_paused }
+// Looking back, as the page shows it.
+import test_tabs { BrowserTab, becomes_true, css, open_tab, role, wait }
+import ./art/stave
+import ./helpers { date, habits, is_in_view, look_back, open_paused, shows, year_of }
 
 with test_tabs
 
@@ -73,4 +74,67 @@ test "looking back fits a phone's width, and a laptop's height too" {
     expect not tab.overflows_horizontally(css("html, dialog, .days"))
     tab.press("escape")
   }
+}
+
+const white = "#fffdf6"
+
+// A spread of the canvas's pixels, which is enough to tell two pictures apart.
+fn sample(tab: BrowserTab) -> List<test_tabs.TestColor> {
+  wait(250ms)
+  canvas = css(".picture canvas")
+  box = tab.bounding_box(canvas)
+  List.filled_by(24, i => {
+    tab.color_at(canvas, box.width * F64(1 + i % 6) / 7.0, box.height * F64(1 + i / 6) / 5.0)
+  })
+}
+
+test "the past is browned, has no bough down and its later notes hollow, and today is as it was" {
+  set_time_limit(4m)
+  tab = open_paused("77-4900")
+  left = sample(tab)
+  look_back(tab, "Summer, day 2")
+  expect sample(tab) != left
+  expect tab.texts(css(".choir li:has(.bubble) .name")) == ["Edmund", "Hugo"]
+  for day, note in year_of("77-4900").carol() {
+    (x, y) = stave.seat_of(day, note.who).point
+    expect shows(tab, x, y, if day < 8 { habits[Int(note.who)] } else { white })
+  }
+
+  // These are a corner of the photograph, Felix's white page, and the grass where a bough will lie.
+  expect shows(tab, 120.0, 118.0, "#8d5b3a") and shows(tab, 256.0, 490.0, "#d8c8a8")
+  expect shows(tab, 1430.0, 832.0, "#93d662")
+  tab.click("Hurry")
+  wait(2s)
+  tab.click("Back to today")
+  expect date(tab) == ["Autumn, day 7", "At work"] and tab.is_visible("Play")
+  expect sample(tab) == left and not shows(tab, 256.0, 490.0, "#d8c8a8")
+}
+
+test "a season's first dawn is drawn the same, whatever was on the screen before" {
+  set_time_limit(4m)
+  tab = open_paused("77-4900")
+  look_back(tab, "Summer, day 1")
+  from_autumn = sample(tab)
+  look_back(tab, "Spring, day 7")
+  expect sample(tab) != from_autumn
+  look_back(tab, "Summer, day 1")
+  expect sample(tab) == from_autumn
+}
+
+test "in a hurry, Hugo's winning hiccup is marked for over a second, and Edmund's as loud isn't" {
+  set_time_limit(4m)
+  tab = open_paused("77-4900")
+  look_back(tab, "Summer, day 2")
+  tab.click("Hurry")
+  (x, y) = stave.seat_of(8, :hugo).point
+  var marks = List<Text>()
+  while date(tab)[0] == "Summer, day 2" {
+    words = tab.texts(css(".hint strong"))
+    expect shows(tab, x + 31.5, y + 6.5, "#ffb62e") == not words.is_empty()
+    marks += words.map(said => "{date(tab)[1]}: {said}")
+    wait(250ms)
+  }
+
+  // It lasts from 0.46 to 1.79 seconds, which takes in six frames.
+  expect marks == List.filled(6, "Off to work: This hiccup won Brother Hugo the day's note.")
 }

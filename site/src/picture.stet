@@ -48,7 +48,7 @@ fn follow(event: PointerEvent) {
 }
 
 // All that can make one frame differ from the last.
-data Subject { seed: Int, now: F64, orders: List<Order>, overlay: Overlay, pixels: Int }
+data Subject { leaps: Int, now: F64, orders: List<Order>, overlay: Overlay, pixels: Int }
 
 fn paint(canvas: HTMLCanvasElement) {
   var easel = Easel.for_canvas(canvas) else return
@@ -57,16 +57,16 @@ fn paint(canvas: HTMLCanvasElement) {
     fit_to_screen(canvas)
 
     // While the year stands still, there's usually nothing new to paint.
-    year = watching.playing.year
     wanted = Subject {
-      seed: year.seed,
+      leaps: watching.leaps,
       now: watching.playing.now(),
-      orders: year.orders,
+      orders: watching.playing.year.orders,
       overlay: Overlay { named: @pointed_at, hummed: watching.hummed },
       pixels: canvas.width,
     }
 
-    if painted != wanted { easel.paint(watching.playing, wanted.overlay) }
+    if painted?.leaps != wanted.leaps { easel.start_afresh() }
+    if painted != wanted { easel.paint(watching.viewing, wanted.overlay) }
     painted = wanted
     _ = await Window.next_frame()
   }

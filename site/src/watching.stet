@@ -19,9 +19,12 @@ import ./speaker { Speaker }
 const longest_frame_ms = 250.0
 
 var opening = keeping.look().opening(new_seed())
-var viewing = Viewing(@opening.year)
+pub var viewing = Viewing(@opening.year)
 pub live today = @viewing.today.year
 pub live is_looking_back = @viewing.past is not none
+
+// How often the screen has gone to another moment, other than by time passing.
+pub var leaps = 0
 
 // These two are about what's on the screen, which may be the past.
 pub live playing = @viewing.shown()
@@ -121,14 +124,15 @@ fn replay(seconds: F64) {
   claim never uses Storage.set
 
   @viewing.advance(seconds, @pace)
-  if not @is_looking_back and not @is_feast { set_paused(true) }
-  @is_after_look_back = @is_feast
+  if @is_looking_back { return }
+  if @is_feast { @is_after_look_back = true } else { back_to_today() }
 }
 
 pub fn look_back(day: Int) {
   claim never uses Storage.set
 
   @viewing.look_back(day)
+  @leaps += 1
   @is_reading = false
   set_paused(prefers_stillness())
 }
@@ -137,6 +141,7 @@ pub fn back_to_today() {
   claim never uses Storage.set
 
   @viewing.back_to_today()
+  @leaps += 1
   set_paused(true)
 }
 
@@ -222,6 +227,7 @@ fn leave_for(year: Year, is_new: Bool) -> Bool {
   }
 
   @viewing = Viewing(year)
+  @leaps += 1
   @is_own = is_new
   @is_welcoming = false
   set_paused(not is_new and prefers_stillness())

@@ -3,13 +3,14 @@ import browser
 import ../rules/calendar { Season, day_of_season }
 import ../rules/cast { Brother }
 import ../rules/choir { Choir }
-import ../rules/playback { Playback }
+import ../rules/viewing { Viewing }
 import ./abbey
 import ./feast
 import ./field
 import ./figures
 import ./frame { Frame, page_width }
 import ./hiccups
+import ./hindsight
 import ./landscape
 import ./motion { ease, ramp }
 import ./orchard
@@ -44,7 +45,11 @@ pub fn Easel.for_canvas(canvas: HTMLCanvasElement) -> Easel? {
   }
 }
 
-pub fn Easel.paint(edit self, playback: Playback, overlay: Overlay) {
+// After a leap in time, nothing of the last frame may fade into the next.
+pub fn Easel.start_afresh(edit self) { @setting = none }
+
+pub fn Easel.paint(edit self, viewing: Viewing, overlay: Overlay) {
+  playback = viewing.shown()
   frame = Frame { year: playback.year, tick: playback.year.tick, now: playback.now() }
   @prepare(frame)
   pen = @pen
@@ -59,22 +64,26 @@ pub fn Easel.paint(edit self, playback: Playback, overlay: Overlay) {
   if playback.year.is_over() {
     paint_feast(pen, frame, playback.part)
   } else {
-    @paint_day(frame, playback, overlay)
+    @paint_day(frame, viewing, overlay)
   }
 
   if overlay.named is some(brother) { figures.draw_name_tag(pen, brother, playback) }
 }
 
-fn Easel.paint_day(self, frame: Frame, playback: Playback, overlay: Overlay) {
+fn Easel.paint_day(self, frame: Frame, viewing: Viewing, overlay: Overlay) {
+  playback = viewing.shown()
   figures.draw_everyone(@pen, frame, playback)
   orchard.draw_harvest(@pen, frame)
   draw_night_and_weather(@pen, frame)
+  if viewing.past is not none { hindsight.draw_as_photograph(@pen) }
   @pen.paste(@margin)
   if @has_afterimage and day_of_season(frame.tick) == 0 {
     @pen.faded(1.0 - ramp(frame.time_of_day(), 0.0, 10.0), () => @pen.paste(@afterimage))
   }
 
+  stave.draw_later_notes(@pen, viewing.later_notes())
   stave.draw_notes(@pen, frame, playback, overlay.hummed)
+  if viewing.marked() is some(hiccup) { hindsight.draw_mark(@pen, hiccup, frame, playback) }
   hiccups.draw_hiccups(@pen, frame, playback)
 }
 

@@ -1,8 +1,9 @@
 // The title, and the stave that curls round the page with a note for each day.
-import ../rules/calendar { Hour, Season, days_per_season, ticks_per_day }
+import ../rules/calendar { Hour, Season, day_of, days_per_season, ticks_per_day }
 import ../rules/cast { Who, brothers }
 import ../rules/performance { Beat, beats }
 import ../rules/playback { Playback }
+import ../rules/score { Hiccup }
 import ./border { Bearing, along }
 import ./colors { color_of }
 import ./frame { Frame }
@@ -105,9 +106,27 @@ fn draw_flying_note(pen: Pen, who: Who, feet: Point, seat: Bearing, flown: F64) 
   pen.at(point, scale: size, turn: seat.heading * ease(flown), () => draw_note(pen, who))
 }
 
+// In a look back, the notes that have yet to be inked are hollow.
+pub fn draw_later_notes(pen: Pen, notes: [Hiccup]) {
+  for note in notes {
+    (seat, side) = (seat_of(day_of(note.tick), note.who), stem_side(note.who))
+    pen.at(seat.point, turn: seat.heading, () => {
+      pen.line([(side * 14.0, 0), (side * 15.0, side * -44.0)], color: pencil, width: 2.5)
+      pen.dot((0, 0), 15.5, color: pencil)
+      pen.dot((0, 0), 14, color: color_of(note.who))
+      pen.dot((0, 0), 9.5, color: colors.white)
+    })
+  }
+}
+
+// It's 1 for a stem that goes up on the right, and -1 for one that goes down on the left.
+pub fn stem_side(who: Who) -> F64 {
+  if steps_up(who.voice) < 0 { 1.0 } else { -1.0 }
+}
+
 pub fn draw_note(pen: Pen, who: Who) {
   if who.voice == 0 { pen.line([(-24, 0), (24, 0)], color: pencil, width: 3.0) }
-  side = if steps_up(who.voice) < 0 { 1.0 } else { -1.0 }
+  side = stem_side(who)
   pen.line([(side * 15.0, side * -3.0), (side * 16.0, side * -46.0)])
   if who == :goose {
     pen.shape([(13, -9), (31, -5), (14, 2)], goose.beak, width: 3.0)

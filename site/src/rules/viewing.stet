@@ -24,6 +24,11 @@ pub fn Viewing.shown(self) -> read Playback {
 
 pub fn Viewing.marked(self) -> Hiccup? { marked_at(@today.year, try @past?.year.tick) }
 
+// The notes that were inked after the moment on the screen.
+pub fn Viewing.later_notes(self) -> List<Hiccup> {
+  @today.year.carol()[@shown().year.carol().size..]
+}
+
 pub fn Viewing.look_back(edit self, day: Int) {
   require 0 <= day < @today.year.carol().size
   claim identical(@today, old @today) and @past?.year.tick == day * ticks_per_day

@@ -29,7 +29,19 @@ main:has(.banner) { --banner-height: 3rem }
 main:has(.verse) { --verse-height: 2.5rem }
 
 .picture { container-type: inline-size; width: var(--picture-width); margin-inline: auto }
-.picture .over-brother { cursor: pointer }
+.picture .over-target { cursor: pointer }
+
+#note-tag {
+  min-width: 0;
+  padding: 0.25rem 0.6rem;
+  border: 2.5px solid var(--ink);
+  border-radius: var(--hand-drawn);
+  background: #fffdf6;
+  text-align: center;
+  pointer-events: none;
+}
+
+#note-tag strong { display: block }
 
 /* The zoom buttons wait in a corner of the sky, where they hide no notes. */
 .picture .zoomable-buttons { inset: 13% auto auto 9% }

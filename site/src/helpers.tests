@@ -1,4 +1,5 @@
 import test_tabs { BrowserTab, css, open_blank_tab, wait }
+import ./art/stave
 import ./rules/keepsake { relive }
 import ./rules/year { Year }
 
@@ -40,6 +41,16 @@ pub fn click_picture(tab: BrowserTab, x: F64, y: F64) {
   point_at_picture(tab, x, y)
   tab.pointer_down()
   tab.pointer_up()
+}
+
+// Where a day's note is on the stave.
+pub fn note_place(keepsake: Str, day: Int) -> (F64, F64) {
+  stave.seat_of(day, year_of(keepsake).score.notes[day].who).point
+}
+
+pub fn click_note(tab: BrowserTab, keepsake: Str, day: Int) {
+  (x, y) = note_place(keepsake, day)
+  click_picture(tab, x, y)
 }
 
 // The match is loose enough for the pen's pale streaks, but tells any two brothers apart.

@@ -1,7 +1,10 @@
 // Looking back, as the page shows it.
 import test_tabs { BrowserTab, becomes_true, css, open_tab, role, wait }
 import ./art/stave
-import ./helpers { date, habits, is_in_view, look_back, open_paused, shows, year_of }
+import ./helpers {
+  click_note, date, habits, is_in_view, look_back, note_place, open_paused, point_at_picture, shows,
+  year_of,
+}
 
 with test_tabs
 
@@ -137,4 +140,56 @@ test "in a hurry, Hugo's winning hiccup is marked for over a second, and Edmund'
 
   // It lasts from 0.46 to 1.79 seconds, which takes in six frames.
   expect marks == List.filled(6, "Off to work: This hiccup won Brother Hugo the day's note.")
+}
+
+test "a note shows its date and singer, and a click looks back at it, unless it's only penciled" {
+  set_time_limit(4m)
+  (tab, width) = (open_paused("77-4900"), each(320, 1280))
+  tab.resize(width, 700)
+  (x, y) = note_place("77-4900", 8)
+  point_at_picture(tab, x, y)
+  wait(250ms)
+  expect tab.texts(css("#note-tag > *")) == ["Summer, day 2", "Brother Hugo"]
+  tag = tab.bounding_box(css("#note-tag"))
+  expect tag.x > F64(width) / 2.0 and tag.x + tag.width <= F64(width)
+
+  click_note(tab, "77-4900", 20)
+  expect tab.count(css("#note-tag")) == 0 and date(tab) == ["Autumn, day 7", "At work"]
+  for (day, chosen) in [(8, "Summer, day 2"), (19, "Autumn, day 6"), (0, "Spring, day 1")] {
+    click_note(tab, "77-4900", day)
+    expect date(tab) == [chosen, "Dawn prayers"]
+  }
+}
+
+test "a friend can watch the year from its first dawn to its carol, and keeps their own" {
+  set_time_limit(4m)
+  link = "77-6720-20c0"
+  tab = open_paused(link)
+  tab.resize(700, 700)
+  tab.store(:local, "year", "5-1000")
+  tab.click("Play")
+  wait(12s)
+  tab.click("Watch this year")
+  expect date(tab) == ["Spring, day 1", "Dawn prayers"]
+  tab.click("Play")
+  expect becomes_true(10s, () => tab.count(css(".hint strong")) == 1)
+  expect tab.is_visible("This hiccup won Agnes the goose the day's note.")
+  expect tab.is_visible("Anselm was the last to have it, so the goose takes it.")
+
+  click_note(tab, link, 27)
+  expect date(tab) == ["Winter, day 7", "Dawn prayers"]
+  tab.click("Hurry")
+  expect becomes_true(10s, () => tab.is_visible("The feast"))
+  expect tab.texts(css(".verse span"))[0] == "Edmund shook the buds of May,"
+
+  // The goose's note leaves the stave. She takes her place, and then hops for that first note.
+  expect shows(tab, 896.0, 19.0, white)
+  wait(4500ms)
+  expect not shows(tab, 896.0, 19.0, white) and shows(tab, 1344.0, 819.0, white)
+  wait(1s)
+  expect not shows(tab, 1344.0, 819.0, white)
+
+  tab.click("Copy a link to this carol")
+  expect (tab.copied() else "").ends_with("?year={link}")
+  expect date(open_tab("/"))[0] == "Spring, day 5"
 }

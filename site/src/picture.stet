@@ -1,10 +1,13 @@
 // The canvas.
 import browser
 import extra/zoomable { Zoomable }
+import widgets/floating
 import ./art/frame { page_height, page_width }
 import ./art/motion { Point }
+import ./art/pointing { Target, target_at }
 import ./art/scene { Easel, Overlay }
-import ./rules/cast { Brother }
+import ./rules/calendar { date_of, day_of }
+import ./rules/score { Hiccup }
 import ./rules/year { Order }
 import ./watching
 
@@ -12,24 +15,25 @@ const most_pixels_across = 2800
 
 // Where the pointer is, in the drawing's units.
 var pointer: Point? = none
-live pointed_at = if @pointer is some((x, y)) { watching.playing.brother_at(x, y) } else { none }
+var pointer_in_window: Point = (0, 0)
+live pointed_at = if @pointer is some(point) { target_at(watching.viewing, point) } else { none }
 
-// A click goes to whoever was there when it began, since he may have walked on before it ends.
-var pressed: Brother? = none
+// A click goes to what was there when it began, since that may have moved on before it ends.
+var pressed: Target? = none
 
 pub view Picture() {
   <Zoomable class="picture" label="A closer look at the abbey" most={4.0}>
     // The row of names does the same job for the keyboard.
     <div
       role="presentation"
-      class.over-brother={@pointed_at is not none}
+      class.over-target={@pointed_at is not none}
       on.pointerdown={
         follow(event)
         @pressed = @pointed_at
       }
       on.pointermove={follow(event)}
       on.pointerleave={@pointer = none}
-      on.click={if not watching.is_feast { watching.choose(@pressed) }}
+      on.click={choose_pressed()}
     >
       <canvas
         width="1600"
@@ -40,11 +44,35 @@ pub view Picture() {
       ></canvas>
     </div>
   </Zoomable>
+  if @pointed_at is some(:note(note)) { <NoteTag note={note}/> }
+}
+
+view NoteTag(note: Hiccup) {
+  <floating.Panel
+    id="note-tag"
+    anchor={:point(@pointer_in_window.0, @pointer_in_window.1)}
+    placement={floating.Placement { align: :center, gap: 28 }}
+  >
+    <strong>{date_of(note.tick)}</strong>
+    <span>{note.who.title()}</span>
+  </floating.Panel>
+}
+
+fn choose_pressed() {
+  match @pressed.take() {
+    some(:note(note)) => {
+      watching.look_back(day_of(note.tick))
+      @pointer = none
+    }
+    some(:brother(brother)) => if not watching.is_feast { watching.choose(brother) }
+    none => {}
+  }
 }
 
 fn follow(event: PointerEvent) {
   scale = page_width / event.width
   @pointer = (event.x * scale, event.y * scale)
+  @pointer_in_window = (event.client_x, event.client_y)
 }
 
 // All that can make one frame differ from the last.
@@ -57,11 +85,12 @@ fn paint(canvas: HTMLCanvasElement) {
     fit_to_screen(canvas)
 
     // While the year stands still, there's usually nothing new to paint.
+    named = if @pointed_at is some(:brother(brother)) { some(brother) } else { none }
     wanted = Subject {
       leaps: watching.leaps,
       now: watching.playing.now(),
       orders: watching.playing.year.orders,
-      overlay: Overlay { named: @pointed_at, hummed: watching.hummed },
+      overlay: Overlay { named, hummed: watching.hummed },
       pixels: canvas.width,
     }
 

@@ -3,7 +3,7 @@
 import ../rules/calendar { days_per_season }
 import ../rules/cast { Who }
 import ../rules/score { Hiccup }
-import ./border
+import ./border { Bearing }
 import ./colors { color_of, cream, mix }
 import ./motion { Point, between, ease, hump, ramp }
 import ./pen { Pen }
@@ -28,6 +28,15 @@ fn descent(distance: F64, time: F64) -> F64 {
   ease(ramp(time - 18.0 * distance / border.length, 4.0, 34.0))
 }
 
+// Where a day's note or flag hangs, and how far it has come down.
+pub fn hanging_of(day: Int, who: Who, time: F64) -> (Bearing, F64) {
+  (distance, seat) = (stave.distance_of(day), stave.seat_of(day, who))
+  down = descent(distance, time)
+  slope = 0.09 * F64(3 - day % days_per_season) + 0.05 * (time * 0.25 + F64(day)).sin()
+  point = between(seat.point, resting_point(distance), down)
+  (Bearing { point, heading: motion.blend(seat.heading, slope, down) }, down)
+}
+
 pub fn draw_bunting(pen: Pen, notes: [Hiccup], time: F64, sung_day: Int?) {
   for line in -2..=2 {
     points = List.filled_by(201, i => {
@@ -41,12 +50,9 @@ pub fn draw_bunting(pen: Pen, notes: [Hiccup], time: F64, sung_day: Int?) {
 
   pen.faded(1.0 - ramp(time, 0.0, 8.0), () => stave.draw_markings(pen))
   for day, note in notes {
-    (distance, seat) = (stave.distance_of(day), stave.seat_of(day, note.who))
-    down = descent(distance, time)
-    slope = 0.09 * F64(3 - day % days_per_season) + 0.05 * (time * 0.25 + F64(day)).sin()
+    (hanging, down) = hanging_of(day, note.who, time)
     size = if sung_day == day { 1.5 } else { 1.0 }
-    turn = motion.blend(seat.heading, slope, down)
-    pen.at(between(seat.point, resting_point(distance), down), scale: size, turn: turn, () => {
+    pen.at(hanging.point, scale: size, turn: hanging.heading, () => {
       pen.faded(1.0 - ramp(down, 0.7, 1.0), () => stave.draw_note(pen, note.who))
       pen.faded(ramp(down, 0.5, 0.8), () => draw_flag(pen, note.who))
     })

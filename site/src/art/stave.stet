@@ -82,8 +82,9 @@ pub fn draw_notes(pen: Pen, frame: Frame, playback: Playback, hummed: F64?) {
     if day < inked and hummed is some(time) {
       draw_hummed_note(pen, note.who, seat, beats[day], time)
     } else if day < inked {
-      flown = ramp(frame.now - F64(day * ticks_per_day + Hour.night.starts), 0.0, flight_length)
-      draw_flying_note(pen, note.who, playback.position_of(note.who), seat, flown)
+      (point, flown) = flight_of(day, note.who, playback)
+      size = ramp(flown, -0.05, 0.1) + 0.9 * hump(flown, 0.0, 1.0)
+      pen.at(point, scale: size, turn: seat.heading * ease(flown), () => draw_note(pen, note.who))
     } else {
       // Today's loudest so far is only penciled in.
       pen.faded(0.35, () => pen.at(seat.point, turn: seat.heading, () => draw_note(pen, note.who)))
@@ -99,11 +100,11 @@ fn draw_hummed_note(pen: Pen, who: Who, seat: Bearing, beat: Beat, time: F64) {
   })
 }
 
-// A note floats up from its sleeper like a dream.
-fn draw_flying_note(pen: Pen, who: Who, feet: Point, seat: Bearing, flown: F64) {
-  point = lob((feet.0, feet.1 - 90.0), seat.point, 90.0, ease(flown))
-  size = ramp(flown, -0.05, 0.1) + 0.9 * hump(flown, 0.0, 1.0)
-  pen.at(point, scale: size, turn: seat.heading * ease(flown), () => draw_note(pen, who))
+// A note floats up from its sleeper like a dream. This is where it is, and how far it has flown.
+pub fn flight_of(day: Int, who: Who, playback: Playback) -> (Point, F64) {
+  flown = ramp(playback.now() - F64(day * ticks_per_day + Hour.night.starts), 0.0, flight_length)
+  (x, y) = playback.position_of(who)
+  (lob((x, y - 90.0), seat_of(day, who).point, 90.0, ease(flown)), flown)
 }
 
 // In a look back, the notes that have yet to be inked are hollow.

@@ -21,6 +21,9 @@ with Speaker = WebAudio {}
 // A year is only put on as the page opens and looks for the one that it kept, or after asking.
 claim before Viewing.new(_) { keeping.look called or dialog.confirm returned true }
 
+// It's only lived again after a yes.
+claim before Viewing.live_again(_) { last dialog.confirm returned true }
+
 // Every save goes through the one function that claims to warn if it's refused.
 claim never uses Storage.set except [keeping.save]
 
@@ -74,6 +77,7 @@ view LookingBack() {
   <div class="desk banner">
     <p role="status">"You're looking back. Today is {date_or_feast(watching.today.tick)}."</p>
     <button class="offer" on.click={watching.back_to_today()}>"Back to today"</button>
+    <button on.click={watching.live_again()}>"Live it again from here"</button>
   </div>
 }
 

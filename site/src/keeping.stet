@@ -31,9 +31,14 @@ pub fn save(year: Year, is_own: Bool, is_in_use: Bool) {
 
   text = keepsake.write(year)
 
-  // In this order, a save that's cut short can't pass off a link's year as the person's own.
-  is_in_tab = Storage.set(:session, "own seed", if is_own { "{year.seed}" } else { "" })
-    and Storage.set(:session, "year", text)
+  // In this order, a save that's cut short can't pass off a link's year as the person's own, even
+  // if their own was lived again from it and has its seed.
+  is_in_tab = if is_own {
+    Storage.set(:session, "year", text) and Storage.set(:session, "own seed", "{year.seed}")
+  } else {
+    Storage.set(:session, "own seed", "") and Storage.set(:session, "year", text)
+  }
+
   if not (is_own and is_in_use) {
     if not is_in_tab { warn_of_loss(:tab, year, is_own) }
     return

@@ -4,7 +4,7 @@ import router
 import widgets/dialog
 import widgets/toasts
 import ./keeping
-import ./rules/calendar { hour_of }
+import ./rules/calendar { date_of, hour_of }
 import ./rules/cast { Brother }
 import ./rules/keepsake
 import ./rules/losses { Stakes }
@@ -34,7 +34,7 @@ pub var pace = Pace.amble
 pub var is_audible = false
 pub var is_paused = @opening.is_paused or prefers_stillness()
 
-// It's false for a year that came from a link.
+// It's false for a year that came from a link, and hasn't been lived again.
 var is_own = @opening.is_own
 
 // A feast that plays by itself at the end of a look back doesn't count as watched.
@@ -200,9 +200,19 @@ pub fn order(request: Request) {
 
 pub fn set_reading(is_open: Bool) { @is_reading = is_open }
 
-fn cost_of_leaving(is_for_new_year: Bool) -> Text {
-  stakes = Stakes { shown: @today, is_own: @is_own, kept: keeping.kept_year() }
-  stakes.of_leaving(is_for_new_year)
+// Whether the person agrees to lose what `cost` says that they would.
+fn is_agreed(question: Str, accept: Str, decline: Str, cost: fn(Stakes) -> Text) -> Bool {
+  var agreed_to: Text? = none
+  loop {
+    // Another tab may change the kept year behind the question, and the answer wasn't about that.
+    detail = cost(Stakes { shown: @today, is_own: @is_own, kept: keeping.kept_year() })
+    if agreed_to == detail { return true }
+    @is_asking = true
+    agrees = await dialog.confirm(question, detail: detail, accept: accept, decline: decline)
+    @is_asking = false
+    if not agrees { return false }
+    agreed_to = detail
+  }
 }
 
 // Gives false if the person would rather keep the year that they have.
@@ -214,31 +224,41 @@ fn leave_for(year: Year, is_new: Bool) -> Bool {
   }
 
   accept = if is_new { "Begin again" } else { "Open the link" }
-  loop {
-    detail = cost_of_leaving(is_new)
-    @is_asking = true
-    agrees =
-      await dialog.confirm(question, detail: detail, accept: accept, decline: "Keep this one")
-    @is_asking = false
-    if not agrees { return false }
-
-    // Another tab may have changed the kept year meanwhile, and the answer wasn't about that.
-    if cost_of_leaving(is_new) == detail { break }
+  if not await is_agreed(question, accept, "Keep this one", stakes => stakes.of_leaving(is_new)) {
+    return false
   }
 
   @viewing = Viewing(year)
-  @leaps += 1
-  @is_own = is_new
-  @is_welcoming = false
-  set_paused(not is_new and prefers_stillness())
-  remember()
+  take_up(is_own: is_new, is_paused: not is_new and prefers_stillness())
   true
+}
+
+// This follows each change of year.
+fn take_up(is_own: Bool, is_paused: Bool) {
+  @leaps += 1
+  @is_own = is_own
+  @is_welcoming = false
+  set_paused(is_paused)
+  remember()
 }
 
 pub action start_over() {
   skip if running
 
   if await leave_for(Year(new_seed()), is_new: true) { @is_reading = false }
+}
+
+pub action live_again() {
+  skip if running
+
+  question = "Live the year again from {date_of(@playing.year.tick)}?"
+  agrees = await is_agreed(question, "Live it again", "Keep it as it is", stakes => {
+    stakes.of_living_again(@viewing.loss())
+  })
+
+  if not agrees { return }
+  @viewing.live_again()
+  take_up(is_own: true, is_paused: true)
 }
 
 pub fn sing_aloud() {

@@ -1,9 +1,10 @@
 // What someone stands to lose, in words.
 import ./calendar { date_or_feast }
 import ./keepsake
+import ./viewing { Loss }
 import ./year { Year }
 
-// `shown` is the year on the screen, and `kept` is the one that the browser has.
+// `shown` is the tab's year as it stands today, and `kept` is the one that the browser has.
 pub data Stakes { shown: read Year, is_own: Bool, kept: Year? }
 
 // A new year takes the kept year's place, and a link's year doesn't.
@@ -17,13 +18,27 @@ pub fn Stakes.of_leaving(self, is_for_new_year: Bool) -> Text {
     sentences.push("Only a link that you've copied can bring it back.")
   }
 
-  if is_for_new_year and @kept is some(kept) and not @is_save_of_shown(kept) {
-    whose = if @is_own { "Your other year" } else { "Your own year" }
-    date = date_or_feast(kept.tick)
-    sentences.push("{whose}, at {date}, would be lost too, since this browser keeps only one.")
-  }
-
+  if is_for_new_year and @of_other_year() is some(words) { sentences.push(words) }
   sentences.join(" ")
+}
+
+// A year that's lived again takes the kept year's place too.
+pub fn Stakes.of_living_again(self, loss: Loss) -> Text {
+  lost = "{counted(loss.notes, "note")} and {counted(loss.orders, "order")}"
+  var words = "What came after this moment would be lost: {lost}."
+  if @of_other_year() is some(more) { words.add(" {more}") }
+  words
+}
+
+fn counted(number: Int, noun: Str) -> Text {
+  if number == 0 { "no {noun}s" } else { number.with_noun(noun, "{noun}s") }
+}
+
+fn Stakes.of_other_year(self) -> Text? {
+  kept = try @kept
+  if @is_save_of_shown(kept) { return none }
+  whose = if @is_own { "Your other year" } else { "Your own year" }
+  "{whose}, at {date_or_feast(kept.tick)}, would be lost too, since this browser keeps only one."
 }
 
 // The person's own year runs a little ahead of its saves.

@@ -28,6 +28,13 @@ test "opening a link only loses a year that isn't the kept one" {
     == "Only a link that you've copied can bring it back."
 }
 
+test "the question before living it again counts notes and orders, even if there's one or none" {
+  (notes, orders, words) = each((1, 2, "1 note and 2 orders"), (0, 0, "no notes and no orders"))
+  year = Year(1)
+  expect Stakes { shown: year, is_own: true, kept: year }.of_living_again(Loss { notes, orders })
+    == "What came after this moment would be lost: {words}."
+}
+
 const the_rest = "everything since its last save"
 
 // Each row has what the tab and the browser still hold, for a year whose seed is 7.

@@ -4,16 +4,21 @@ import ./performance { gathering_length }
 import ./playback { Pace, Playback }
 import ./retelling { as_it_was, is_moment_of, marked_at }
 import ./score { Hiccup }
-import ./year { Request, Year }
+import ./year { Request, Year, keeps_its_ink }
 
 // While there's a `past`, that's on the screen and `today` waits.
 pub type Viewing { pub readonly today: Playback, pub readonly past: Playback? = none }
   claim if @past is some(past) {
     is_moment_of(past.year, @today.year) and past.year.tick < @today.year.tick
   }
-  // Nothing that's done while looking back changes the year.
-  claim every pub method {
+  // Nothing that's done while looking back changes the year, short of living it again.
+  claim every pub method except [live_again] {
     if old @past is not none { @today.year == old @today.year }
+  }
+  // Nothing else ever loses an order, or changes a note that's in ink.
+  claim every pub method except [live_again] {
+    (old @today.year.orders).is_prefix_of(@today.year.orders)
+      and keeps_its_ink(old @today.year, @today.year)
   }
 
 pub fn Viewing.new(take year: Year) -> Viewing { Viewing { today: Playback(year) } }
@@ -62,6 +67,28 @@ pub fn Viewing.order(edit self, request: Request) {
   claim before Year.order(_, ordered) { ordered == request }
 
   if @past is none { @today.year.order(request) }
+}
+
+// How many inked notes and orders came after the moment on the screen.
+pub data Loss { notes: Int, orders: Int }
+
+pub fn Viewing.loss(self) -> Loss {
+  (then, now) = (@shown().year, @today.year)
+  Loss { notes: now.carol().size - then.carol().size, orders: now.orders.size - then.orders.size }
+}
+
+pub fn Viewing.live_again(edit self) {
+  spec left = old @today.year
+  claim identical(@today, old @shown()) and @past is none
+
+  // It's the same year, with every order up to and including that moment, and none that came later.
+  claim is_moment_of(@today.year, left)
+
+  // It loses just as much as was counted beforehand.
+  claim @today.year.carol().size == left.carol().size - old @loss().notes
+  claim @today.year.orders.size == left.orders.size - old @loss().orders
+
+  if @past.take() is some(past) { @today = past }
 }
 
 pub fn Viewing.sing_again(edit self) { @today.part = min(@today.part, gathering_length) }

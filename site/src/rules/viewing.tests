@@ -87,3 +87,24 @@ test "the goose's first honk is marked, and a hiccup whose note is only penciled
   honks = year.score.heard.filter(hiccup => hiccup.who == :goose)
   expect year.score.notes.size == 2 and marks("77-440-20c0", 0, 440).keys() == honks[..1]
 }
+
+test "lived again from any moment, it loses what was counted, and the same orders bring that back" (
+  seed: u32,
+) {
+  set_time_limit(120s)
+  var rng = random.new(seed)
+  left = meddled(seed, min(204 + rng.below(9000), 6720))
+  var viewing = Viewing(left)
+  viewing.look_back(rng.below(left.carol().size))
+  viewing.advance(F64(rng.below(3)) * 8.0 * rng.float(), :trot)
+  (moment, loss) = (viewing.shown().year.tick, viewing.loss())
+  viewing.live_again()
+
+  var year = copy viewing.today.year
+  expect viewing.past is none and year == meddled(seed, moment)
+  expect loss.orders == left.orders.count(order => order.tick > moment)
+  expect loss.notes == left.carol().count(note => note.tick / 240 * 240 + 204 > moment)
+  expect keepsake.relive(keepsake.write(year)) == year
+  meddle_until(edit year, left.tick)
+  expect year == left
+}

@@ -60,13 +60,7 @@ pub type Year {
   // The goose is as loud as can be, and no brother ever is.
   claim every hiccup in @score.heard { (hiccup.who == :goose) == (hiccup.loudness == 100) }
   // A note that's in ink never changes.
-  claim every pub method {
-    every day in 0..days_per_year {
-      if has_night_fallen(day, old @tick) {
-        has_night_fallen(day, @tick) and @score.notes[day] == old @score.notes[day]
-      }
-    }
-  }
+  claim every pub method { keeps_its_ink(old self, self) }
   // A brother who's given the cure no longer has it, and it keeps off him for a day.
   claim every dose in @doses {
     if @tick - dose.tick <= ticks_per_day { not @outbreak.has(dose.patient) }
@@ -110,6 +104,14 @@ pub fn Year.is_waiting(self, brother: Brother) -> Bool {
 
 spec fn has_night_fallen(day: Int, tick: Int) -> Bool {
   tick >= day * ticks_per_day + Hour.night.starts
+}
+
+pub spec fn keeps_its_ink(before: Year, after: Year) -> Bool {
+  every day in 0..days_per_year {
+    if has_night_fallen(day, before.tick) {
+      has_night_fallen(day, after.tick) and after.score.notes[day] == before.score.notes[day]
+    }
+  }
 }
 
 // The notes that are in ink. Each day's is added at nightfall.

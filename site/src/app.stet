@@ -22,7 +22,7 @@ with Speaker = WebAudio {}
 claim before Viewing.new(_) { keeping.look called or dialog.confirm returned true }
 
 // It's only lived again after a yes.
-claim before Viewing.live_again(_) { last dialog.confirm returned true }
+claim before Viewing.live_again(_) { dialog.confirm returned true }
 
 // Every save goes through the one function that claims to warn if it's refused.
 claim never uses Storage.set except [keeping.save]

@@ -114,7 +114,11 @@ test "the past waits behind the question, which is asked again if the kept year 
   tab.click("Live it again")
   wait(1m)
   expect is_asked(tab, ": 1 note and 1 order. Your other year, at Autumn, day 3,")
-  expect tab.stored(:local, "year") == "2-4000"
+
+  // The first yes no longer counts.
+  tab.click("Keep it as it is")
+  expect tab.stored(:local, "year") == "2-4000" and tab.is_visible("Back to today")
+  tab.click(ask)
   tab.click("Live it again")
   wait(10s)
   expect date(tab) == ["Spring, day 3", "Off to work"] and tab.is_visible("Play")

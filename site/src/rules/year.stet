@@ -193,6 +193,14 @@ spec fn is_slept_off(case: Case, tick: Tick) -> Bool {
   time_of_day(tick) == Hour.night.ends - 1 and tick - case.since > 2 * ticks_per_day
 }
 
+spec fn lost_without_a_cure(before: Year, after: Year) -> [Recovery] {
+  // One thing happens at a time, so whoever lost it as a cure was given is its patient.
+  if after.doses != before.doses { return [] }
+  lost =
+    before.outbreak.cases.filter(case => case.who != :goose and not after.outbreak.has(case.who))
+  lost.map(case => Recovery { tick: after.tick, who: case.who })
+}
+
 pub fn Year.step(edit self) {
   claim @tick == min(old @tick + 1, ticks_per_year)
   claim is_fairly_caught(old @outbreak, @outbreak, @whereabouts, @tick)
@@ -215,13 +223,7 @@ pub fn Year.step(edit self) {
   }
 
   // Each brother who loses it without a cure is recorded, oldest case first, and nobody else is.
-  claim @recoveries
-    == old @recoveries
-      + if @doses == old @doses {
-        recoveries_among(old @outbreak.cases, @outbreak, @tick)
-      } else {
-        []
-      }
+  claim @recoveries == old @recoveries + lost_without_a_cure(old self, self)
 
   // The goose takes it if everyone is cured, and at no other time.
   claim if not old @outbreak.has(:goose) {

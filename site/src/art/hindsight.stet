@@ -8,6 +8,7 @@ import ./frame { Frame }
 import ./lettering { letter }
 import ./pen { Pen }
 import ./stave
+import ../rules/cast
 
 // The abbey is browned and held by its corners, like a photograph in an album.
 pub fn draw_as_photograph(pen: Pen) {
@@ -26,20 +27,25 @@ pub fn draw_as_photograph(pen: Pen) {
   })
 }
 
-// The note that a hiccup won shines beside its singer, and its place on the stave shines too.
+// The singer shines, and so does the note's place on the stave.
 pub fn draw_mark(pen: Pen, hiccup: Hiccup, frame: Frame, playback: Playback) {
   age = frame.since(hiccup.tick)
   (x, y) = playback.position_of(hiccup.who)
   pen.at((x, y - 62.0), turn: 0.03 * age, () => draw_shine(pen, 74))
   pen.at(stave.seat_of(day_of(hiccup.tick), hiccup.who).point, () => draw_shine(pen, 28))
-  pen.at((x, y + 44.0), () => {
-    pen.oval((0, 0), 36, 36, white)
-    pen.at(
-      (0, 12.0 * stave.stem_side(hiccup.who)),
-      scale: 0.75,
-      () => stave.draw_note(pen, hiccup.who),
-    )
-  })
+  pen.at((x, y + 36.0), () => draw_winner_tag(pen, hiccup.who))
+}
+
+// It has a name on it, since the singer may be in a crowd.
+fn draw_winner_tag(pen: Pen, who: cast.Who) {
+  across = lettering.width_of(who.called, 20) + 62.0
+  pen.box((-across / 2.0, -26), across, 52, white, width: 4.0)
+  pen.at(
+    (24.0 - across / 2.0, 10.0 * stave.stem_side(who)),
+    scale: 0.6,
+    () => stave.draw_note(pen, who),
+  )
+  letter(pen, who.called, (21, 0), 20)
 }
 
 fn draw_shine(pen: Pen, radius: F64) {

@@ -196,9 +196,15 @@ button.offer { height: auto; padding: 0.55rem 1rem; background: #ffd93b; white-s
   background: var(--habit);
 }
 
-@media (width < 72rem) {
+@media (width < 76rem) {
+  .controls { gap: 0.4rem }
+  :is(.banner, .controls) button:not(.icon) { padding-inline: 0.4rem; font-size: min(0.8rem, 3.6vw) }
+  .hum { min-width: 9.4em }
+}
+
+@media (width < 62rem) {
   .news { flex-basis: 50%; height: 3.75em; align-content: center; font-size: 0.9rem }
-  .controls { flex-wrap: wrap; gap: 0.4rem }
+  .controls { flex-wrap: wrap }
   .desk { flex-wrap: wrap; justify-content: space-between }
   .hint { min-height: 2.5em; text-align: start }
   .news:has(.verse) { height: auto; flex-basis: 100% }
@@ -208,9 +214,7 @@ button.offer { height: auto; padding: 0.55rem 1rem; background: #ffd93b; white-s
 @media (width < 36rem) {
   .picture .zoomable-buttons { position: static; justify-content: center }
   .banner p { flex-basis: 100%; text-align: center }
-  :is(.banner, .controls) button:not(.icon) { padding-inline: 0.4rem; font-size: 0.8rem }
   .banner { column-gap: 0.4rem }
-  .hum { min-width: 7.2rem }
   .date { display: flex; align-items: baseline; gap: 0.6rem }
   .news { flex-basis: 100%; height: 2.5em }
   .choir { display: grid; grid-template-columns: repeat(4, minmax(0, 1fr)); width: 100% }

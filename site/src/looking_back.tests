@@ -67,7 +67,7 @@ test "looking back fits a phone's width, and a laptop's height too" {
   set_time_limit(120s)
   tab = open_paused("77-4900")
   look_back(tab, "Summer, day 2")
-  tab.resize(1280, 650)
+  tab.resize(each(1024, 1280), 650)
   names = tab.bounding_box(css(".choir"))
   expect names.y + names.height <= 650.0
   tab.resize(320, 600)

@@ -51,7 +51,7 @@ view NoteTag(note: Hiccup) {
   <floating.Panel
     id="note-tag"
     anchor={:point(@pointer_in_window.0, @pointer_in_window.1)}
-    placement={floating.Placement { align: :center, gap: 28 }}
+    placement={floating.Placement { side: :top, align: :center, gap: 28 }}
   >
     <strong>{date_of(note.tick)}</strong>
     <span>{note.who.title()}</span>

@@ -8,7 +8,7 @@ import ./frame { Frame }
 import ./lettering { letter }
 import ./pen { Pen }
 import ./stave
-import ../rules/cast
+import ../rules/cast { Who }
 
 // The abbey is browned and held by its corners, like a photograph in an album.
 pub fn draw_as_photograph(pen: Pen) {
@@ -37,7 +37,7 @@ pub fn draw_mark(pen: Pen, hiccup: Hiccup, frame: Frame, playback: Playback) {
 }
 
 // It has a name on it, since the singer may be in a crowd.
-fn draw_winner_tag(pen: Pen, who: cast.Who) {
+fn draw_winner_tag(pen: Pen, who: Who) {
   across = lettering.width_of(who.called, 20) + 62.0
   pen.box((-across / 2.0, -26), across, 52, white, width: 4.0)
   pen.at(

@@ -193,3 +193,20 @@ test "a friend can watch the year from its first dawn to its carol, and keeps th
   expect (tab.copied() else "").ends_with("?year={link}")
   expect date(open_tab("/"))[0] == "Spring, day 5"
 }
+
+test "a finger can choose a note too" {
+  tab = open_paused("77-800")
+  canvas = css(".picture canvas")
+  (scale, place) = (tab.bounding_box(canvas).width / 1600.0, note_place("77-800", 2))
+  tab.finger_down(canvas, place.0 * scale, place.1 * scale)
+  tab.finger_up()
+  expect date(tab) == ["Spring, day 3", "Dawn prayers"]
+}
+
+test "nothing that a person clicks while looking back breaks the page" {
+  set_time_limit(4m)
+  tab = open_paused(each("1-210-20c0", "1-6720-20c0"))
+  tab.resize(600, 800)
+  look_back(tab, "Spring, day 1")
+  tab.run_random_steps(30)
+}

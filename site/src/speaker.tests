@@ -1,5 +1,5 @@
 import test_tabs { css, wait }
-import ./helpers { green, open_paused, shows }
+import ./helpers { green, look_back, open_paused, shows, year_of }
 import ./rules/keepsake
 
 type Listener {}
@@ -77,6 +77,19 @@ test "a year that's playing waits for the humming, and goes on when that ends or
   if is_stopped { tab.click("Stop humming") } else { wait(2250ms) }
   wait(2s)
   expect tab.is_visible("The bell calls") and pitches().size == if is_stopped { 4 } else { 7 }
+}
+
+test "a look back stops the humming, and its hiccups are heard once each, up to today"
+    with test_tabs, Speaker = Listener {} {
+  set_time_limit(120s)
+  tab = open_paused("77-492")
+  tab.click("Hum it so far")
+  look_back(tab, "Spring, day 2")
+  expect tab.is_disabled("Hum it so far")
+  tab.click("Hurry")
+  wait(10s)
+  heard = year_of("77-492").score.heard.filter(hiccup => hiccup.tick >= 240)
+  expect heard.last()?.tick == 492 and pitches() == heard.map(hiccup => hiccup.who.voice)
 }
 
 test "the browser accepts the tones" with test_tabs {

@@ -263,6 +263,12 @@ pub fn Year.step(edit self) {
   } else if time_of_day(tick) == Hour.night.ends - 1 {
     at_bedtime = @outbreak.cases
     sleep_it_off(edit @outbreak, tick)
+    prove every left in @outbreak.cases {
+      if is_slept_off(left, tick) {
+        every other in @outbreak.cases { other.who == left.who }
+      }
+    }
+
     @recoveries += recoveries_among(at_bedtime, @outbreak, tick)
   } else {
     @give_cure(tick)

@@ -1,11 +1,11 @@
 import test_tabs { css, wait }
-import ./helpers { is_in_view, open_paused }
+import ./helpers { click_note, date, is_in_view, open_paused }
 
 with test_tabs
 
 test "the chronicle tells the year so far, and its last line is under the picture" {
   tab = open_paused("1-245")
-  expect tab.texts(css(".news")) == ["The day's note goes to Brother Anselm."]
+  expect tab.texts(css(".news")) == ["Yesterday's note went to Brother Anselm."]
   tab.click("Chronicle")
   expect tab.texts(css(".days :is(h3, li, p)")) == [
     "Spring, day 1",
@@ -16,6 +16,26 @@ test "the chronicle tells the year so far, and its last line is under the pictur
     "Spring, day 2",
     "Nothing to report yet.",
   ]
+}
+
+test "the news calls the note yesterday's once the date has changed" {
+  (tick, news) = each(
+    (479, "The day's note goes to Brother Anselm."),
+    (480, "Yesterday's note went to Brother Anselm."),
+  )
+  expect open_paused("77-{tick}").texts(css(".news")) == [news]
+}
+
+test "a look back opens on yesterday's note, and the chronicle keeps its words" {
+  set_time_limit(120s)
+  tab = open_paused("77-4900")
+  click_note(tab, "77-4900", 2)
+  expect date(tab)[0] == "Spring, day 3"
+  expect tab.texts(css(".news")) == ["Yesterday's note went to Brother Anselm."]
+  tab.click("Chronicle")
+  lines = tab.texts(css(".days :is(h3, li)"))
+  next_day = lines.find("Spring, day 3") else panic("no such day")
+  expect lines[next_day - 1] == "The day's note goes to Brother Anselm."
 }
 
 test "an unfinished year is only thrown away after asking" {

@@ -38,8 +38,16 @@ pub fn entries_for(year: Year, day: Int) -> List<Entry> {
 }
 
 pub fn latest(year: Year) -> Text {
-  for day in reverse 0..=day_of(year.tick) {
-    if entries_for(year, day).last() is some(entry) { return entry.words }
+  today = day_of(year.tick)
+  for day in reverse 0..=today {
+    entry = entries_for(year, day).last() else continue
+
+    // The news is read beside today's date. Every day has a note, so it's never older than this.
+    if day < today and year.carol().get(day) is some(note) and entry == about_note(note) {
+      return "Yesterday's note went to {note.who.title()}."
+    }
+
+    return entry.words
   }
 
   "It is early spring, and all is quiet in the choir."

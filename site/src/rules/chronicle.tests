@@ -100,3 +100,12 @@ test "all year, just the brothers who lose it without a cure are said to sleep i
 
   expect all_lines(year).filter(line => line.contains("slept")) == expected
 }
+
+test "at dawn the news has yesterday's note, even the goose's, unless something came after it" {
+  (link, news) = each(
+    ("77-240-20c0", "Yesterday's note went to Agnes the goose."),
+    ("77-720", "Brother Dunstan has slept it off."),
+    ("77-480-444m70", "Brother Hugo is given stall 1."),
+  )
+  expect latest(keepsake.relive(link) else panic("not a year")) == news
+}

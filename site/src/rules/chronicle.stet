@@ -68,6 +68,8 @@ fn about_jump(jump: Jump) -> Entry {
     "{giver} was the last to have it, so the goose takes it."
   } else if jump.giver == :goose {
     "The goose hands it on to {taker}, who thanks her."
+  } else if jump.was_volunteered {
+    "It jumps from {giver} to {taker}, who had volunteered."
   } else {
     "It jumps from {giver} to {taker}, {kindnesses[day_of(jump.tick) % kindnesses.size]}."
   }
@@ -96,6 +98,7 @@ fn about_order(order: Order) -> Entry {
   match order.request {
     :cure(who) => Entry { tick, who, words: "Agnes the goose is sent to {who.title()}." }
     :move(who, stall) => Entry { tick, who, words: "{who.title()} is given stall {stall + 1}." }
+    :volunteer(who) => Entry { tick, who, words: "{who.title()} volunteers to have it next." }
   }
 }
 

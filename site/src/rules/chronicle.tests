@@ -109,3 +109,13 @@ test "at dawn the news has yesterday's note, even the goose's, unless something 
   )
   expect latest(keepsake.relive(link) else panic("not a year")) == news
 }
+
+test "only the jump that he volunteered for is told as that, though he catches it again" {
+  lines = all_lines(keepsake.relive("77-6720-150v7") else panic("not a year"))
+  expect lines.filter(line => line.contains("volunteer")) == [
+    "Brother Hugo volunteers to have it next.",
+    "It jumps from Anselm to Hugo, who had volunteered.",
+  ]
+
+  expect lines.count(line => line.contains("to Hugo,")) > 1
+}

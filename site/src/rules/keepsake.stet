@@ -1,9 +1,10 @@
 // A year as a short piece of text, for a link or a reload. It has the seed, the tick and then each
 // order, so "7-480-20c0-100m35" cures the first brother at tick 20 and later moves the fourth.
+// With "-150v7" after that, the eighth volunteers.
 import ./calendar { Tick }
 import ./cast { brothers }
 import ./grounds { Stall }
-import ./year { Order, Year }
+import ./year { Order, Request, Year }
 
 pub fn write(year: Year) -> Text {
   var text = "{year.seed}-{year.tick}"
@@ -17,6 +18,7 @@ fn write_order(order: Order) -> Text {
   match order.request {
     :cure(patient) => "{order.tick}c{Int(patient)}"
     :move(brother, stall) => "{order.tick}m{Int(brother)}{stall}"
+    :volunteer(brother) => "{order.tick}v{Int(brother)}"
   }
 }
 
@@ -41,15 +43,16 @@ fn read_order(text: Str) -> Order? {
   // Nothing that's missing from a damaged order is guessed at.
   claim if result is some(found) { write_order(found) == text }
 
-  is_cure = text.has('c')
-  (time, some(rest)) = text.cut(if is_cure { 'c' } else { 'm' }) else return none
+  letter = try "cmv".bytes.first_where(letter => text.has(letter))
+  (time, some(rest)) = text.cut(letter) else return none
   tick = try Tick.of(try time.parse_digits(10))
   number = try rest.parse_digits(10)
-  order = if is_cure {
-    Order { tick, request: :cure(try brothers.get(number)) }
-  } else {
-    Order { tick, request: :move(try brothers.get(number / 10), try Stall.of(number % 10)) }
+  request: Request = match letter {
+    'c' => :cure(try brothers.get(number))
+    'm' => :move(try brothers.get(number / 10), try Stall.of(number % 10))
+    else => :volunteer(try brothers.get(number))
   }
 
+  order = Order { tick, request }
   if write_order(order) == text { order } else { none }
 }

@@ -1,7 +1,6 @@
 import codec
 import random
 import sha256
-import ./year { Request }
 
 test "a keepsake gives back the very same year" (seed: u32, meddling: List<(u8, Request)>) {
   set_time_limit(120s)
@@ -25,6 +24,10 @@ test "damaged text gives no year" {
     "7-9-5c8",
     "7-9-5m08",
     "7-9-5",
+    "7-9-5v",
+    "7-9-5v8",
+    "7-9-5v07",
+    "7-9-5v1c1",
     "7-9-é",
   )
   expect relive(text) is none
@@ -36,6 +39,7 @@ test "a link that has lost its last digit doesn't move Anselm in Hugo's place" {
 }
 
 expect relive("7-480-20c0-100m35")?.choir.seats[5] == :dunstan
+expect relive("7-150-150v7")?.volunteer == :hugo
 
 // If this fails, then links that people have already sent will play another carol.
 test "an old link still plays its carol" {

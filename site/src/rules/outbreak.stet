@@ -12,7 +12,7 @@ pub const jump_length = 14
 pub data Case { who: Who, since: Tick }
 
 // `from` and `to` are where the giver and the taker stood.
-pub data Jump { tick: Tick, giver: Who, taker: Who, from: Place, to: Place }
+pub data Jump { tick: Tick, giver: Who, taker: Who, from: Place, to: Place, was_volunteered: Bool }
 
 // Both lists run from the oldest to the newest.
 pub type Outbreak { pub readonly cases: List<Case>, pub readonly jumps: List<Jump> }
@@ -112,7 +112,14 @@ pub fn Outbreak.can_pass(self, giver: Who, taker: Who, now: Whereabouts) -> Bool
 }
 
 // Does nothing unless the hiccup can make this jump.
-pub fn Outbreak.pass(edit self, giver: Who, taker: Who, now: Whereabouts, tick: Tick) {
+pub fn Outbreak.pass(
+  edit self,
+  giver: Who,
+  taker: Who,
+  now: Whereabouts,
+  tick: Tick,
+  was_volunteered: Bool = false,
+) {
   claim is_fairly_caught(old self, self, now, tick)
   claim is_truly_recorded(old self, self, now, tick)
   claim every who: Who {
@@ -120,7 +127,8 @@ pub fn Outbreak.pass(edit self, giver: Who, taker: Who, now: Whereabouts, tick: 
   }
 
   if not @can_pass(giver, taker, now) { return }
-  @jumps.push(Jump { tick, giver, taker, from: now.place_of(giver), to: now.place_of(taker) })
+  (from, to) = (now.place_of(giver), now.place_of(taker))
+  @jumps.push(Jump { tick, giver, taker, from, to, was_volunteered })
   @cases.push(Case { who: taker, since: tick })
 }
 

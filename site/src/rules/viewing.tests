@@ -11,6 +11,7 @@ fn meddle(edit year: Year) {
   while rng.chance(if (year.tick + 1) % 240 < 3 { 0.4 } else { 0.005 }) {
     brother = brothers[rng.below(8)]
     year.order(if rng.chance(0.5) { :cure(brother) } else { :move(brother, rng.below(8)) })
+    if rng.chance(0.5) { year.order(:volunteer(brothers[rng.below(8)])) }
   }
 }
 

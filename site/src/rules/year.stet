@@ -18,7 +18,7 @@ pub const visit_length = 16
 const cure_lasts = 240
 
 // What the person who is watching can ask for.
-pub type Request = cure(Brother) | move(Brother, Stall)
+pub type Request = cure(Brother) | move(Brother, Stall) | volunteer(Brother)
 pub data Order { tick: Tick, request: Request }
 
 // Each season has its own cure, and `season` is the one in which it was offered.
@@ -35,7 +35,7 @@ spec fn Order.offer(self) -> Offer? {
 
 fn Dose.offer(self) -> Offer { Offer { patient: @patient, season: @season } }
 
-// `waiting` has the cures that the goose has still to bring.
+// `waiting` has the cures that the goose has still to bring, and `volunteer` is to have it next.
 pub type Year {
   pub readonly seed: Int,
   pub readonly tick: Tick = 0,
@@ -47,6 +47,7 @@ pub type Year {
   pub readonly waiting: List<Offer> = [],
   pub readonly doses: List<Dose> = [],
   pub readonly recoveries: List<Recovery> = [],
+  pub readonly volunteer: Brother? = none,
 }
   // No day goes without a note.
   claim @score.notes.size == day_of(@tick) + (if time_of_day(@tick) >= first_fit { 1 } else { 0 })
@@ -133,27 +134,39 @@ pub fn Year.carol(self) -> List<Hiccup> {
   @score.notes[..day_of(@tick) + (if is_inked { 1 } else { 0 })]
 }
 
-// A brother who's moved gets the stall that was chosen, and one who's offered a cure joins the
-// line.
+// A brother who's moved gets the stall that was chosen, one who's offered a cure joins the line,
+// and a well one who volunteers takes the place of any other.
 spec fn is_carried_out(request: Request, before: Year, after: Year) -> Bool {
   match request {
     :move(brother, stall) => after.choir.stall_of(brother) == stall
       and after.choir.others(brother) == before.choir.others(brother)
       and after.waiting == before.waiting
+      and after.volunteer == before.volunteer
     :cure(patient) if before.is_waiting(patient) => identical(after, before)
     :cure(patient) => after.choir == before.choir
       and after.waiting == before.waiting + [Offer { patient, season: season_of(before.tick) }]
+      and after.volunteer == before.volunteer
+    :volunteer(brother) if before.outbreak.has(brother) => identical(after, before)
+    :volunteer(brother) =>
+      after.volunteer == brother and after.choir == before.choir and after.waiting == before.waiting
   }
 }
 
 // A request that would change nothing is ignored.
 pub fn Year.order(edit self, request: Request) {
   claim identical(@outbreak, old @outbreak) and identical(@score, old @score)
-  claim identical(self, Year { ..old self, choir: @choir, waiting: @waiting, orders: @orders })
+  claim identical(self, Year {
+    ..old self,
+    choir: @choir,
+    waiting: @waiting,
+    volunteer: @volunteer,
+    orders: @orders,
+  })
+
   claim if @is_over() { identical(self, old self) } else { is_carried_out(request, old self, self) }
 
   // A link is made from the orders, so they have to be just the requests that changed something.
-  claim if @choir == old @choir and @waiting == old @waiting {
+  claim if @choir == old @choir and @waiting == old @waiting and @volunteer == old @volunteer {
     @orders == old @orders
   } else {
     @orders == old @orders + [Order { tick: @tick, request }]
@@ -165,6 +178,8 @@ pub fn Year.order(edit self, request: Request) {
     :cure(patient) => @waiting.push(Offer { patient, season: season_of(@tick) })
     :move(brother, stall) if @choir.stall_of(brother) == stall => return
     :move(brother, stall) => @choir.move(brother, stall)
+    :volunteer(brother) if @volunteer == brother or @outbreak.has(brother) => return
+    :volunteer(brother) => @volunteer = brother
   }
 
   @orders.push(Order { tick: @tick, request })
@@ -255,7 +270,14 @@ pub fn Year.step(edit self) {
   if mischief.whose_turn(@outbreak, @seed, tick) is some(case) {
     var rng = random.stream(@seed, tick)
     outlook = Outlook { tick, choir: @choir, cases: @outbreak.cases, heard: @score.heard }
-    if outlook.choose(case, @exposed_to(case.who), edit rng) is some(taker) {
+    exposed = @exposed_to(case.who)
+
+    // It makes its own choice either way, or a volunteer would change the draw for its loudness.
+    chosen = outlook.choose(case, exposed, edit rng)
+    if @volunteer is some(volunteer) and exposed.has(volunteer) {
+      @outbreak.pass(case.who, volunteer, @whereabouts, tick, was_volunteered: true)
+      @volunteer = none
+    } else if chosen is some(taker) {
       @outbreak.pass(case.who, taker, @whereabouts, tick)
     }
 
@@ -274,6 +296,7 @@ pub fn Year.step(edit self) {
     @give_cure(tick)
   }
 
+  if tick == ticks_per_year { @volunteer = none }
   @tick = tick
 }
 

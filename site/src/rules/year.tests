@@ -109,6 +109,7 @@ test "meddled with all year, cures come within a day, nobody is whisked about, a
       brother = brothers[rng.below(8)]
       if not year.is_waiting(brother) { offered_at[Int(brother)] = year.tick }
       year.order(if rng.chance(0.5) { :cure(brother) } else { :move(brother, rng.below(8)) })
+      if seed % 2 == 1 and rng.chance(0.5) { year.order(:volunteer(brothers[rng.below(8)])) }
     }
 
     before = year.whereabouts
@@ -121,4 +122,84 @@ test "meddled with all year, cures come within a day, nobody is whisked about, a
   }
 
   expect keepsake.relive(keepsake.write(year)) == year
+}
+
+fn year_of(link: Str) -> Year { keepsake.relive(link) else panic("not a year") }
+
+fn Year.catches(self) -> List<(Int, Who, Bool)> {
+  @outbreak.jumps.map(jump => (Int(jump.tick), jump.taker, jump.was_volunteered))
+}
+
+// Year 77's choir is Godric, Bruno, Felix, Cuthbert, Edmund, Hugo, Anselm and Dunstan.
+test "a volunteer who's out of reach waits, and the hiccup goes where it would have" {
+  year = year_of("77-204-150v1")
+  expect year.volunteer == :bruno and year.outbreak == year_of("77-204").outbreak
+  expect year_of("77-252-150v1-204m15").catches() == [(156, :dunstan, false), (252, :bruno, true)]
+}
+
+test "a cure keeps it off a volunteer for a day, and then he has his turn" {
+  expect year_of("77-395-100c7-150v7").volunteer == :hugo
+  expect year_of("77-396-100c7-150v7").catches().last() == (396, :hugo, true)
+}
+
+test "the year's very first hiccup jumps to a volunteer" {
+  expect year_of("77-12-0v7").catches() == [(12, :hugo, true)]
+}
+
+test "volunteering is no order if he has the hiccup, is the volunteer already or is at the feast" {
+  expect keepsake.write(year_of("77-150-150v7-150v0-150v7")) == "77-150-150v7"
+  expect year_of("77-6720-6720v{each(0..8)}").orders.is_empty()
+}
+
+test "nobody is the volunteer once the feast begins" {
+  expect year_of("77-6719-6719v7").volunteer == :hugo
+  expect year_of("77-6720-6719v7").volunteer is none
+}
+
+// Who should catch it as a volunteer from this hiccup, in the README's words.
+fn due_to_catch(volunteer: Brother, hiccup: Hiccup, year: Year) -> Bool {
+  (a, b) = (year.whereabouts.place_of(hiccup.who), year.whereabouts.place_of(volunteer))
+  F64(a.x - b.x).hypot(F64(a.y - b.y)) <= 120.0
+    and year.doses.all(dose => dose.patient != volunteer or hiccup.tick - dose.tick > 240)
+}
+
+test "all year, each tick goes as it would with no volunteer, but for the one jump to him" (
+  seed: u32,
+) {
+  set_time_limit(120s)
+  var year = Year(seed), rng = random.new(seed), expected: Brother? = none, turns = 0
+  while not year.is_over() {
+    if rng.chance(0.02) {
+      brother = brothers[rng.below(8)]
+      request: Request = match rng.below(6) {
+        0 => :cure(brother)
+        1 => :move(brother, rng.below(8))
+        else => :volunteer(brother)
+      }
+
+      year.order(request)
+      if request is :volunteer(_) and not year.outbreak.has(brother) { expected = brother }
+    }
+
+    var without = Year { ..year, volunteer: none }
+    (had_it, caught) = (year.sufferers(), year.catches())
+    year.step()
+    without.step()
+    hiccup = without.score.heard.last_where(heard => heard.tick == year.tick)
+    if expected is some(volunteer)
+        and hiccup is some(heard)
+        and due_to_catch(volunteer, heard, year) {
+      expect year.score == without.score and year.sufferers() == had_it + [volunteer]
+      expect year.catches() == caught + [(year.tick, volunteer, true)]
+      expect year.outbreak.jumps.last()?.giver == heard.who
+      expected = none
+      turns += 1
+    } else {
+      expect Year { ..year, volunteer: none } == without
+    }
+
+    expect year.volunteer == if year.is_over() { none } else { expected }
+  }
+
+  expect turns > 0
 }

@@ -122,7 +122,7 @@ button.name, .stalls button {
 button.name { padding-inline: 0.5rem }
 .choir .sortable-handle { width: 1.25rem; min-width: 0 }
 
-.bubble {
+.bubble, .hand {
   position: absolute;
   top: -0.5rem;
   right: -0.2rem;
@@ -130,11 +130,18 @@ button.name { padding-inline: 0.5rem }
   height: 1.1rem;
   border: 2px solid var(--ink);
   border-radius: 50%;
+}
+
+.bubble {
   background:
     radial-gradient(circle at 32% 42%, var(--ink) 1.2px, transparent 1.8px),
     radial-gradient(circle at 68% 42%, var(--ink) 1.2px, transparent 1.8px),
     var(--fizz);
 }
+
+/* A volunteer has his hand up, where the hiccup will be. */
+.hand { display: grid; place-content: center; width: 1.3rem; height: 1.3rem; background: #fffdf6 }
+.hand svg { width: 0.85rem; height: 0.85rem; stroke-width: 2.5 }
 
 .hint { flex: 1 1 10rem; font-size: 0.85rem; line-height: 1.25; text-align: end }
 
@@ -155,7 +162,8 @@ dialog .close { position: absolute; top: 0.8rem; right: 0.8rem; margin: 0 }
 .likeness canvas { flex: none; width: min(130px, 24vw); height: auto }
 .likeness .stack { --gap: 0.6rem; align-items: start }
 .likeness h2 { font-size: 1.5rem }
-button.offer { height: auto; padding: 0.55rem 1rem; background: #ffd93b; white-space: normal }
+button:is(.offer, .volunteer) { height: auto; padding: 0.55rem 1rem; white-space: normal }
+button.offer { background: #ffd93b }
 
 .stalls { display: grid; grid-template-columns: repeat(8, 1fr); gap: 0.7rem 0.25rem }
 

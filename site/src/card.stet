@@ -51,6 +51,13 @@ pub view Card(brother: Brother) {
             }
           </button>
         }
+        if watching.playing.year.volunteer == brother {
+          <p>"He has volunteered to have it next."</p>
+        } else if not @has_hiccup and not watching.is_looking_back {
+          <button class="volunteer" on.click={watching.order(:volunteer(brother))}>
+            "Let him have it next"
+          </button>
+        }
       </div>
     </div>
     if not watching.is_looking_back { <Stalls brother={brother}/> }
@@ -107,6 +114,11 @@ view Name(brother: Brother) {
     {brother.called}
   </button>
   <Bubble brother={brother}/>
+  if watching.playing.year.volunteer == brother {
+    <span class="hand" role="img" aria-label="{brother.called} has volunteered to have it next">
+      <Icon name={icons.hand}/>
+    </span>
+  }
 }
 
 view Bubble(brother: Brother) {

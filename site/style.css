@@ -229,5 +229,5 @@ button.offer { background: #ffd93b }
   .choir .sortable-handle { width: 0.7rem; padding: 0 }
   button.name { flex: 1; min-width: 0; padding-inline: 0; font-size: min(0.75rem, 3.2vw) }
   .stalls { grid-template-columns: repeat(4, 1fr) }
-  .likeness h2 { font-size: 1.15rem }
+  .likeness h2 { margin-inline-end: 1.5rem; font-size: 1.15rem }
 }

@@ -126,6 +126,7 @@ test "a reload keeps the volunteer, and each kind of card fits a phone" {
     card = tab.bounding_box(css("dialog"))
     expect card.x >= 0.0 and card.x + card.width <= 320.0
     expect not tab.overflows_horizontally(css("html, dialog"))
+    expect not tab.bounding_box(css("dialog h2")).overlaps(tab.bounding_box("Leave him be"))
     tab.press("escape")
   }
 }

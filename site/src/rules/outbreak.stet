@@ -126,6 +126,10 @@ pub fn Outbreak.pass(
     @has(who) == (old @has(who) or (who == taker and old @can_pass(giver, taker, now)))
   }
 
+  claim if @jumps.get(old @jumps.size) is some(jump) {
+    jump.giver == giver and jump.taker == taker and jump.was_volunteered == was_volunteered
+  }
+
   if not @can_pass(giver, taker, now) { return }
   (from, to) = (now.place_of(giver), now.place_of(taker))
   @jumps.push(Jump { tick, giver, taker, from, to, was_volunteered })

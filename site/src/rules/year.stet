@@ -1,5 +1,5 @@
 // One year at the abbey, a tick at a time. The same seed and the same orders give the same year.
-import random
+import random { Rng }
 import ./calendar {
   Hour, Season, Tick, day_of, days_per_year, season_of, ticks_per_day, ticks_per_year, time_of_day,
 }
@@ -68,6 +68,14 @@ pub type Year {
   }
   // Each cure that was offered has been given as it was offered, or is in line, and never both.
   claim @orders.filter_map(order => order.offer()) == @doses.map(dose => dose.offer()) + @waiting
+  // The volunteer is well, and there's none at the feast.
+  claim if @volunteer is some(brother) { not @outbreak.has(brother) and @tick < ticks_per_year }
+  // Volunteering once never brings a brother the hiccup twice, counting any turn that's to come.
+  claim every brother: Brother {
+    turns = @outbreak.jumps.count(jump => jump.was_volunteered and jump.taker == brother)
+    to_come = if @volunteer == brother { 1 } else { 0 }
+    turns + to_come <= @orders.count(order => order.request == :volunteer(brother))
+  }
   // Nobody catches it, is heard or is cured except as time passes, so `step` has those claims.
   claim every pub method except [step, run_until] {
     @outbreak == old @outbreak
@@ -216,11 +224,36 @@ spec fn lost_without_a_cure(before: Year, after: Year) -> [Recovery] {
   lost.map(case => Recovery { tick: after.tick, who: case.who })
 }
 
+// The two are close by, and the taker has had no cure for a day.
+spec fn Year.can_reach(self, giver: Who, taker: Brother, tick: Int) -> Bool {
+  are_close(@whereabouts.place_of(giver), @whereabouts.place_of(taker))
+    and every dose in @doses { dose.patient != taker or tick - dose.tick > ticks_per_day }
+}
+
+// If `giver` hiccups and can reach the volunteer, it jumps to him and his wait is over. Otherwise
+// only the feast ends that, and no jump is put down to volunteering.
+spec fn is_fair_to_volunteer(before: Year, after: Year, giver: Who?, tick: Int) -> Bool {
+  jump = after.outbreak.jumps.get(before.outbreak.jumps.size)
+  if giver is some(who)
+      and before.volunteer is some(volunteer)
+      and after.can_reach(who, volunteer, tick) {
+    after.volunteer is none
+      and jump is some(made)
+      and made.giver == who
+      and made.taker == volunteer
+      and made.was_volunteered
+  } else {
+    jump?.was_volunteered != true
+      and after.volunteer == if after.is_over() { none } else { before.volunteer }
+  }
+}
+
 pub fn Year.step(edit self) {
   claim @tick == min(old @tick + 1, ticks_per_year)
   claim is_fairly_caught(old @outbreak, @outbreak, @whereabouts, @tick)
   claim is_truly_recorded(old @outbreak, @outbreak, @whereabouts, @tick)
   claim is_fairly_dosed(old self, self, @tick)
+  claim is_fair_to_volunteer(old self, self, @score.heard.get(old @score.heard.size)?.who, @tick)
 
   // A brother only loses it by a cure, or overnight once he's had it for two days.
   claim every case in old @outbreak.cases {
@@ -269,28 +302,29 @@ pub fn Year.step(edit self) {
   // One thing happens at a time, so that each can be seen.
   if mischief.whose_turn(@outbreak, @seed, tick) is some(case) {
     var rng = random.stream(@seed, tick)
-    outlook = Outlook { tick, choir: @choir, cases: @outbreak.cases, heard: @score.heard }
-    exposed = @exposed_to(case.who)
-
-    // It makes its own choice either way, or a volunteer would change the draw for its loudness.
-    chosen = outlook.choose(case, exposed, edit rng)
-    if @volunteer is some(volunteer) and exposed.has(volunteer) {
-      @outbreak.pass(case.who, volunteer, @whereabouts, tick, was_volunteered: true)
-      @volunteer = none
-    } else if chosen is some(taker) {
-      @outbreak.pass(case.who, taker, @whereabouts, tick)
+    if @taker_from(case, tick, edit rng) is some(taker) {
+      @outbreak.pass(case.who, taker, @whereabouts, tick, was_volunteered: @volunteer == taker)
+      if @volunteer == taker { @volunteer = none }
     }
 
     @score.hear(Hiccup { tick, who: case.who, loudness: mischief.loudness(case.who, edit rng) })
+    prove @score.heard.get(old @score.heard.size)?.who == case.who
+    prove every was in old @outbreak.cases { @outbreak.has(was.who) }
+    prove @outbreak.has(:goose) == old @outbreak.has(:goose)
+    prove if old @volunteer is some(volunteer) and @can_reach(case.who, volunteer, tick) {
+      @volunteer is none
+        and @outbreak.has(volunteer)
+        and @outbreak.jumps.get(old @outbreak.jumps.size) is some(made)
+        and made.giver == case.who
+        and made.taker == volunteer
+        and made.was_volunteered
+    } else {
+      @volunteer == old @volunteer
+        and @outbreak.jumps.get(old @outbreak.jumps.size)?.was_volunteered != true
+    }
   } else if time_of_day(tick) == Hour.night.ends - 1 {
     at_bedtime = @outbreak.cases
     sleep_it_off(edit @outbreak, tick)
-    prove every left in @outbreak.cases {
-      if is_slept_off(left, tick) {
-        every other in @outbreak.cases { other.who == left.who }
-      }
-    }
-
     @recoveries += recoveries_among(at_bedtime, @outbreak, tick)
   } else {
     @give_cure(tick)
@@ -338,11 +372,31 @@ fn Year.exposed_to(self, giver: Who) -> List<Brother> {
   })
 }
 
+// Whom this case's hiccup jumps to.
+fn Year.taker_from(self, case: Case, tick: Tick, edit rng: Rng) -> Brother? {
+  proved require tick == @tick + 1 and @outbreak.has(case.who)
+  claim if result is some(taker) {
+    @can_reach(case.who, taker, tick) and not @outbreak.has(taker)
+  }
+
+  claim if @volunteer is some(volunteer) and @can_reach(case.who, volunteer, tick) {
+    result == volunteer
+  }
+
+  outlook = Outlook { tick, choir: @choir, cases: @outbreak.cases, heard: @score.heard }
+  exposed = @exposed_to(case.who)
+
+  // It makes its own choice either way, or a volunteer would change the draw for its loudness.
+  chosen = outlook.choose(case, exposed, edit rng)
+  if @volunteer is some(volunteer) and exposed.has(volunteer) { volunteer } else { chosen }
+}
+
 fn Year.give_cure(edit self, tick: Tick) {
   claim is_fairly_caught(old @outbreak, @outbreak, @whereabouts, tick)
   claim is_truly_recorded(old @outbreak, @outbreak, @whereabouts, tick)
   claim is_fairly_dosed(old self, self, tick)
   claim identical(self, Year { ..old self, outbreak: @outbreak, waiting: @waiting, doses: @doses })
+  claim @outbreak.jumps.get(old @outbreak.jumps.size)?.was_volunteered != true
 
   Offer { patient, season } = @waiting.first() else return
   if @visit() is not none { return }
@@ -362,6 +416,12 @@ fn sleep_it_off(edit outbreak: Outbreak, tick: Tick) {
   claim every left in outbreak.cases { (old outbreak).cases.has(left) }
   claim every was in old outbreak.cases {
     outbreak.has(was.who) or mischief.has_run_its_course(was, tick)
+  }
+
+  claim every left in outbreak.cases {
+    if is_slept_off(left, tick) {
+      every other in outbreak.cases { other.who == left.who }
+    }
   }
 
   claim every who: Who {

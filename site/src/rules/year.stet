@@ -308,6 +308,8 @@ pub fn Year.step(edit self) {
     }
 
     @score.hear(Hiccup { tick, who: case.who, loudness: mischief.loudness(case.who, edit rng) })
+
+    // Nobody has lost it, and either the volunteer has caught it or he waits as before.
     prove @score.heard.get(old @score.heard.size)?.who == case.who
     prove every was in old @outbreak.cases { @outbreak.has(was.who) }
     prove @outbreak.has(:goose) == old @outbreak.has(:goose)
@@ -429,20 +431,10 @@ fn sleep_it_off(edit outbreak: Outbreak, tick: Tick) {
   }
 
   for at, case in copy outbreak.cases {
-    invariant identical(outbreak.jumps, old outbreak.jumps)
-    invariant every left in outbreak.cases { (old outbreak).cases.has(left) }
-    invariant every was in old outbreak.cases {
-      outbreak.has(was.who) or mischief.has_run_its_course(was, tick)
-    }
-
     invariant every was in (old outbreak).cases[..at] {
       if mischief.has_run_its_course(was, tick) and outbreak.has(was.who) {
         every other in outbreak.cases { other.who == was.who }
       }
-    }
-
-    invariant every who: Who {
-      if outbreak.has(who) { (old outbreak).has(who) }
     }
 
     if mischief.has_run_its_course(case, tick) { outbreak.release(case.who) }

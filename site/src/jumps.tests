@@ -69,6 +69,13 @@ test "it's seen to jump from the goose back to a brother" {
   expect sightings("1-170-20c0", :goose, :hugo) == (true, false, true)
 }
 
+test "it's seen to jump to a volunteer" {
+  set_time_limit(120s)
+  expect sightings("77-491-490v7", :anselm, :hugo) == (true, false, false)
+  expect sightings("77-499-490v7", :anselm, :hugo) == (true, true, false)
+  expect sightings("77-506-490v7", :anselm, :hugo) == (true, false, true)
+}
+
 test "a jump to a brother who's cured while it's in the air is still seen, but doesn't settle" {
   // It jumps at tick 156, and Dunstan has his cure at 157.
   expect year_of("77-156-152c3").outbreak.has(:dunstan)

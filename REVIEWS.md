@@ -37,3 +37,40 @@
 - Double clicks on names, on volunteering and on living again. Volunteering by keyboard. Dragging names between a phone's two rows, and as the feast begins. Changing the kept year behind a question. Screens of 320 by 568, 740 by 360 and 1366 by 768.
 
 Nobody listened to the sound, and no browser but Chromium was tried.
+
+## 2027-01-08, a second review, at e8d8e13
+
+The code is as it was for the review above, so its three bugs stand. This one looked at what the browser does to the page, at the sound that comes out, and at the picture in crowded years. All three bugs were seen in the released site, in Chromium 156.
+
+### Bugs, worst first
+
+**1. Closing the tab of a finished carol loses it, if an earlier tab was left playing.**
+
+- *Input.* On a first visit to `/`, let it play for two seconds. Without pausing, open `/` in a second tab of the same window, and press "Carry on". Let Hugo have it next, hurry to the feast and hear it out. Close that tab.
+- *Right answer.* A fresh tab opens at that feast, or else the page asks first. The ticket that added keeping (b1e6227) says "A year should outlast its tab", and nothing was pressed in the first tab.
+- *What it did.* The browser showed the first tab, which played on. Within a second the kept year had gone from `861069-6720-3v7` to `861069-17`, an earlier moment of the same year. A fresh tab called "Spring, day 1" the year you left.
+- Passing through the first tab for a fifth of a second is enough. That took the kept year from `633165-782-3v7` to `633165-10`, and coming back to the paused second tab didn't restore it.
+- README.md's "last watched" can be read as allowing this, like the old tab in the review above. It's listed as a bug since here nobody chose to play the old one, and there's no moment at which to stop it.
+
+**2. If the browser resets its graphics, the abbey vanishes until a reload, and the year plays on unseen.**
+
+- *Input.* Open `/?year=77-1560` with an accelerated canvas, play, and make the browser restart its GPU process, as it does after a driver reset. This was done by the DevTools command `Browser.crashGpuProcess`, with the flags `--use-gl=angle --use-angle=swiftshader --ignore-gpu-blocklist --enable-gpu-rasterization --enable-unsafe-swiftshader`. No real GPU was tried.
+- *Right answer.* The picture comes back once the browser has restored the canvas, which it did, with `contextrestored`. SPEC.md says that you can see each jump, and that the carol follows the year you actually watched.
+- *What it did.* It drew only the sky and a faceless sun, with no abbey, brothers, hiccup or stave, and said nothing. The days went on and their notes were inked. A new season, resizing the window and beginning a new year all left it so, and only a reload mended it. At `/?year=77-800`, paused, the canvas was wholly blank.
+
+**3. Turning the sound off at the feast leaves it sounding for over three seconds.**
+
+- *Input.* At `/?year=77-6720`, press "Sing it aloud". Just after the first note, press "Sound" to turn it off.
+- *Right answer.* It goes quiet at once, as anyone who reaches for that button expects.
+- *What it did.* The button showed that it was off, but the choir's drone went on. An analyser at the speaker read 0.18 after half a second, 0.11 after two and a half, and silence at 3.8. The whole carol peaks at 0.43.
+
+### Tried, with no fault found
+
+- About 1,900 random clicks, keys, drags and pinches in the built page, on a laptop's screen and a phone's. Nothing panicked, and the heap ended at about 6 MB each time.
+- All 28 flags of a year with 67 orders to volunteer. Each showed the chronicle's singer and looked back at its own day, and the clipboard got the whole link.
+- Frames of that year with seven or eight brothers hiccuping, the roof full of socks and every bough down.
+- Eight cures ordered at once, at 20,000 moments. The longest wait was 191 ticks, of a day's 240. In 3,000 years with one round of cures, the goose kept it for under three days.
+- 5,000 years, 2,000 of them with random orders. Each gap that the chronicle reports has seeds missing, and each year's ticks add up to under two minutes in a hurry. One quibble: where Anselm misses with his scythe among the poppies, no wheat is left standing, as at `/?year=17-3960`.
+- Moving a name by keyboard and by two clicks, giving that up halfway, and opening a card meanwhile. Escape in a question over the chronicle. Widths from 320 to 1920, the longest news on a phone, and the card and the question in a window of 341 by 192.
+
+The sound was measured and not listened to, and no browser but Chromium was tried.

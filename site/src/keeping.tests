@@ -1,58 +1,12 @@
 import random
 import test_tabs { BrowserTab, becomes_true, css, open_blank_tab, wait }
 import ./helpers { look_back }
+import ./tabs {
+  ask_to_begin, chronicle, leave_behind, move_hugo, open, pause, scene, scene_on_return, watch,
+  welcome,
+}
 
 with test_tabs
-
-const welcome = "This is the year you left."
-
-// This doesn't ask for reduced motion, so the page decides whether to play. A small window is
-// quicker to paint.
-fn open(address: Str) -> BrowserTab {
-  tab = open_blank_tab()
-  tab.resize(320, 700)
-  tab.visit(address)
-  tab.set_frame_rate(4)
-  tab
-}
-
-// The day, the hour and the seating are enough to tell these tests' years apart.
-fn scene(tab: BrowserTab) -> List<Text> { tab.texts(css(".date > *, .choir .name, .verse span")) }
-
-fn pause(tab: BrowserTab) {
-  if tab.is_visible("Pause") { tab.click("Pause") }
-}
-
-fn watch(tab: BrowserTab, time: Duration) {
-  if tab.is_visible("Play") { tab.click("Play") }
-  wait(time)
-  tab.click("Pause")
-}
-
-fn move_hugo(tab: BrowserTab) {
-  tab.click("Hugo")
-  tab.click(css(".stalls > :nth-child(1 of :enabled)"))
-}
-
-fn ask_to_begin(tab: BrowserTab) {
-  tab.click("Chronicle")
-  tab.click(css(".book button", text: "Begin a new year"))
-}
-
-// What someone who came back now would see.
-fn scene_on_return() -> List<Text> {
-  tab = open("/")
-  seen = scene(tab)
-  tab.close()
-  seen
-}
-
-fn chronicle(tab: BrowserTab) -> List<Text> {
-  tab.click("Chronicle")
-  lines = tab.texts(css(".days li"))
-  tab.click("Close the book")
-  lines
-}
 
 test "a year outlasts its tab, with its seating, its notes and its orders, and opens paused" {
   set_time_limit(4m)
@@ -120,13 +74,6 @@ test "whatever is done in several tabs, each has its own year, and the last own 
     if step == :close and not tabs.is_empty() { tab.close() } else { tabs.push((tab, is_own)) }
     expect scene_on_return() == kept
   }
-}
-
-// Has a browser keep this text, as if from an earlier visit.
-fn leave_behind(text: Str) {
-  tab = open_blank_tab()
-  tab.store(:local, "year", text)
-  tab.close()
 }
 
 test "of two tabs, the one that was watched last is kept, whichever is closed last" {

@@ -1,7 +1,7 @@
 // The browser's Back and Forward buttons, which wake a page just as it was left.
 import test_tabs { BrowserTab, becomes_true, css, wait }
-import ./helpers { date }
-import ./tabs { chronicle, open, pause, scene_on_return }
+import ./helpers { date, look_back }
+import ./tabs { ask_to_begin, chronicle, leave_behind, move_hugo, open, pause, scene, watch }
 
 with test_tabs
 
@@ -29,4 +29,74 @@ test "Back and Forward show the year as it was played on a later page, and leave
   expect has_hugos_year(tab)
   tab.close()
   expect has_hugos_year(open("/"))
+}
+
+type Change = watch | order | begin | open_link | live_again
+type LeftOpen = card | book | question | look_back | humming
+
+fn make(tab: BrowserTab, change: Change) {
+  match change {
+    :watch => watch(tab, 3s)
+    :order => move_hugo(tab)
+    :begin => {
+      ask_to_begin(tab)
+      tab.click("Begin again")
+    }
+    :open_link => tab.click("Open the link")
+    :live_again => {
+      look_back(tab, "Spring, day 2")
+      tab.click("Live it again from here")
+      tab.click("Live it again")
+    }
+  }
+
+  pause(tab)
+}
+
+fn leave_open(tab: BrowserTab, thing: LeftOpen) {
+  match thing {
+    :card => tab.click("Bruno")
+    :book => tab.click("Chronicle")
+    :question => ask_to_begin(tab)
+    :look_back => look_back(tab, "Spring, day 1")
+    :humming => tab.click("Hum it so far")
+  }
+}
+
+fn saves(tab: BrowserTab) -> List<Text?> {
+  [tab.stored(:session, "year"), tab.stored(:session, "own seed"), tab.stored(:local, "year")]
+}
+
+test "whatever has changed since a page was left, it wakes on the tab's year, and saves no other" {
+  set_time_limit(6m)
+  (change, thing) = (each(Change.all), each(LeftOpen.all))
+  leave_behind("1-500")
+  tab = open("/")
+  tab.click("Carry on")
+  leave_open(tab, thing)
+  tab.visit(if change == :open_link { "/?year=1-500-20c0" } else { "/?later" })
+  make(tab, change)
+
+  // Each page is given a change of its own, so that the next one to wake is out of date too.
+  for is_back in [true, false] {
+    (seen, saved) = (scene(tab), saves(tab))
+    if is_back { tab.back() } else { tab.forward() }
+    expect scene(tab) == seen and tab.count(css("dialog")) == 0
+    expect not tab.is_visible("Back to today") and not tab.is_visible("Stop humming")
+    pause(tab)
+    expect saves(tab) == saved
+    make(tab, :order)
+    expect (tab.stored(:local, "year") == saved[2]) == (change == :open_link)
+  }
+}
+
+test "a page wakes as it was left if the tab's year hasn't changed, or couldn't be saved" {
+  set_time_limit(120s)
+  tab = open("/?year=1-300")
+  tab.set_storage_full(each(false, true))
+  watch(tab, 6s)
+  seen = scene(tab)
+  tab.visit("/?later")
+  tab.back()
+  expect scene(tab) == seen and seen[1] == "The bell calls" and tab.is_visible("Play")
 }

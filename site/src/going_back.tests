@@ -73,6 +73,9 @@ test "whatever has changed since a page was left, it wakes on the tab's year, an
   leave_behind("1-500")
   tab = open("/")
   tab.click("Carry on")
+
+  // With this a page opens paused, so its saves have no reason to change.
+  tab.set_reduced_motion(true)
   leave_open(tab, thing)
   tab.visit(if change == :open_link { "/?year=1-500-20c0" } else { "/?later" })
   make(tab, change)
@@ -81,10 +84,9 @@ test "whatever has changed since a page was left, it wakes on the tab's year, an
   for is_back in [true, false] {
     (seen, saved) = (scene(tab), saves(tab))
     if is_back { tab.back() } else { tab.forward() }
-    expect scene(tab) == seen and tab.count(css("dialog")) == 0
+    wait(500ms)
+    expect scene(tab) == seen and saves(tab) == saved and tab.count(css("dialog")) == 0
     expect not tab.is_visible("Back to today") and not tab.is_visible("Stop humming")
-    pause(tab)
-    expect saves(tab) == saved
     make(tab, :order)
     expect (tab.stored(:local, "year") == saved[2]) == (change == :open_link)
   }

@@ -8,6 +8,9 @@ import ./rules/year { Year }
 
 // What the browser had just after this tab last asked it to keep a year.
 var last_kept: Text? = none
+
+// What the tab had just after this page last saved.
+var last_in_tab: List<Text?> = []
 var warning: Text? = none
 var is_warning_dismissed = false
 
@@ -24,6 +27,13 @@ pub fn kept_year() -> Year? { keepsake.relive(try Storage.get(:local, "year")) }
 
 pub fn has_another_tab_saved() -> Bool { Storage.get(:local, "year") != @last_kept }
 
+// Each address that a tab visits is a page of its own, and they all share the tab's save.
+pub fn has_another_page_saved() -> Bool { held_by_tab() != @last_in_tab }
+
+fn held_by_tab() -> List<Text?> {
+  ["year", "own seed"].map(key => Storage.get(:session, key))
+}
+
 // The tab saves any year, but the browser only keeps one of the person's own that's in use.
 pub fn save(year: Year, is_own: Bool, is_in_use: Bool) {
   claim before Storage.set(area, _, _) { area == :session or (is_own and is_in_use) }
@@ -39,6 +49,7 @@ pub fn save(year: Year, is_own: Bool, is_in_use: Bool) {
     Storage.set(:session, "own seed", "") and Storage.set(:session, "year", text)
   }
 
+  @last_in_tab = held_by_tab()
   if not (is_own and is_in_use) {
     if not is_in_tab { warn_of_loss(:tab, year, is_own) }
     return

@@ -23,6 +23,9 @@ pub var viewing = Viewing(@opening.year)
 pub live today = @viewing.today.year
 pub live is_looking_back = @viewing.past is not none
 
+// How often Back or Forward has woken this page to a year that another has changed.
+pub var wakings = 0
+
 // How often the screen has gone to another moment, other than by time passing.
 pub var leaps = 0
 
@@ -59,6 +62,8 @@ fn prefers_stillness() -> Bool {
 }
 
 task arrive {
+  restart on @wakings
+
   keeping.save(@today, @is_own, is_in_use: @opening.source == :new)
   if not @opening.is_kept_unreadable { return }
   toasts.show(
@@ -70,6 +75,8 @@ task arrive {
 
 // A link is taken out of the address once it's dealt with, or a reload would go back to it.
 task follow_link {
+  restart on @wakings
+
   link = router.query("year") else return
   match keepsake.relive(link) {
     none => toasts.show("That link is smudged, so here is a year of your own.", kind: :warning)
@@ -77,7 +84,30 @@ task follow_link {
     some(linked) => _ = await leave_for(linked, is_new: false)
   }
 
-  window.history.replace_state(none, "", window.location.pathname)
+  router.replace(Href.on_this_site(window.location.pathname) else panic("it's the page's own path"))
+}
+
+// Back and Forward wake a page just as it was left, whatever the tab has done since.
+task listen_for_waking {
+  window.on_pageshow(event => if event.persisted and keeping.has_another_page_saved() { reopen() })
+  await until false
+}
+
+// Does as a reload would. Whatever was open or being asked was about the year that has gone.
+fn reopen() {
+  start_over.stop()
+  live_again.stop()
+  @is_asking = false
+  @is_reading = false
+  @chosen = none
+
+  @opening = keeping.look().opening(new_seed())
+  @viewing = Viewing(@opening.year)
+  @is_own = @opening.is_own
+  @is_welcoming = @opening.source == :kept
+  set_paused(@opening.is_paused or prefers_stillness())
+  @leaps += 1
+  @wakings += 1
 }
 
 // This is called whenever a year is put on, watched or given an order.

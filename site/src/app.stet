@@ -24,7 +24,11 @@ claim before Viewing.new(_) { keeping.look called or dialog.confirm returned tru
 // It's only lived again after a yes.
 claim before Viewing.live_again(_) { dialog.confirm returned true }
 
-// Every save goes through the one function that claims to warn if it's refused.
+// The same goes for giving up the kept year.
+claim before keeping.give_up(_) { last dialog.confirm returned true }
+
+// Every save goes through the one function that claims to spare the kept year, and to warn if it's
+// refused.
 claim never uses Storage.set except [keeping.save]
 
 view Page() {

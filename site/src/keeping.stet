@@ -4,6 +4,7 @@ import widgets/toasts
 import ./rules/keepsake
 import ./rules/losses { Refusal, Refused }
 import ./rules/opening { Found }
+import ./rules/succession { is_later_moment }
 import ./rules/year { Year }
 
 // What the browser had just after this tab last asked it to keep a year.
@@ -11,6 +12,9 @@ var last_kept: Text? = none
 
 // What the tab had just after this page last saved.
 var last_in_tab: List<Text?> = []
+
+// The kept year that the person has agreed to lose, until it has been replaced.
+var given_up: Text? = none
 var warning: Text? = none
 var is_warning_dismissed = false
 
@@ -25,6 +29,10 @@ pub fn look() -> Found {
 
 pub fn kept_year() -> Year? { keepsake.relive(try Storage.get(:local, "year")) }
 
+pub fn give_up(kept: Year) { @given_up = keepsake.write(kept) }
+
+fn is_given_up(kept: Year) -> Bool { @given_up == keepsake.write(kept) }
+
 pub fn has_another_tab_saved() -> Bool { Storage.get(:local, "year") != @last_kept }
 
 // Each address that a tab visits is a page of its own, and they all share the tab's save.
@@ -37,6 +45,16 @@ fn held_by_tab() -> List<Text?> {
 // The tab saves any year, but the browser only keeps one of the person's own that's in use.
 pub fn save(year: Year, is_own: Bool, is_in_use: Bool) {
   claim before Storage.set(area, _, _) { area == :session or (is_own and is_in_use) }
+
+  // The kept year only gives way to a later moment of itself, unless it has been given up.
+  claim before Storage.set(area, _, _) {
+    area == :session
+      or (last kept_year() returned found
+        and if found is some(kept) {
+          is_later_moment(year, kept) or last is_given_up(kept) returned true
+        })
+  }
+
   claim after Storage.set(_, _, _) returned false { warn_of_loss called }
 
   text = keepsake.write(year)

@@ -1,6 +1,7 @@
 // What someone stands to lose, in words.
 import ./calendar { date_or_feast }
 import ./keepsake
+import ./succession { is_later_moment }
 import ./viewing { Loss }
 import ./year { Year }
 
@@ -43,11 +44,7 @@ fn Stakes.of_other_year(self) -> Text? {
 
 // The person's own year runs a little ahead of its saves.
 fn Stakes.is_save_of_shown(self, saved: Year) -> Bool {
-  if not @is_own { return saved == @shown }
-  later_orders = @shown.orders.strip_prefix(saved.orders) else return false
-  saved.seed == @shown.seed
-    and saved.tick <= @shown.tick
-    and later_orders.all(order => order.tick >= saved.tick)
+  if @is_own { is_later_moment(@shown, saved) } else { saved == @shown }
 }
 
 // Which of a save's two places wouldn't take it. With `tab`, the browser wasn't asked.

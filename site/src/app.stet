@@ -25,7 +25,7 @@ claim before Viewing.new(_) { keeping.look called or dialog.confirm returned tru
 claim before Viewing.live_again(_) { dialog.confirm returned true }
 
 // The same goes for giving up the kept year.
-claim before keeping.give_up(_) { last dialog.confirm returned true }
+claim before keeping.give_up(_) { dialog.confirm returned true }
 
 // Every save goes through the one function that claims to spare the kept year, and to warn if it's
 // refused.
@@ -72,7 +72,7 @@ view Page() {
 view Welcome() {
   <div class="desk banner welcome">
     <p>"This is the year you left."</p>
-    <button class="offer" on.click={watching.set_paused(false)}>"Carry on"</button>
+    <button class="offer" on.click={watching.play_on(watching.pace)}>"Carry on"</button>
     <button on.click={watching.start_over()}>"Begin a new one"</button>
   </div>
 }
@@ -104,13 +104,13 @@ view Controls() {
     <button
       class="icon"
       aria-label={if watching.is_paused { "Play" } else { "Pause" }}
-      on.click={watching.set_paused(not watching.is_paused)}
+      on.click={if watching.is_paused { watching.play_on(watching.pace) } else { watching.pause() }}
     >
       <Icon name={if watching.is_paused { icons.play } else { icons.pause }}/>
     </button>
     <div class="paces" role="group" aria-label="Pace" hidden={watching.is_feast}>
       for pace in Pace.all {
-        <button aria-pressed={pace == watching.pace} on.click={watching.set_pace(pace)}>
+        <button aria-pressed={pace == watching.pace} on.click={watching.play_on(pace)}>
           {pace.title}
         </button>
       }

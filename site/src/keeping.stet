@@ -13,8 +13,12 @@ var last_kept: Text? = none
 // What the tab had just after this page last saved.
 var last_in_tab: List<Text?> = []
 
-// The kept year that the person has agreed to lose, until it has been replaced.
-var given_up: Text? = none
+// The kept year that the person has agreed to lose, until it has been replaced. That's at once,
+// unless the browser refuses the save.
+var given_up = Storage.get(:session, "given up")
+
+// The year that this page last had kept, so that it needn't be lived over again at each save.
+var last_written: Year? = none
 var warning: Text? = none
 var is_warning_dismissed = false
 
@@ -27,7 +31,17 @@ pub fn look() -> Found {
   }
 }
 
-pub fn kept_year() -> Year? { keepsake.relive(try Storage.get(:local, "year")) }
+pub fn kept_year() -> Year? {
+  text = try Storage.get(:local, "year")
+  if @last_written is some(year) and keepsake.write(year) == text { return year }
+  keepsake.relive(text)
+}
+
+// The kept year, if keeping `year` would lose some of it without the person's leave.
+pub fn year_at_risk(year: Year) -> Year? {
+  kept = try kept_year()
+  if is_later_moment(year, kept) or is_given_up(kept) { none } else { kept }
+}
 
 pub fn give_up(kept: Year) { @given_up = keepsake.write(kept) }
 
@@ -38,9 +52,7 @@ pub fn has_another_tab_saved() -> Bool { Storage.get(:local, "year") != @last_ke
 // Each address that a tab visits is a page of its own, and they all share the tab's save.
 pub fn has_another_page_saved() -> Bool { held_by_tab() != @last_in_tab }
 
-fn held_by_tab() -> List<Text?> {
-  ["year", "own seed"].map(key => Storage.get(:session, key))
-}
+fn held_by_tab() -> List<Text?> { ["year", "own seed"].map(key => Storage.get(:session, key)) }
 
 // The tab saves any year, but the browser only keeps one of the person's own that's in use.
 pub fn save(year: Year, is_own: Bool, is_in_use: Bool) {
@@ -68,14 +80,19 @@ pub fn save(year: Year, is_own: Bool, is_in_use: Bool) {
   }
 
   @last_in_tab = held_by_tab()
-  if not (is_own and is_in_use) {
+  if not (is_own and is_in_use) or year_at_risk(year) is not none {
     if not is_in_tab { warn_of_loss(:tab, year, is_own) }
     return
   }
 
   is_in_browser = Storage.set(:local, "year", text)
   @last_kept = Storage.get(:local, "year")
-  match (is_in_tab, is_in_browser) {
+  if is_in_browser {
+    @last_written = year
+    @given_up = none
+  }
+
+  match (Storage.set(:session, "given up", @given_up) and is_in_tab, is_in_browser) {
     (true, true) => {}
     (true, false) => warn_of_loss(:only_browser, year, is_own)
     (false, true) => warn_of_loss(:only_tab, year, is_own)

@@ -1,6 +1,6 @@
 import random
 import test_tabs { BrowserTab, becomes_true, css, open_blank_tab, wait }
-import ./helpers { look_back }
+import ./helpers { look_back, year_of }
 import ./tabs {
   ask_to_begin, chronicle, leave_behind, move_hugo, open, pause, scene, scene_on_return, watch,
   welcome,
@@ -32,7 +32,15 @@ test "a year outlasts its tab, with its seating, its notes and its orders, and o
 
 type Step = open_page | open_link | watch | glance | order | begin | reload | bad_link | close
 
-test "whatever is done in several tabs, each has its own year, and the last own one in use is kept" {
+fn has_all_of(now: Text?, before: Text?) -> Bool {
+  (year, saved) = (year_of(now else ""), year_of(before else ""))
+  year.seed == saved.seed
+    and year.tick >= saved.tick
+    and year.carol().starts_with(saved.carol())
+    and year.orders.starts_with(saved.orders)
+}
+
+test "whatever is done in several tabs, each has its own year, and only a yes loses the kept one" {
   set_time_limit(10m)
   var rng = random.new(each(0..3)), steps = Step.all[..] + Step.all
   rng.shuffle(edit steps)
@@ -47,9 +55,9 @@ test "whatever is done in several tabs, each has its own year, and the last own 
     at = if step is :open_page | :open_link { tabs.size - 1 } else { rng.below(tabs.size) }
     (tab, was_own) = tabs.remove(at)
     (before, others) = (scene(tab), tabs.map(other => scene(other.0)))
+    saved = tab.stored(:local, "year")
     match step {
-      :watch => watch(tab, 6s)
-      :glance => watch(tab, 750ms)
+      :watch | :glance => tab.click("Play")
       :order => move_hugo(tab)
       :begin => {
         ask_to_begin(tab)
@@ -62,21 +70,33 @@ test "whatever is done in several tabs, each has its own year, and the last own 
       :open_page | :open_link | :close => {}
     }
 
-    // This gives a year that plays by itself the chance to take the kept year's place.
-    wait(750ms)
+    is_asked = tab.is_visible("Play this one")
+    expect not is_asked or (was_own and step is :watch | :glance | :order)
+    is_declined = is_asked and rng.chance(0.5)
+    if is_asked {
+      tab.click(if is_declined { "Keep the other" } else { "Play this one" })
+    }
+
+    if is_declined and step == :order { tab.click("Leave him be") }
+
+    // This also gives a year that plays by itself the chance to take the kept year's place.
+    wait(if step == :watch { 6s } else { 750ms })
     pause(tab)
     is_own = was_own or step == :begin
-    if is_own and (before == kept or step is :watch | :glance | :order | :begin) {
+    if is_declined {
+      expect scene(tab) == before and tab.stored(:local, "year") == saved
+    } else if is_own and (before == kept or step is :watch | :glance | :order | :begin) {
       kept = scene(tab)
     }
 
+    expect is_asked or step == :begin or has_all_of(tab.stored(:local, "year"), saved)
     expect tabs.map(other => scene(other.0)) == others
     if step == :close and not tabs.is_empty() { tab.close() } else { tabs.push((tab, is_own)) }
     expect scene_on_return() == kept
   }
 }
 
-test "of two tabs, the one that was watched last is kept, whichever is closed last" {
+test "of two tabs, the one that had the last yes is kept, whichever is closed last" {
   set_time_limit(4m)
   first = open("/")
   pause(first)
@@ -84,8 +104,12 @@ test "of two tabs, the one that was watched last is kept, whichever is closed la
   ask_to_begin(second)
   second.click("Begin again")
   pause(second)
-  watch(first, 25s)
-  watch(second, 25s)
+  for tab in [first, second] {
+    tab.click("Play")
+    tab.click("Play this one")
+    watch(tab, 25s)
+  }
+
   (in_first, in_second) = (scene(first), scene(second))
   expect in_first != in_second
 
@@ -98,22 +122,24 @@ test "of two tabs, the one that was watched last is kept, whichever is closed la
   expect scene_on_return() == in_second
 }
 
-test "if two tabs play at once, the one that plays longer is kept, and a hidden one doesn't count" {
+test "of two tabs on the screen at once, the one whose year isn't kept pauses, and stays so" {
   set_time_limit(4m)
   (first, second) = (open("/"), open("/"))
   ask_to_begin(second)
   second.click("Begin again")
   wait(1s)
+  expect first.is_visible("Play") and second.is_visible("Pause")
   first.hide()
   wait(1s)
-  expect scene_on_return() == scene(second)
+  left = scene(second)
+  expect scene_on_return() == left
   first.show()
   second.close()
   wait(1s)
-  expect scene_on_return() == scene(first)
+  expect scene_on_return() == left and scene(first) != left
 }
 
-test "a finished year opens at its feast, which only counts as watched while it's being sung" {
+test "a finished year opens at its feast, and singing it is only kept if no other year is" {
   set_time_limit(4m)
   leave_behind("77-6715-20c0")
   feast = open("/")
@@ -129,6 +155,9 @@ test "a finished year opens at its feast, which only counts as watched while it'
   expect scene_on_return()[0] == "Spring, day 1"
   feast.click("Sing it aloud")
   wait(1s)
+  expect scene_on_return()[0] == "Spring, day 1"
+  feast.store(:local, "year", none)
+  feast.click("Sing it again")
   expect scene_on_return()[0] == "Midwinter"
 }
 
@@ -145,7 +174,7 @@ test "a link that's opened over the tab's own year leaves that kept, even after 
   expect (scene(tab)[0], scene_on_return()[0]) == ("Spring, day 2", "Summer, day 2")
 }
 
-test "a year that an older page saved in a tab opens, and is kept unless it may be a link's" {
+test "a year that an older page saved in a tab opens, and a yes keeps it unless it may be a link's" {
   set_time_limit(4m)
   (saved, shown, kept) =
     each(("1-300-20c0", "Spring, day 2", "Spring, day 2"), ("1-6720", "Midwinter", "Summer, day 2"))
@@ -154,6 +183,11 @@ test "a year that an older page saved in a tab opens, and is kept unless it may 
   tab.store(:session, "year", saved)
   tab.visit("/")
   tab.set_frame_rate(4)
+  if saved == "1-300-20c0" {
+    tab.click("Play")
+    tab.click("Play this one")
+  }
+
   watch(tab, 1s)
   expect (scene(tab)[0], scene_on_return()[0]) == (shown, kept)
 }
@@ -229,6 +263,10 @@ test "if another tab changes the kept year behind the question, it's asked again
   wait(1s)
   expect tab.has_text(css("dialog"), "Your other year, at Autumn, day 3, would be lost")
   expect tab.stored(:local, "year") == "2-4000"
+  tab.store(:local, "year", "2-4000-4000c1")
+  tab.click("Begin again")
+  wait(1s)
+  expect tab.stored(:local, "year") == "2-4000-4000c1"
   tab.click("Begin again")
   expect scene_on_return()[0] == "Spring, day 1"
 }
@@ -246,9 +284,13 @@ test "humming and looking back don't take the kept year's place, even by catchin
   expect becomes_true(10s, () => not tab.is_visible("Back to today"))
   wait(2s)
   expect tab.stored(:local, "year") == "2-1000" and tab.stored(:session, "year") == own
-  tab.click(if own == "77-470" { "Play" } else { "Sing it aloud" })
+  for label in if own == "77-470" { ["Play", "Play this one"][..] } else { ["Sing it aloud"][..] } {
+    tab.click(label)
+  }
+
   wait(500ms)
-  expect tab.stored(:local, "year") == tab.stored(:session, "year")
+  expect tab.stored(:local, "year")
+    == if own == "77-470" { tab.stored(:session, "year") } else { some("2-1000") }
 }
 
 fn warnings(tab: BrowserTab) -> Int {

@@ -1,7 +1,7 @@
 // A tab whose year has fallen behind the kept one, or parted from it.
-import test_tabs { BrowserTab, becomes_true, css, wait }
+import test_tabs { BrowserTab, becomes_true, css, open_blank_tab, wait }
 import ./helpers { date, look_back }
-import ./tabs { leave_behind, move_hugo, open, scene, scene_on_return }
+import ./tabs { ask_to_begin, leave_behind, move_hugo, open, scene, scene_on_return }
 
 with test_tabs
 
@@ -95,4 +95,114 @@ test "singing a finished carol asks nothing, and leaves a new year kept" {
   wait(3s)
   expect is_unasked(singer) and singer.is_visible("Pause")
   expect begun[0] == "Spring, day 1" and scene_on_return() == begun
+}
+
+// Opens a tab on one year, and then has the browser keep another.
+fn open_old_tab(own: Str, other: Str) -> BrowserTab {
+  leave_behind(own)
+  tab = open("/")
+  tab.store(:local, "year", other)
+  tab
+}
+
+test "a pace, or an order of any kind, waits for a yes, and is then carried out" {
+  set_time_limit(120s)
+  (button, after_yes) = each(
+    ("Trot", "77-150"),
+    ("Offer a sip of well water", "77-150-150c7"),
+    ("Let him have it next", "77-150-150v7"),
+    ("Stall 1, where Godric sits", "77-150-150m70"),
+  )
+
+  tab = open_old_tab("77-150", "77-800")
+  if button != "Trot" { tab.click("Hugo") }
+  before = tab.screen()
+  tab.click(button)
+  expect is_asked_about(tab, "Spring, day 4")
+    and not tab.overflows_horizontally(css("html, dialog"))
+  tab.click(no)
+  wait(1s)
+  expect tab.screen() == before and kept(tab) == "77-800"
+
+  tab.click(button)
+  tab.click(yes)
+  expect kept(tab) == after_yes and is_unasked(tab)
+  expect tab.is_visible("Pause") == (button == "Trot")
+  expect (tab.attribute("Trot", "aria-pressed") == "true") == (button == "Trot")
+}
+
+test "a name that's dragged waits for a yes too" {
+  set_time_limit(120s)
+  tab = open_old_tab("77-150", "77-800")
+  before = scene(tab)
+  for answer in [no, yes] {
+    tab.drag(css(".choir > li:nth-child(2) .sortable-handle"), css(".choir > li:first-child"))
+    tab.click(answer)
+    wait(1s)
+    expect (scene(tab) == before, kept(tab) == "77-800") == (answer == no, answer == no)
+  }
+}
+
+test "it's asked again if the kept year changes at all, and the first yes no longer counts" {
+  set_time_limit(120s)
+  tab = open_old_tab("77-150", "77-800")
+  tab.click("Play")
+  for (other, day) in [("77-800-800c1", "Spring, day 4"), ("77-6720", "Midwinter")] {
+    tab.store(:local, "year", other)
+    tab.click(yes)
+    wait(1s)
+    expect is_asked_about(tab, day) and kept(tab) == other
+  }
+
+  tab.click(no)
+  tab.store(:local, "year", "77-800")
+  tab.click("Play")
+  expect is_asked_about(tab, "Spring, day 4")
+
+  // Nor does a yes count twice, if that year comes back.
+  tab.click(yes)
+  wait(1s)
+  tab.store(:local, "year", "77-800")
+  wait(1s)
+  expect tab.is_visible("Play") and kept(tab) == "77-800"
+}
+
+test "only an earlier moment, or a kept year that can't be read, is replaced unasked" {
+  set_time_limit(120s)
+  (other, is_replaced) = each(
+    ("77-100-20c0", true),
+    ("77-20", true),
+    ("77-x", true),
+    ("77-21", false),
+    ("77-151-20c0", false),
+    ("77-150-20c0-150v7", false),
+    ("78-10", false),
+  )
+
+  tab = open_old_tab("77-150-20c0", other)
+  tab.click("Play")
+  expect is_unasked(tab) == is_replaced
+  expect kept(tab) == if is_replaced { "77-150-20c0" } else { other }
+}
+
+test "singing leaves alone a year that's being lived again" {
+  set_time_limit(120s)
+  tab = open_old_tab("77-6720", "77-480")
+  tab.click("Sing it aloud")
+  wait(2s)
+  expect is_unasked(tab) and kept(tab) == "77-480"
+}
+
+test "a new year plays on unasked, though the browser won't put it in the kept year's place" {
+  set_time_limit(120s)
+  leave_behind("1-2000")
+  tab = open("/")
+  tab.set_storage_full(true)
+  ask_to_begin(tab)
+  tab.click("Begin again")
+  wait(6s)
+  tab.click("Pause")
+  move_hugo(tab)
+  tab.click("Play")
+  expect is_unasked(tab) and date(tab) == ["Spring, day 1", "Off to work"] and kept(tab) == "1-2000"
 }

@@ -14,7 +14,9 @@ pub fn open(address: Str) -> BrowserTab {
 }
 
 // The day, the hour and the seating are enough to tell these tests' years apart.
-pub fn scene(tab: BrowserTab) -> List<Text> { tab.texts(css(".date > *, .choir .name, .verse span")) }
+pub fn scene(tab: BrowserTab) -> List<Text> {
+  tab.texts(css(".date > *, .choir .name, .verse span"))
+}
 
 pub fn pause(tab: BrowserTab) {
   if tab.is_visible("Pause") { tab.click("Pause") }

@@ -7,7 +7,7 @@ import ./keeping
 import ./rules/calendar { date_of, hour_of }
 import ./rules/cast { Brother }
 import ./rules/keepsake
-import ./rules/losses { Stakes }
+import ./rules/losses { Stakes, of_playing_on }
 import ./rules/music
 import ./rules/performance
 import ./rules/playback { Pace, ticks_per_second }
@@ -40,8 +40,8 @@ pub var is_paused = @opening.is_paused or prefers_stillness()
 // It's false for a year that came from a link, and hasn't been lived again.
 var is_own = @opening.is_own
 
-// A feast that plays by itself at the end of a look back doesn't count as watched.
-var is_after_look_back = false
+// Only then do playing and ordering change the kept year.
+live is_writing_own_carol = @is_own and not @is_looking_back and not @is_feast
 
 // Someone who comes back to their year is told so, until they play on or leave it.
 pub var is_welcoming = @opening.source == :kept
@@ -95,6 +95,8 @@ task listen_for_waking {
 
 // Does as a reload would. Whatever was open or being asked was about the year that has gone.
 fn reopen() {
+  play_on.stop()
+  order.stop()
   start_over.stop()
   live_again.stop()
   @is_asking = false
@@ -135,18 +137,17 @@ fn each_frame(pass: fn(F64)) {
 
 fn advance(seconds: F64) {
   before = @playing.now()
-  if @is_looking_back or @is_after_look_back { replay(seconds) } else { watch(seconds) }
+  if @is_looking_back { replay(seconds) } else { watch(seconds) }
   if not @is_audible { return }
   for tone in music.tones_between(@playing.year, before, @playing.now()) { Speaker.play(tone) }
 }
 
 fn watch(seconds: F64) {
-  (hour, was_feast) = (hour_of(@today.tick), @is_feast)
-  @is_welcoming = false
-  @viewing.advance(seconds, @pace)
+  is_displaced = @is_writing_own_carol and keeping.has_another_tab_saved()
+  if is_displaced and keeping.year_at_risk(@today) is not none { return pause() }
 
-  // Whichever tab is being watched takes the kept place back, unless its carol is over.
-  is_displaced = not @playing.is_sung_out() and @is_own and keeping.has_another_tab_saved()
+  (hour, was_feast) = (hour_of(@today.tick), @is_feast)
+  @viewing.advance(seconds, @pace)
   if is_displaced or hour_of(@today.tick) != hour or @is_feast != was_feast { remember() }
 }
 
@@ -154,8 +155,7 @@ fn replay(seconds: F64) {
   claim never uses Storage.set
 
   @viewing.advance(seconds, @pace)
-  if @is_looking_back { return }
-  if @is_feast { @is_after_look_back = true } else { back_to_today() }
+  if not @is_looking_back and not @is_feast { back_to_today() }
 }
 
 pub fn look_back(day: Int) {
@@ -205,23 +205,42 @@ pub fn set_audible(is_on: Bool) {
   if is_on { Speaker.wake() }
 }
 
-pub fn set_paused(is_on: Bool) {
+fn set_paused(is_on: Bool) {
   @is_paused = is_on
-  @is_after_look_back = false
   stop_humming()
 }
 
-pub fn set_pace(chosen: Pace) {
-  @pace = chosen
+pub fn pause() { set_paused(true) }
+
+pub action play_on(pace: Pace) {
+  skip if running
+
+  if not await may_go_on() { return }
+  @pace = pace
+  go_on()
+}
+
+fn go_on() {
   set_paused(false)
+  if @is_looking_back { return }
+  @is_welcoming = false
+
+  // Singing a finished carol leaves any kept year alone, even an earlier moment of this one.
+  keeping.save(@today, @is_own, is_in_use: not @is_feast or keeping.kept_year() is none)
 }
 
 pub fn choose(brother: Brother?) { @chosen = brother }
 
-pub fn order(request: Request) {
+pub action order(request: Request) {
+  skip if running
+
+  if await may_go_on() { carry_out(request) }
+}
+
+fn carry_out(request: Request) {
   // Whatever is asked for is passed on, and nothing else reaches the year.
   claim Viewing.order.calls.size == 1
-  claim before Year.order(_, ordered) { ordered == request }
+  claim before Viewing.order(_, ordered) { ordered == request }
 
   @viewing.order(request)
   if not @is_looking_back { remember() }
@@ -230,18 +249,47 @@ pub fn order(request: Request) {
 
 pub fn set_reading(is_open: Bool) { @is_reading = is_open }
 
+fn ask(question: Str, detail: Str, accept: Str, decline: Str) -> Bool {
+  @is_asking = true
+  agrees = await dialog.confirm(question, detail: detail, accept: accept, decline: decline)
+  @is_asking = false
+  agrees
+}
+
+// Gives false if going on would lose the kept year, and the person would rather keep that.
+fn may_go_on() -> Bool {
+  if not @is_writing_own_carol { return true }
+  while keeping.year_at_risk(@today) is some(kept) {
+    question = "Play this year in place of the other?"
+    if not await ask(question, of_playing_on(kept), "Play this one", "Keep the other") {
+      return false
+    }
+
+    // If another tab has changed it behind the question, it's asked again.
+    if keeping.kept_year() == kept { keeping.give_up(kept) }
+  }
+
+  true
+}
+
 // Whether the person agrees to lose what `cost` says that they would.
-fn is_agreed(question: Str, accept: Str, decline: Str, cost: fn(Stakes) -> Text) -> Bool {
-  var agreed_to: Text? = none
+fn is_agreed(
+  question: Str,
+  accept: Str,
+  decline: Str,
+  replaces_kept: Bool,
+  cost: fn(Stakes) -> Text,
+) -> Bool {
   loop {
+    asked = Stakes { shown: @today, is_own: @is_own, kept: keeping.kept_year() }
+    (detail, other_year) = (cost(asked), asked.other_year())
+    if not await ask(question, detail, accept, decline) { return false }
+
     // Another tab may change the kept year behind the question, and the answer wasn't about that.
-    detail = cost(Stakes { shown: @today, is_own: @is_own, kept: keeping.kept_year() })
-    if agreed_to == detail { return true }
-    @is_asking = true
-    agrees = await dialog.confirm(question, detail: detail, accept: accept, decline: decline)
-    @is_asking = false
-    if not agrees { return false }
-    agreed_to = detail
+    now = Stakes { shown: @today, is_own: @is_own, kept: keeping.kept_year() }
+    if cost(now) != detail or (replaces_kept and now.other_year() != other_year) { continue }
+    if replaces_kept and now.kept is some(kept) { keeping.give_up(kept) }
+    return true
   }
 }
 
@@ -254,10 +302,11 @@ fn leave_for(year: Year, is_new: Bool) -> Bool {
   }
 
   accept = if is_new { "Begin again" } else { "Open the link" }
-  if not await is_agreed(question, accept, "Keep this one", stakes => stakes.of_leaving(is_new)) {
-    return false
-  }
+  agrees = await is_agreed(question, accept, "Keep this one", replaces_kept: is_new, stakes => {
+    stakes.of_leaving(is_new)
+  })
 
+  if not agrees { return false }
   @viewing = Viewing(year)
   take_up(is_own: is_new, is_paused: not is_new and prefers_stillness())
   true
@@ -282,9 +331,13 @@ pub action live_again() {
   skip if running
 
   question = "Live the year again from {date_of(@playing.year.tick)}?"
-  agrees = await is_agreed(question, "Live it again", "Keep it as it is", stakes => {
-    stakes.of_living_again(@viewing.loss())
-  })
+  agrees = await is_agreed(
+    question,
+    "Live it again",
+    "Keep it as it is",
+    replaces_kept: true,
+    stakes => { stakes.of_living_again(@viewing.loss()) },
+  )
 
   if not agrees { return }
   @viewing.live_again()
@@ -294,5 +347,5 @@ pub action live_again() {
 pub fn sing_aloud() {
   set_audible(true)
   @viewing.sing_again()
-  set_paused(false)
+  go_on()
 }

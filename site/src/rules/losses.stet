@@ -35,9 +35,19 @@ fn counted(number: Int, noun: Str) -> Text {
   if number == 0 { "no {noun}s" } else { number.with_noun(noun, "{noun}s") }
 }
 
-fn Stakes.of_other_year(self) -> Text? {
+// So does a tab's own year, if it's played on.
+pub fn of_playing_on(kept: Year) -> Text {
+  "Your other year, at {date_or_feast(kept.tick)}, would be lost, since this browser keeps only one."
+}
+
+// The kept year, unless it's just a save of the tab's.
+pub fn Stakes.other_year(self) -> Year? {
   kept = try @kept
-  if @is_save_of_shown(kept) { return none }
+  if @is_save_of_shown(kept) { none } else { kept }
+}
+
+fn Stakes.of_other_year(self) -> Text? {
+  kept = try @other_year()
   whose = if @is_own { "Your other year" } else { "Your own year" }
   "{whose}, at {date_or_feast(kept.tick)}, would be lost too, since this browser keeps only one."
 }

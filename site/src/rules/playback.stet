@@ -3,7 +3,6 @@ import ./calendar { Hour }
 import ./cast { Brother, Who, brothers }
 import ./grounds { Whereabouts }
 import ./outbreak { jump_length }
-import ./performance
 import ./retelling { is_moment_of, marked_at, retell }
 import ./year { Year }
 
@@ -79,10 +78,6 @@ fn Playback.rate_at(self, pace: Pace) -> F64 {
 }
 
 pub fn Playback.now(self) -> F64 { F64(@year.tick) + @part }
-
-pub fn Playback.is_sung_out(self) -> Bool {
-  @year.is_over() and performance.beat_at(@part)?.part == :last_hiccup
-}
 
 pub fn Playback.velocity_of(self, who: Who) -> (Int, Int) {
   (from, to) = (@before.place_of(who), @year.whereabouts.place_of(who))

@@ -1,8 +1,8 @@
 // The welcome lasts until the person plays on or leaves that year, however the page is opened
 // again.
-import test_tabs { wait }
-import ./helpers { date }
-import ./tabs { leave_behind, open, welcome }
+import test_tabs { BrowserTab, wait }
+import ./helpers { date, look_back }
+import ./tabs { ask_to_begin, leave_behind, move_hugo, open, scene, welcome }
 
 with test_tabs
 
@@ -18,4 +18,61 @@ test "a reload leaves the year that was left paused, with its welcome, until it'
   tab.click("Carry on")
   tab.reload()
   expect not tab.is_visible(welcome) and tab.is_visible("Pause")
+}
+
+table Step          | ends_welcome: Bool {
+  order             | false
+  hum               | false
+  look_back         | false
+  decline_new_year  | false
+  decline_link      | false
+  smudged_link      | false
+  play_in_other_tab | false
+  play              | true
+  pace              | true
+  begin             | true
+  open_link         | true
+  live_again        | true
+}
+
+fn take_step(tab: BrowserTab, step: Step) {
+  match step {
+    :order => move_hugo(tab)
+    :hum => tab.click("Hum it so far")
+    :look_back => look_back(tab, "Spring, day 1")
+    :decline_new_year | :begin => {
+      ask_to_begin(tab)
+      tab.click(if step == :begin { "Begin again" } else { "Keep this one" })
+    }
+    :decline_link | :open_link => {
+      tab.visit("/?year=2-300")
+      tab.click(if step == :open_link { "Open the link" } else { "Keep this one" })
+    }
+    :smudged_link => tab.visit("/?year=x")
+    :play_in_other_tab => tab.store(:local, "year", "1-900")
+    :play => tab.click("Play")
+    :pace => tab.click("Trot")
+    :live_again => {
+      look_back(tab, "Spring, day 1")
+      tab.click("Live it again from here")
+      tab.click("Live it again")
+    }
+  }
+}
+
+test "whatever is done, the welcome comes back until the year is played on or left, and not after" {
+  set_time_limit(120s)
+  step = each(Step.all)
+  leave_behind("1-500")
+  tab = open("/")
+  tab.visit("/?later")
+  take_step(tab, step)
+  for is_reload in [true, false] {
+    if is_reload { tab.reload() } else { tab.back() }
+    before = scene(tab)
+    expect tab.is_visible(welcome) == not step.ends_welcome
+    if step.ends_welcome { continue }
+    wait(3s)
+    expect tab.is_visible("Play") and scene(tab) == before and before[0] == "Spring, day 3"
+  }
 }

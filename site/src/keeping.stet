@@ -26,6 +26,7 @@ pub fn look() -> Found {
   Found {
     in_tab: Storage.get(:session, "year"),
     own_seed: Storage.get(:session, "own seed"),
+    was_welcoming: Storage.get(:session, "welcome") is not none,
     link: router.query("year"),
     kept: Storage.get(:local, "year"),
   }
@@ -52,10 +53,10 @@ pub fn has_another_tab_saved() -> Bool { Storage.get(:local, "year") != @last_ke
 // Each address that a tab visits is a page of its own, and they all share the tab's save.
 pub fn has_another_page_saved() -> Bool { held_by_tab() != @last_in_tab }
 
-fn held_by_tab() -> List<Text?> { ["year", "own seed"].map(key => Storage.get(:session, key)) }
+fn held_by_tab() -> List<Text?> { ["year", "own seed", "welcome"].map(key => Storage.get(:session, key)) }
 
 // The tab saves any year, but the browser only keeps one of the person's own that's in use.
-pub fn save(year: Year, is_own: Bool, is_in_use: Bool) {
+pub fn save(year: Year, is_own: Bool, is_welcoming: Bool, is_in_use: Bool) {
   claim before Storage.set(area, _, _) { area == :session or (is_own and is_in_use) }
 
   // The kept year only gives way to a later moment of itself, unless it has been given up.
@@ -70,15 +71,17 @@ pub fn save(year: Year, is_own: Bool, is_in_use: Bool) {
   claim after Storage.set(_, _, _) returned false { warn_of_loss called }
 
   text = keepsake.write(year)
+  is_welcome_saved = Storage.set(:session, "welcome", if is_welcoming { "yes" } else { none })
 
   // In this order, a save that's cut short can't pass off a link's year as the person's own, even
   // if their own was lived again from it and has its seed.
-  is_in_tab = if is_own {
+  is_year_saved = if is_own {
     Storage.set(:session, "year", text) and Storage.set(:session, "own seed", "{year.seed}")
   } else {
     Storage.set(:session, "own seed", "") and Storage.set(:session, "year", text)
   }
 
+  is_in_tab = is_welcome_saved and is_year_saved
   @last_in_tab = held_by_tab()
   if not (is_own and is_in_use) or year_at_risk(year) is not none {
     if not is_in_tab { warn_of_loss(:tab, year, is_own) }

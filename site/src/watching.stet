@@ -44,7 +44,7 @@ var is_own = @opening.is_own
 live is_writing_own_carol = @is_own and not @is_looking_back and not @is_feast
 
 // Someone who comes back to their year is told so, until they play on or leave it.
-pub var is_welcoming = @opening.source == :kept
+pub var is_welcoming = @opening.is_welcoming
 
 // The brother whose card is open.
 pub var chosen: Brother? = none
@@ -64,7 +64,7 @@ fn prefers_stillness() -> Bool {
 task arrive {
   restart on @wakings
 
-  keeping.save(@today, @is_own, is_in_use: @opening.source == :new)
+  save(is_in_use: @opening.source == :new)
   if not @opening.is_kept_unreadable { return }
   toasts.show(
     "The year that this browser kept can't be read, so here is a new one.",
@@ -106,14 +106,16 @@ fn reopen() {
   @opening = keeping.look().opening(new_seed())
   @viewing = Viewing(@opening.year)
   @is_own = @opening.is_own
-  @is_welcoming = @opening.source == :kept
+  @is_welcoming = @opening.is_welcoming
   set_paused(@opening.is_paused or prefers_stillness())
   @leaps += 1
   @wakings += 1
 }
 
+fn save(is_in_use: Bool) { keeping.save(@today, @is_own, @is_welcoming, is_in_use) }
+
 // This is called whenever a year is put on, watched or given an order.
-fn remember() { keeping.save(@today, @is_own, is_in_use: true) }
+fn remember() { save(is_in_use: true) }
 
 task play {
   run while not @is_paused
@@ -226,7 +228,7 @@ fn go_on() {
   @is_welcoming = false
 
   // Singing a finished carol leaves any kept year alone, even an earlier moment of this one.
-  keeping.save(@today, @is_own, is_in_use: not @is_feast or keeping.kept_year() is none)
+  save(is_in_use: not @is_feast or keeping.kept_year() is none)
 }
 
 pub fn choose(brother: Brother?) { @chosen = brother }

@@ -4,7 +4,7 @@ import ./year { Year }
 
 // What's in the tab's storage, the address and the browser's storage. `own_seed` is the seed of the
 // tab's year if that's the person's own, and is empty if it came from a link.
-pub data Found { in_tab: Text?, own_seed: Text?, link: Text?, kept: Text? }
+pub data Found { in_tab: Text?, own_seed: Text?, was_welcoming: Bool, link: Text?, kept: Text? }
 
 pub type Source = tab | link | kept | new
 
@@ -13,6 +13,7 @@ pub data Opening {
   source: Source,
   is_own: Bool = true,
   is_paused: Bool = false,
+  is_welcoming: Bool = false,
   is_kept_unreadable: Bool = false,
 }
 
@@ -35,14 +36,18 @@ pub fn Found.opening(self, new_seed: Int) -> Opening {
     result.source != :new and result.is_paused
   }
 
+  // The welcome is for the kept year, and outlasts a reload. No year plays beneath it.
+  claim result.is_welcoming == (result.source == :kept or (result.source == :tab and @was_welcoming))
+  claim if result.is_welcoming { result.is_paused }
+
   if year_in(@in_tab) is some(year) {
     // An older page didn't say whose it was, but only made links to finished years.
     is_own = if @own_seed is some(seed) { seed == "{year.seed}" } else { not year.is_over() }
-    is_paused = is_own and @kept is not none and @kept != @in_tab
-    return Opening { year, source: :tab, is_own, is_paused }
+    is_paused = @was_welcoming or (is_own and @kept is not none and @kept != @in_tab)
+    return Opening { year, source: :tab, is_own, is_paused, is_welcoming: @was_welcoming }
   }
 
   if year_in(@link) is some(year) { return Opening { year, source: :link, is_own: false } }
-  if year_in(@kept) is some(year) { return Opening { year, source: :kept, is_paused: true } }
+  if year_in(@kept) is some(year) { return Opening { year, source: :kept, is_paused: true, is_welcoming: true } }
   Opening { year: Year(new_seed), source: :new, is_kept_unreadable: @kept is not none }
 }

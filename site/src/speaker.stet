@@ -6,6 +6,9 @@ pub port Speaker {
   // A browser only allows sound that begins with a click, so this is called in one.
   wake()
   play(tone: Tone)
+
+  // Ends every tone that's sounding.
+  hush()
 }
 
 pub data WebAudio {}
@@ -14,12 +17,20 @@ pub WebAudio is Speaker {
   fn wake(self) { start_audio() }
 
   fn play(self, tone: Tone) { sound(tone) }
+
+  fn hush(self) { fade_out() }
 }
 
 const middle_c = 261.63
 const release = 0.12
 
+// A tone that's cut off any faster clicks.
+const fade = 0.04
+
 var audio: AudioContext? = none
+
+// Every tone since the last hush goes through this.
+var outlet: GainNode? = none
 
 // A tone slides up to its pitch from `scoop` times that, and takes `attack` seconds to swell.
 data Patch { wave: OscillatorType, scoop: F64, attack: F64, brightness: F64 }
@@ -36,6 +47,22 @@ fn start_audio() {
 }
 
 fn frequency_of(pitch: Int) -> F64 { middle_c * (F64(pitch) / 12.0).exp2() }
+
+fn outlet_of(context: AudioContext) -> GainNode {
+  if @outlet is some(outlet) { return outlet }
+  fresh = GainNode(context)
+  fresh.connect(context.destination)
+  @outlet = fresh
+  fresh
+}
+
+// The tones run out unheard, and later ones get a new outlet.
+fn fade_out() {
+  closing = @outlet.take() else return
+  now = closing.context.current_time
+  closing.gain.set_value_at_time(1, now)
+  closing.gain.linear_ramp_to_value_at_time(0, now + fade)
+}
 
 fn sound(tone: Tone) {
   context = @audio else return
@@ -56,7 +83,7 @@ fn sound(tone: Tone) {
 
   source.connect(throat)
   throat.connect(volume)
-  volume.connect(context.destination)
+  volume.connect(outlet_of(context))
   source.start(start)
   source.stop(end)
 }

@@ -1,4 +1,4 @@
-import test_tabs { css, wait }
+import test_tabs { becomes_true, css, wait }
 import ./helpers { green, look_back, open_paused, shows, year_of }
 import ./rules/keepsake
 
@@ -7,6 +7,7 @@ type Listener {}
 Listener is Speaker {
   fn wake(self) {}
   fn play(self, _tone: Tone) {}
+  fn hush(self) {}
 }
 
 test "a hiccup is heard in its owner's voice, and only with the sound on"
@@ -90,6 +91,33 @@ test "a look back stops the humming, and its hiccups are heard once each, up to 
   wait(10s)
   heard = year_of("77-492").score.heard.filter(hiccup => hiccup.tick >= 240)
   expect heard.last()?.tick == 492 and pitches() == heard.map(hiccup => hiccup.who.voice)
+}
+
+test "whatever is sounding, each button that stops it brings silence until it goes on"
+    with test_tabs, Speaker = Listener {} {
+  set_time_limit(120s)
+  (year, start, stop, restart) = each(
+    ("77-6720", "Sing it aloud", "Sound", "Sound"),
+    ("77-6720", "Sing it aloud", "Pause", "Play"),
+    ("77-6720", "Sing it aloud", "Watch this year", "Play"),
+    ("77-1798", "Hum it so far", "Sound", "Sound"),
+    ("77-1798", "Hum it so far", "Stop humming", "Hum it so far"),
+  )
+
+  tab = open_paused(year)
+  tab.resize(320, 700)
+  tab.click(start)
+  expect becomes_true(10s, () => not pitches().is_empty())
+  expect Speaker.hush.calls.is_empty()
+  tab.click(stop)
+  heard = pitches()
+  expect not Speaker.hush.calls.is_empty()
+  wait(750ms)
+  expect pitches() == heard
+
+  hushes = Speaker.hush.calls.size
+  tab.click(restart)
+  expect becomes_true(10s, () => pitches() != heard) and Speaker.hush.calls.size == hushes
 }
 
 test "the browser accepts the tones" with test_tabs {

@@ -203,11 +203,15 @@ fn hum_on(seconds: F64) {
 }
 
 pub fn set_audible(is_on: Bool) {
+  claim is_on or Speaker.hush called
+
   @is_audible = is_on
   if is_on { Speaker.wake() }
 }
 
 fn set_paused(is_on: Bool) {
+  claim if is_on { Speaker.hush called }
+
   @is_paused = is_on
   stop_humming()
 }

@@ -1,4 +1,4 @@
-import test_tabs { becomes_true, css, wait }
+import test_tabs { css, wait }
 import ./helpers { green, look_back, open_paused, shows, year_of }
 import ./rules/keepsake
 
@@ -107,8 +107,10 @@ test "whatever is sounding, each button that stops it brings silence until it go
   tab = open_paused(year)
   tab.resize(320, 700)
   tab.click(start)
-  expect becomes_true(10s, () => not pitches().is_empty())
-  expect Speaker.hush.calls.is_empty()
+  wait(if year == "77-6720" { 5750ms } else { 750ms })
+
+  // It's just after the first note, which at the feast has two more under it.
+  expect pitches().size == (if year == "77-6720" { 3 } else { 1 }) and Speaker.hush.calls.is_empty()
   tab.click(stop)
   heard = pitches()
   expect not Speaker.hush.calls.is_empty()
@@ -117,7 +119,8 @@ test "whatever is sounding, each button that stops it brings silence until it go
 
   hushes = Speaker.hush.calls.size
   tab.click(restart)
-  expect becomes_true(10s, () => pitches() != heard) and Speaker.hush.calls.size == hushes
+  wait(if stop == "Watch this year" { 3s } else { 1s })
+  expect pitches() != heard and Speaker.hush.calls.size == hushes
 }
 
 test "the browser accepts the tones" with test_tabs {

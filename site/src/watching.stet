@@ -102,6 +102,7 @@ fn reopen() {
   @is_asking = false
   @is_reading = false
   @chosen = none
+  Speaker.hush()
 
   @opening = keeping.look().opening(new_seed())
   @viewing = Viewing(@opening.year)
@@ -184,7 +185,9 @@ pub fn start_humming() {
   @hummed = performance.humming_starts
 }
 
-pub fn stop_humming() { @hummed = none }
+pub fn stop_humming() {
+  if @hummed.take() is not none { Speaker.hush() }
+}
 
 task hum {
   run while @is_humming
@@ -206,13 +209,14 @@ pub fn set_audible(is_on: Bool) {
   claim is_on or Speaker.hush called
 
   @is_audible = is_on
-  if is_on { Speaker.wake() }
+  if is_on { Speaker.wake() } else { Speaker.hush() }
 }
 
 fn set_paused(is_on: Bool) {
   claim if is_on { Speaker.hush called }
 
   @is_paused = is_on
+  if is_on { Speaker.hush() }
   stop_humming()
 }
 

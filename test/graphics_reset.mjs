@@ -1,5 +1,6 @@
 #!/usr/bin/env node
 // Crashes Chromium's graphics, as a driver might, and watches the picture come back.
+import assert from "node:assert/strict"
 import { waitUntil, withChromium } from "./support/chromium.mjs"
 
 // Only a canvas that's on the GPU is lost, so this gives Chromium one that's drawn in software.
@@ -13,7 +14,12 @@ const gpu = [
 
 function spy() {
   window.restorations = 0
-  document.addEventListener("contextrestored", () => restorations += 1, true)
+  window.date = () => document.querySelector(".date").innerText
+  document.addEventListener("contextlost", () => window.dateAtLoss = date(), true)
+  document.addEventListener("contextrestored", () => {
+    restorations += 1
+    window.dateAtReturn = date()
+  }, true)
 
   // This reads a copy, since a canvas that's read is soon taken off the GPU.
   window.look = async canvas => {
@@ -25,7 +31,8 @@ function spy() {
 }
 
 const lookAtAll = () => Promise.all([...document.querySelectorAll("canvas")].map(look))
-const isPainted = pixels => pixels.filter(level => level > 0).length > pixels.length / 10
+const opacity = pixels => pixels.reduce((sum, level, i) => i % 4 === 3 ? sum + level : sum, 0)
+const isPainted = pixels => opacity(pixels) > 100_000
 const isLike = (a, b) => a.filter((level, i) => Math.abs(level - b[i]) > 8).length < a.length / 500
 
 async function crash(browser, tab) {
@@ -43,6 +50,22 @@ async function expectAllToReturn(browser, tab) {
   })
 }
 
+// Chromium gives up on its GPU at the third crash.
 await withChromium(gpu, async browser => {
-  await expectAllToReturn(browser, await browser.open("/?year=77-800", spy))
+  const tab = await browser.open("/?year=77-800", spy)
+  await expectAllToReturn(browser, tab)
+  await tab.click("Hugo")
+  await expectAllToReturn(browser, tab)
+})
+
+await withChromium(gpu, async browser => {
+  const tab = await browser.open("/?year=77-1560", spy)
+  await waitUntil("it was painted", async () => (await tab.run(lookAtAll)).every(isPainted))
+  const painted = opacity((await tab.run(lookAtAll))[0])
+  await tab.click("Hurry")
+  await crash(browser, tab)
+  const [atLoss, atReturn] = await tab.run(() => [dateAtLoss, dateAtReturn])
+  assert.equal(atReturn, atLoss, "Time passed unseen.")
+  await waitUntil("the year went on", async () => await tab.run(() => date()) !== atLoss)
+  assert.ok(opacity((await tab.run(lookAtAll))[0]) > 0.95 * painted, "Some of it is missing.")
 })

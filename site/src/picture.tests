@@ -1,5 +1,5 @@
 // These read the canvas back, at points that were worked out by hand.
-import test_tabs { css }
+import test_tabs { css, wait }
 import ./art/stave
 import ./helpers { blue, green, habits, lime, open_paused, orange, red, shows, year_of, yellow }
 import ./rules/calendar { Season }
@@ -133,4 +133,22 @@ test "Agnes brings Cuthbert summer's honey, holds it while she's with him, and t
   set_time_limit(120s)
   (tick, x, cure) = each((3377, 690.0, honey), (3390, 790.0, honey), (3397, 675.0, apple))
   expect shows(open_paused("77-{tick}-3359c1-3359c2-3360c5"), x, 504.0, cure)
+}
+
+// test/graphics_reset.mjs has a real reset, which wipes the canvases too.
+test "nothing moves on while the picture is lost, and it all goes on once that's back" {
+  set_time_limit(120s)
+  activity = each("Play", "Hum it so far", "Look back at Spring, day 2")
+  tab = open_paused("77-1560")
+  tab.resize(320, 700)
+  if activity.starts_with("Look") { tab.click("Chronicle") }
+  tab.click(activity)
+  if activity.starts_with("Look") { tab.click("Play") }
+  tab.fire_event(css(".picture canvas"), "contextlost")
+  before = tab.screen()
+  wait(20s)
+  expect tab.screen() == before
+  tab.fire_event(css(".picture canvas"), "contextrestored")
+  wait(5s)
+  expect tab.screen() != before
 }

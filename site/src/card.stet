@@ -21,7 +21,10 @@ pub view Card(brother: Brother) {
         width="260"
         height="360"
         aria-hidden="true"
-        on.mount={draw_portrait(element, brother, @has_hiccup)}
+        on.mount={
+          draw_portrait(element, brother, @has_hiccup)
+          element.on_contextrestored(_ => draw_portrait(element, brother, @has_hiccup))
+        }
       ></canvas>
       <div class="stack">
         <h2>{brother.title()}</h2>

@@ -21,6 +21,10 @@ live pointed_at = if @pointer is some(point) { target_at(watching.viewing, point
 // A click goes to what was there when it began, since that may have moved on before it ends.
 var pressed: Target? = none
 
+// A reset of the browser's graphics takes each of the easel's sheets, and gives it back,
+// separately.
+var lost_sheets = Set<Int>()
+
 pub view Picture() {
   <Zoomable class="picture" label="A closer look at the abbey" most={4.0}>
     // The row of names does the same job for the keyboard.
@@ -81,7 +85,15 @@ data Subject { leaps: Int, now: F64, orders: List<Order>, overlay: Overlay, pixe
 fn paint(canvas: HTMLCanvasElement) {
   var easel = Easel.for_canvas(canvas) else return
   var painted: Subject? = none
+  for number, sheet in easel.sheets() { listen_for_reset(sheet, number) }
   loop {
+    if watching.is_picture_lost
+        and @lost_sheets.is_empty()
+        and easel.with_new_pens() is some(mended) {
+      (easel, painted) = (mended, none)
+      watching.set_picture_lost(false)
+    }
+
     fit_to_screen(canvas)
 
     // While the year stands still, there's usually nothing new to paint.
@@ -95,10 +107,22 @@ fn paint(canvas: HTMLCanvasElement) {
     }
 
     if painted?.leaps != wanted.leaps { easel.start_afresh() }
-    if painted != wanted { easel.paint(watching.viewing, wanted.overlay) }
+    if painted != wanted and not watching.is_picture_lost {
+      easel.paint(watching.viewing, wanted.overlay)
+    }
+
     painted = wanted
     _ = await Window.next_frame()
   }
+}
+
+fn listen_for_reset(sheet: HTMLCanvasElement, number: Int) {
+  sheet.on_contextlost(_ => {
+    @lost_sheets.add(number)
+    watching.set_picture_lost(true)
+  })
+
+  sheet.on_contextrestored(_ => _ = @lost_sheets.swap_remove(number))
 }
 
 fn fit_to_screen(canvas: HTMLCanvasElement) {

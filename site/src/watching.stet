@@ -51,6 +51,9 @@ pub var chosen: Brother? = none
 pub var is_reading = false
 var is_asking = false
 
+// No time passes while the browser can't draw.
+pub var is_picture_lost = false
+
 // How far the humming has got, in the feast's time.
 pub var hummed: F64? = none
 pub live is_humming = @hummed is not none
@@ -124,6 +127,7 @@ task play {
     and not @is_asking
     and @chosen is none
     and not @is_humming
+    and not @is_picture_lost
 
   await each_frame(seconds => advance(seconds))
 }
@@ -190,7 +194,7 @@ pub fn stop_humming() {
 }
 
 task hum {
-  run while @is_humming
+  run while @is_humming and not @is_picture_lost
 
   await each_frame(seconds => hum_on(seconds))
 }
@@ -258,6 +262,8 @@ fn carry_out(request: Request) {
 }
 
 pub fn set_reading(is_open: Bool) { @is_reading = is_open }
+
+pub fn set_picture_lost(is_lost: Bool) { @is_picture_lost = is_lost }
 
 fn ask(question: Str, detail: Str, accept: Str, decline: Str) -> Bool {
   @is_asking = true

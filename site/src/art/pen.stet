@@ -16,6 +16,8 @@ pub fn Pen.for_canvas(canvas: HTMLCanvasElement) -> Pen? {
 // A pen with a sheet of its own, which isn't on the page.
 pub fn Pen.spare() -> Pen? { Pen.for_canvas(document.create_element("canvas")) }
 
+pub fn Pen.sheet(self) -> HTMLCanvasElement { @paper.canvas }
+
 pub fn Pen.pixels_across(self) -> Int { @paper.canvas.width }
 
 pub fn Pen.match_size(self, other: Pen) {

@@ -45,6 +45,20 @@ pub fn Easel.for_canvas(canvas: HTMLCanvasElement) -> Easel? {
   }
 }
 
+pub fn Easel.sheets(self) -> List<HTMLCanvasElement> {
+  [@pen, @backdrop, @margin, @afterimage].map(pen => pen.sheet())
+}
+
+// When the browser resets its graphics, it wipes the sheets and spoils the pens' streaks.
+pub fn Easel.with_new_pens(self) -> Easel? {
+  Easel {
+    pen: try Pen.for_canvas(@pen.sheet()),
+    backdrop: try Pen.for_canvas(@backdrop.sheet()),
+    margin: try Pen.for_canvas(@margin.sheet()),
+    afterimage: try Pen.for_canvas(@afterimage.sheet()),
+  }
+}
+
 // After a leap in time, nothing of the last frame may fade into the next.
 pub fn Easel.start_afresh(edit self) { @setting = none }
 

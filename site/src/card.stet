@@ -56,6 +56,11 @@ pub view Card(brother: Brother) {
         }
         if watching.playing.year.volunteer == brother {
           <p>"He has volunteered to have it next."</p>
+          if watching.playing.year.is_protected(brother) {
+            <p>"His cure is keeping it off him for now."</p>
+          } else {
+            <p>"It will come when someone close by hiccups. In the choir, that means the next stall."</p>
+          }
         } else if not @has_hiccup and not watching.is_looking_back {
           <button class="volunteer" on.click={watching.order(:volunteer(brother))}>
             "Let him have it next"

@@ -131,6 +131,28 @@ test "a reload keeps the volunteer, and each kind of card fits a phone" {
   }
 }
 
+const out_of_reach =
+  "It will come when someone close by hiccups. In the choir, that means the next stall."
+
+const kept_off = "His cure is keeping it off him for now."
+
+test "a volunteer's card says why he's waiting, and fits a phone" {
+  set_time_limit(120s)
+  (link, name, reason) = each(
+    ("77-200-150v1", "Bruno", out_of_reach),
+    ("77-150-20c0-150v0", "Anselm", kept_off),
+    ("77-300-20c0-150v0", "Anselm", out_of_reach),
+    ("77-150-150c1-150v1", "Bruno", out_of_reach),
+  )
+
+  tab = open(link)
+  tab.click(name)
+  expect tab.texts(css(".likeness p"))[1..] == [has_volunteered, reason]
+  card = tab.bounding_box(css("dialog"))
+  expect card.x >= 0.0 and card.x + card.width <= 320.0
+  expect not tab.overflows_horizontally(css("html, dialog"))
+}
+
 test "the link to a carol has its volunteer" {
   set_time_limit(6m)
   tab = open("77-150")
@@ -163,7 +185,7 @@ test "volunteering plays in a look back, and is lost if the year is lived again 
   play_until(tab, "Evening prayers")
   expect news(tab) == "Brother Hugo volunteers to have it next." and marked(tab) == ["Hugo"]
   tab.click("Hugo")
-  expect tab.is_visible(has_volunteered)
+  expect tab.is_visible(has_volunteered) and tab.is_visible(out_of_reach)
   tab.press("escape")
   expect next_jump(tab) == ("Evening prayers", to_hugo) and marked(tab).is_empty()
 

@@ -111,6 +111,14 @@ pub fn Year.is_waiting(self, brother: Brother) -> Bool {
   @waiting.any(offer => offer.patient == brother)
 }
 
+// Whether a cure is keeping it off him.
+pub fn Year.is_protected(self, brother: Brother) -> Bool {
+  // Nothing else stops the next tick's hiccup from reaching someone who's right there.
+  claim result == not @can_reach(brother, brother, @tick + 1)
+
+  @doses.any(dose => dose.patient == brother and @tick - dose.tick < cure_lasts)
+}
+
 spec fn has_night_fallen(day: Int, tick: Int) -> Bool {
   tick >= day * ticks_per_day + Hour.night.starts
 }
@@ -368,10 +376,7 @@ fn Year.move_everyone(edit self, tick: Tick) {
 }
 
 fn Year.exposed_to(self, giver: Who) -> List<Brother> {
-  brothers.filter(brother => {
-    is_protected = @doses.any(dose => dose.patient == brother and @tick - dose.tick < cure_lasts)
-    @outbreak.can_pass(giver, brother, @whereabouts) and not is_protected
-  })
+  brothers.filter(brother => @outbreak.can_pass(giver, brother, @whereabouts) and not @is_protected(brother))
 }
 
 // Whom this case's hiccup jumps to.

@@ -1,7 +1,8 @@
 // Opens the built site in Chromium, in real time, for what a page test can't hear or do.
 import { spawn } from "node:child_process"
 import { once } from "node:events"
-import { existsSync, mkdtempSync, readFileSync, rmSync } from "node:fs"
+import { existsSync, mkdtempSync, readFileSync } from "node:fs"
+import { rm } from "node:fs/promises"
 import { createServer } from "node:http"
 import { tmpdir } from "node:os"
 import { extname, join } from "node:path"
@@ -57,11 +58,25 @@ async function openTab(send, url, setUp) {
     buttons.find(button => (button.ariaLabel ?? button.textContent) === label).click()
   }, label)
 
+  // This waits for a page that can be asked questions.
+  async function navigate(method, params) {
+    await send(method, params, sessionId)
+    await sleep(500)
+    const isReady = () => location.protocol !== "http:" || document.querySelector(".date") !== null
+    await waitUntil("the page opened", () => run(isReady).catch(() => false))
+  }
+
+  const visit = address => navigate("Page.navigate", { url: new URL(address, url).href })
+
+  async function go(steps) {
+    const { entries, currentIndex } = await send("Page.getNavigationHistory", {}, sessionId)
+    await navigate("Page.navigateToHistoryEntry", { entryId: entries[currentIndex + steps].id })
+  }
+
   await send("Page.enable", {}, sessionId)
   await send("Page.addScriptToEvaluateOnNewDocument", { source: `(${setUp})()` }, sessionId)
-  await send("Page.navigate", { url }, sessionId)
-  await waitUntil("the page opened", () => run(() => document.querySelector(".date") !== null))
-  return { run, click, close: () => send("Target.closeTarget", { targetId }) }
+  await visit(url)
+  return { run, click, visit, go, close: () => send("Target.closeTarget", { targetId }) }
 }
 
 export async function withChromium(flags, work) {
@@ -87,10 +102,10 @@ export async function withChromium(flags, work) {
   const origin = `http://127.0.0.1:${server.address().port}`
   server.unref()
   try {
-    await work({ send, open: (address, setUp) => openTab(send, origin + address, setUp) })
+    await work({ send, open: (address, setUp = () => {}) => openTab(send, origin + address, setUp) })
   } finally {
-    chromium.kill()
+    send("Browser.close")
     await exit
-    rmSync(profile, { recursive: true, force: true, maxRetries: 10 })
+    await rm(profile, { recursive: true, force: true, maxRetries: 10 })
   }
 }

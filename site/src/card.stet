@@ -59,7 +59,9 @@ pub view Card(brother: Brother) {
           if watching.playing.year.is_protected(brother) {
             <p>"His cure is keeping it off him for now."</p>
           } else {
-            <p>"It will come when someone close by hiccups. In the choir, that means the next stall."</p>
+            <p>
+              "It will come when someone close by hiccups. In the choir, that means the next stall."
+            </p>
           }
         } else if not @has_hiccup and not watching.is_looking_back {
           <button class="volunteer" on.click={watching.order(:volunteer(brother))}>

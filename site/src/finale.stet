@@ -10,12 +10,6 @@ import ./watching
 
 var uncopied_link: Text? = none
 
-task drop_stale_link {
-  restart on watching.wakings
-
-  @uncopied_link = none
-}
-
 pub view Verse() {
   <p class="verse">
     for season in Season.all {

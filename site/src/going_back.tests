@@ -92,6 +92,17 @@ test "whatever has changed since a page was left, it wakes on the tab's year, an
   }
 }
 
+test "a page that's woken though the tab's save has changed shows that, and doesn't save over it" {
+  set_time_limit(120s)
+  tab = open("/?year=1-300")
+  tab.set_reduced_motion(true)
+  tab.visit("/?later")
+  tab.store(:session, "year", "1-900-20c0", is_heard: false)
+  tab.back()
+  wait(6s)
+  expect date(tab)[0] == "Spring, day 4" and tab.stored(:session, "year") == "1-900-20c0"
+}
+
 test "a page wakes as it was left if the tab's year hasn't changed, or couldn't be saved" {
   set_time_limit(120s)
   tab = open("/?year=1-300")

@@ -21,8 +21,7 @@ live pointed_at = if @pointer is some(point) { target_at(watching.viewing, point
 // A click goes to what was there when it began, since that may have moved on before it ends.
 var pressed: Target? = none
 
-// A reset of the browser's graphics takes each of the easel's sheets, and gives it back,
-// separately.
+// When the browser resets its graphics, the easel's sheets go and come back one at a time.
 var lost_sheets = Set<Int>()
 
 pub view Picture() {

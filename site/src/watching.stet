@@ -23,9 +23,6 @@ pub var viewing = Viewing(@opening.year)
 pub live today = @viewing.today.year
 pub live is_looking_back = @viewing.past is not none
 
-// How often Back or Forward has woken this page to a year that another has changed.
-pub var wakings = 0
-
 // How often the screen has gone to another moment, other than by time passing.
 pub var leaps = 0
 
@@ -65,8 +62,6 @@ fn prefers_stillness() -> Bool {
 }
 
 task arrive {
-  restart on @wakings
-
   save(is_in_use: @opening.source == :new)
   if not @opening.is_kept_unreadable { return }
   toasts.show(
@@ -78,8 +73,6 @@ task arrive {
 
 // A link is taken out of the address once it's dealt with, or a reload would go back to it.
 task follow_link {
-  restart on @wakings
-
   link = router.query("year") else return
   match keepsake.relive(link) {
     none => toasts.show("That link is smudged, so here is a year of your own.", kind: :warning)
@@ -87,33 +80,18 @@ task follow_link {
     some(linked) => _ = await leave_for(linked, is_new: false)
   }
 
-  router.replace(Href.on_this_site(window.location.pathname) else panic("it's the page's own path"))
+  window.history.replace_state(none, "", window.location.pathname)
 }
 
-// Back and Forward wake a page just as it was left, whatever the tab has done since.
-task listen_for_waking {
-  window.on_pageshow(event => if event.persisted and keeping.has_another_page_saved() { reopen() })
+// Not every browser drops a sleeping page once it's out of date, so Back or Forward may wake one.
+task reload_if_stale {
+  window.on_pageshow(event => {
+    if not (event.persisted and keeping.has_another_page_saved()) { return }
+    pause()
+    window.location.reload()
+  })
+
   await until false
-}
-
-// Does as a reload would. Whatever was open or being asked was about the year that has gone.
-fn reopen() {
-  play_on.stop()
-  order.stop()
-  start_over.stop()
-  live_again.stop()
-  @is_asking = false
-  @is_reading = false
-  @chosen = none
-  Speaker.hush()
-
-  @opening = keeping.look().opening(new_seed())
-  @viewing = Viewing(@opening.year)
-  @is_own = @opening.is_own
-  @is_welcoming = @opening.is_welcoming
-  set_paused(@opening.is_paused or prefers_stillness())
-  @leaps += 1
-  @wakings += 1
 }
 
 fn save(is_in_use: Bool) { keeping.save(@today, @is_own, @is_welcoming, is_in_use) }
@@ -352,7 +330,7 @@ pub action live_again() {
     "Live it again",
     "Keep it as it is",
     replaces_kept: true,
-    stakes => { stakes.of_living_again(@viewing.loss()) },
+    stakes => stakes.of_living_again(@viewing.loss()),
   )
 
   if not agrees { return }

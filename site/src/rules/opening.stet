@@ -37,7 +37,8 @@ pub fn Found.opening(self, new_seed: Int) -> Opening {
   }
 
   // The welcome is for the kept year, and outlasts a reload. No year plays beneath it.
-  claim result.is_welcoming == (result.source == :kept or (result.source == :tab and @was_welcoming))
+  claim result.is_welcoming
+    == (result.source == :kept or (result.source == :tab and @was_welcoming))
   claim if result.is_welcoming { result.is_paused }
 
   if year_in(@in_tab) is some(year) {
@@ -48,6 +49,9 @@ pub fn Found.opening(self, new_seed: Int) -> Opening {
   }
 
   if year_in(@link) is some(year) { return Opening { year, source: :link, is_own: false } }
-  if year_in(@kept) is some(year) { return Opening { year, source: :kept, is_paused: true, is_welcoming: true } }
+  if year_in(@kept) is some(year) {
+    return Opening { year, source: :kept, is_paused: true, is_welcoming: true }
+  }
+
   Opening { year: Year(new_seed), source: :new, is_kept_unreadable: @kept is not none }
 }

@@ -376,7 +376,9 @@ fn Year.move_everyone(edit self, tick: Tick) {
 }
 
 fn Year.exposed_to(self, giver: Who) -> List<Brother> {
-  brothers.filter(brother => @outbreak.can_pass(giver, brother, @whereabouts) and not @is_protected(brother))
+  brothers.filter(
+    brother => @outbreak.can_pass(giver, brother, @whereabouts) and not @is_protected(brother)
+  )
 }
 
 // Whom this case's hiccup jumps to.

@@ -105,3 +105,12 @@ test "if the browser won't keep the year, the page says so, once" {
   wait(4s)
   expect tab.screen().split_text("This browser won't keep the year").list().size == 2
 }
+
+test "a link to the tab's very year asks nothing, and another asks about the unfinished carol" {
+  set_time_limit(120s)
+  tab = open_paused("77-800")
+  tab.visit("/?year=77-800")
+  expect tab.count(css("dialog")) == 0
+  tab.visit("/?year=5-6720")
+  expect tab.is_visible("Leave this year's carol unfinished?")
+}

@@ -1,4 +1,4 @@
-import test_tabs { css, wait }
+import test_tabs { BrowserTab, css, wait }
 import ./helpers { click_note, date, is_in_view, open_paused }
 
 with test_tabs
@@ -90,4 +90,32 @@ test "the chronicle opens at the day on the screen" {
   tab.click("Chronicle")
   expect is_in_view(tab, date) and not is_in_view(tab, "Spring, day 1")
   expect tab.is_focused(css(".days h3", text: date))
+}
+
+// The open chronicle's lines for a day, counting from 0.
+fn lines_for(tab: BrowserTab, day: Int) -> List<Text> {
+  tab.texts(css(".day:has(#day-{day}) + ul li"))
+}
+
+test "a day's mishaps, its jump and its note are told in the order that they happened" {
+  tab = open_paused("77-1680")
+  tab.click("Chronicle")
+  expect tab.texts(css("#day-1")) == ["Spring, day 2"]
+  expect lines_for(tab, 1) == [
+    "Brother Anselm leaves a gap in his row.",
+    "Brother Dunstan rings an hour that nobody has heard of.",
+    "It jumps from Dunstan to Felix, who had only leaned over to help.",
+    "Brother Felix illuminates the psalm with a blot.",
+    "The day's note goes to Brother Anselm.",
+  ]
+}
+
+test "Edmund brings down four boughs, and then the tree can spare only apples" {
+  set_time_limit(120s)
+  tab = open_paused("4-5040")
+  tab.click("Chronicle")
+  autumn = List.filled_by(7, day => lines_for(tab, 14 + day))
+  bough = "Brother Edmund reaches for an apple, and brings down the bough."
+  expect autumn.map(lines => lines.count(line => line == bough)) == [0, 1, 1, 0, 1, 1, 0]
+  expect autumn[6].has("Brother Edmund brings on a short rain of apples.")
 }

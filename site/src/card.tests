@@ -172,3 +172,21 @@ test "at any width the names fit, and each mark touches its own brother's name a
     }
   }
 }
+
+test "until the first hiccup, the news says that all is quiet, and Anselm's card says to wait" {
+  tab = open_paused("77-11")
+  expect tab.texts(css(".news, .hint")) == [
+    "It is early spring, and all is quiet in the choir.",
+    "Click a brother to offer him a cure, or to move him to another stall.",
+  ]
+
+  tab.click("Anselm")
+  expect tab.texts(css(".likeness :is(p, button)")) == [
+    "He sows the field. He has the hiccup, and is bearing it well.",
+    "Wait for his first hiccup",
+  ]
+
+  later = open_paused("77-12")
+  later.click("Anselm")
+  expect later.texts(css(".likeness button")) == ["Offer a sip of well water"]
+}

@@ -162,3 +162,13 @@ test "however copying fails, and however long the link, all of it can be selecte
     expect tab.count(css("dialog")) == 0
   }
 }
+
+test "the feast asks about leaving its carol behind, and says when its link is copied" {
+  set_time_limit(120s)
+  tab = open_paused("77-6720")
+  tab.click("Another year")
+  expect tab.is_visible("Leave this carol behind?")
+  tab.click("Keep this one")
+  tab.click("Copy a link to this carol")
+  expect tab.is_visible("Copied. The link opens at this feast.")
+}

@@ -325,3 +325,37 @@ test "a browser that has filled up gets one warning, and only loses what that sa
   expect tab.has_text(css("body"), "closing this tab will lose everything since its last save.")
   expect scene(tab) != saved and scene_on_return() == saved
 }
+
+// Opens a tab that has Spring, day 4 of year 77, in a browser that has kept another year. The keys
+// are spelled out, since people's browsers already hold them.
+fn open_on_saves(own_seed: Str, welcome_save: Text? = none) -> BrowserTab {
+  tab = open_blank_tab()
+  tab.store(:local, "year", "5-1930-20c1")
+  tab.store(:session, "year", "77-800")
+  tab.store(:session, "own seed", own_seed)
+  tab.store(:session, "welcome", welcome_save)
+  tab.resize(320, 700)
+  tab.visit("/")
+  tab.set_frame_rate(4)
+  tab
+}
+
+test "a tab's save of one's own year opens paused, with any welcome, and asks before it plays" {
+  set_time_limit(120s)
+  welcome_save: Text? = each(none, "yes")
+  tab = open_on_saves("77", welcome_save: welcome_save)
+  wait(5s)
+  expect scene(tab)[..2] == ["Spring, day 4", "At work"]
+  expect tab.is_visible(welcome) == (welcome_save is not none)
+  tab.click("Play")
+  expect tab.is_visible("Play this year in place of the other?")
+  expect tab.has_text(css("dialog"), "Your other year, at Summer, day 2, would be lost")
+}
+
+test "a tab's save of a link's year plays unasked, and leaves the kept year alone" {
+  set_time_limit(120s)
+  tab = open_on_saves("")
+  wait(5s)
+  expect scene(tab)[..2] == ["Spring, day 4", "The bell calls"] and tab.count(css("dialog")) == 0
+  expect tab.stored(:local, "year") == "5-1930-20c1"
+}

@@ -210,3 +210,17 @@ test "nothing that a person clicks while looking back breaks the page" {
   look_back(tab, "Spring, day 1")
   tab.run_random_steps(30)
 }
+
+test "the banner, the hint and a card all say that it's the past" {
+  set_time_limit(120s)
+  tab = open_paused("77-6720-480c1")
+  look_back(tab, "Spring, day 3")
+  expect tab.texts(css(".banner p, .hint")) == [
+    "You're looking back. Today is Midwinter.",
+    "This is the past, so no cure or move can be ordered.",
+  ]
+
+  tab.click("Bruno")
+  expect tab.texts(css(".likeness p"))[1..]
+    == ["Agnes is bringing his cure.", "You're looking back, so this is how he was."]
+}

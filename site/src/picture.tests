@@ -1,7 +1,9 @@
 // These read the canvas back, at points that were worked out by hand.
 import test_tabs { css, wait }
 import ./art/stave
-import ./helpers { blue, green, habits, lime, open_paused, orange, red, shows, year_of, yellow }
+import ./helpers {
+  blue, green, habits, lime, open_paused, orange, point_at_picture, red, shows, year_of, yellow,
+}
 import ./rules/calendar { Season }
 import ./rules/cast { Who }
 import ./rules/work
@@ -124,6 +126,22 @@ test "a louder hiccup is seen to be louder, with a higher hop and a bigger shout
   // A high hop lifts his hem past the first point, and only a big shout reaches the second.
   expect shows(tab, 676.0, 511.0, green) == not is_loud
   expect shows(tab, 788.0, 362.0, "#c1e0c1") == is_loud
+}
+
+test "pointing at Hugo paints a tag with his name under his feet, until the pointer moves off" {
+  set_time_limit(120s)
+  tab = open_paused("77-100")
+
+  // The letters' strokes are thin, so this gives them more pixels.
+  tab.resize(1280, 800, pixel_ratio: 2.0)
+  for (x, y, is_tagged) in [(920.0, 650.0, true), (660.0, 620.0, false)] {
+    point_at_picture(tab, x, y)
+    wait(250ms)
+
+    // These are the tag's two ends and the hole in the O, and then the bar of the H.
+    for along in [882.0, 958.0, 945.5] { expect shows(tab, along, 725.0, "#fffdf6") == is_tagged }
+    expect shows(tab, 894.5, 724.0, "#33263a") == is_tagged
+  }
 }
 
 const honey = "#ffb62e"

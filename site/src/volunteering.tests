@@ -141,6 +141,8 @@ test "a volunteer's card says why he's waiting, and fits a phone" {
   (link, name, reason) = each(
     ("77-200-150v1", "Bruno", out_of_reach),
     ("77-150-20c0-150v0", "Anselm", kept_off),
+    ("77-262-20c0-150v0", "Anselm", kept_off),
+    ("77-263-20c0-150v0", "Anselm", out_of_reach),
     ("77-300-20c0-150v0", "Anselm", out_of_reach),
     ("77-150-150c1-150v1", "Bruno", out_of_reach),
   )

@@ -131,6 +131,29 @@ test "a pace, or an order of any kind, waits for a yes, and is then carried out"
   expect (tab.attribute("Trot", "aria-pressed") == "true") == (button == "Trot")
 }
 
+test "each kind of order for each brother reaches the year as it was given, asked about or not" {
+  set_time_limit(4m)
+  is_asked = each(false, true)
+
+  // The goose has the hiccup here, so any brother can volunteer.
+  var expected = "77-150-20c0"
+  tab = open_old_tab(expected, expected)
+  for i, name in ["Anselm", "Bruno", "Cuthbert", "Dunstan", "Edmund", "Felix", "Godric", "Hugo"] {
+    for (button, spelling) in [
+      ("dialog .offer", "c{i}"),
+      ("dialog .volunteer", "v{i}"),
+      (".stalls > :first-child", "m{i}0"),
+    ] {
+      if is_asked { tab.store(:local, "year", "5-800") }
+      tab.click(name)
+      tab.click(css(button))
+      if is_asked { tab.click(yes) }
+      expected.add("-150{spelling}")
+      expect kept(tab) == expected
+    }
+  }
+}
+
 test "a name that's dragged waits for a yes too" {
   set_time_limit(120s)
   tab = open_old_tab("77-150", "77-800")

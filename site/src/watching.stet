@@ -226,17 +226,24 @@ pub fn choose(brother: Brother?) { @chosen = brother }
 pub action order(request: Request) {
   skip if running
 
-  if await may_go_on() { carry_out(request) }
+  // The prover can't follow calls across a wait, so these claims start after the question.
+  await if_may_go_on(() => {
+    // Whatever was asked for is passed on, and nothing else reaches the year.
+    claim Viewing.order.calls.size == 1
+    claim before Viewing.order(_, ordered) { ordered == request }
+
+    carry_out(request)
+  })
 }
 
 fn carry_out(request: Request) {
-  // Whatever is asked for is passed on, and nothing else reaches the year.
-  claim Viewing.order.calls.size == 1
-  claim before Viewing.order(_, ordered) { ordered == request }
-
   @viewing.order(request)
   if not @is_looking_back { remember() }
   @chosen = none
+}
+
+fn if_may_go_on(go_ahead: fn()) {
+  if await may_go_on() { go_ahead() }
 }
 
 pub fn set_reading(is_open: Bool) { @is_reading = is_open }

@@ -1,9 +1,12 @@
 import test_tabs { BrowserTab, css, open_blank_tab, wait }
 import ./art/stave
 import ./rules/keepsake { relive }
+import ./rules/viewing { Viewing }
 import ./rules/year { Year }
 
-pub fn year_of(text: Str) -> Year { relive(text) else panic("not a year") }
+pub fn year_of(link: Str) -> Year { relive(link) else panic("not a year") }
+
+pub fn viewing_of(link: Str) -> Viewing { Viewing(year_of(link)) }
 
 // Opens the page at a moment of a known year, and pauses it there.
 pub fn open_paused(keepsake: Str) -> BrowserTab {

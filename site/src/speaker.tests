@@ -1,6 +1,5 @@
 import test_tabs { css, wait }
 import ./helpers { green, look_back, open_paused, shows, year_of }
-import ./rules/keepsake
 
 type Listener {}
 
@@ -32,8 +31,7 @@ test "singing it aloud starts again from the first note, and ends with a hiccup"
   tab.click("Sing it aloud")
   wait(40s)
   tones = Speaker.play.calls.map(call => call.args.tone)
-  tune =
-    (keepsake.relive("1-6720") else panic("not a year")).score.notes.map(note => note.who.voice)
+  tune = year_of("1-6720").score.notes.map(note => note.who.voice)
   expect tones.filter(tone => tone.timbre == :voice).map(tone => tone.pitch)[..56] == tune + tune
   expect tones.last()?.timbre == :hiccup and tab.is_visible("Sing it again")
 }

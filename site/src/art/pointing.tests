@@ -1,6 +1,4 @@
-import ../rules/keepsake
-
-fn viewing_of(link: Str) -> Viewing { Viewing(keepsake.relive(link) else panic("not a year")) }
+import ../helpers { viewing_of }
 
 test "each inked note is found at its seat, today or in the past, and the penciled one isn't" {
   var viewing = viewing_of("77-4900-20c0")

@@ -1,9 +1,9 @@
 import random
+import ../helpers { year_of }
 import ./cast { Brother, brothers }
-import ./keepsake
 
 fn lines_of(text: Str, day: Int) -> List<Text> {
-  entries_for(keepsake.relive(text) else panic("not a year"), day).map(entry => entry.words)
+  entries_for(year_of(text), day).map(entry => entry.words)
 }
 
 test "a day of cures is told in order" {
@@ -107,11 +107,11 @@ test "at dawn the news has yesterday's note, even the goose's, unless something 
     ("77-720", "Brother Dunstan has slept it off."),
     ("77-480-444m70", "Brother Hugo is given stall 1."),
   )
-  expect latest(keepsake.relive(link) else panic("not a year")) == news
+  expect latest(year_of(link)) == news
 }
 
 test "only the jump that he volunteered for is told as that, though he catches it again" {
-  lines = all_lines(keepsake.relive("77-6720-150v7") else panic("not a year"))
+  lines = all_lines(year_of("77-6720-150v7"))
   expect lines.filter(line => line.contains("volunteer")) == [
     "Brother Hugo volunteers to have it next.",
     "It jumps from Anselm to Hugo, who had volunteered.",

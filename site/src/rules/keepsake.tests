@@ -1,6 +1,7 @@
 import codec
 import random
 import sha256
+import ../helpers { year_of }
 
 test "a keepsake gives back the very same year" (seed: u32, meddling: List<(u8, Request)>) {
   set_time_limit(120s)
@@ -43,7 +44,7 @@ expect relive("7-150-150v7")?.volunteer == :hugo
 
 // If this fails, then links that people have already sent will play another carol.
 test "an old link still plays its carol" {
-  year = relive("77-6720-152c3-900m70-2000c2-3500m47-5200c6") else panic("not a year")
+  year = year_of("77-6720-152c3-900m70-2000c2-3500m47-5200c6")
   initials = year.carol().map(note => note.who.called.first_bytes(1))
   expect initials.join("") == "AAHHEFF" + "DDFBAAC" + "FAAEEDA" + "ACFGGHG"
 }
@@ -62,7 +63,7 @@ test "a hundred old links still have every hiccup, jump, cure and note where it 
       )
     }
 
-    year = relive(link) else panic("not a year")
+    year = year_of(link)
     for hiccup in year.score.heard + year.carol() {
       story.add("{hiccup.tick} {hiccup.who.name} {hiccup.loudness},")
     }

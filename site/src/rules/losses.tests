@@ -1,5 +1,7 @@
+import ../helpers { year_of }
+
 fn leaving(shown: Str, is_own: Bool, kept: Str, is_for_new_year: Bool = true) -> Text {
-  year = keepsake.relive(shown) else panic("not a year")
+  year = year_of(shown)
   Stakes { shown: year, is_own, kept: keepsake.relive(kept) }.of_leaving(is_for_new_year)
 }
 

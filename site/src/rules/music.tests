@@ -1,8 +1,8 @@
-import ./keepsake
+import ../helpers { year_of }
 
 test "at any frame rate, each hiccup and each note sounds once, and the goose's are honks" {
   set_time_limit(120s)
-  year = keepsake.relive("1-6720-20c0-900m70") else panic("not a year")
+  year = year_of("1-6720-20c0-900m70")
   frame = each(0.25, 1.0, 23.7)
   var tones = List<Tone>(), now = 0.0
   while now < 7400.0 {
@@ -18,7 +18,7 @@ test "at any frame rate, each hiccup and each note sounds once, and the goose's 
 }
 
 test "of any two hiccups, the louder sounds louder" {
-  year = keepsake.relive("1-1000-20c0") else panic("not a year")
+  year = year_of("1-1000-20c0")
   tones = tones_between(year, 0.0, 1000.0)
   for i, one in year.score.heard {
     for j, other in year.score.heard {
@@ -28,7 +28,7 @@ test "of any two hiccups, the louder sounds louder" {
 }
 
 test "at any frame rate, the inked notes are hummed once each, in the carol's rhythm" {
-  year = keepsake.relive("77-2100-20c0") else panic("not a year")
+  year = year_of("77-2100-20c0")
   frame = each(0.25, 1.0, 23.7)
   var tones = List<Tone>(), now = performance.humming_starts
   while not performance.is_hummed_out(year, now) {

@@ -1,8 +1,7 @@
 import random
+import ../helpers { viewing_of, year_of }
 import ./cast { brothers }
 import ./keepsake
-
-fn viewing_of(link: Str) -> Viewing { Viewing(keepsake.relive(link) else panic("not a year")) }
 
 // Gives the orders that a meddler would at this tick. They crowd round each dawn, often several at
 // once.
@@ -78,13 +77,13 @@ test "of two hiccups that are as loud, just the earlier is marked, and it goes a
   [winner] = marked.keys() else panic("there should be one mark")
   expect winner.who == :hugo and calendar.hour_of(winner.tick) == :going_out
   expect marked.values()[0].is_near(16.0 / 12.0, 0.02)
-  expect viewing_of("77-2160").today.year.score.heard.any(other => {
+  expect year_of("77-2160").score.heard.any(other => {
     other.who == :edmund and other.tick >= 1920 + 152 and other.loudness == winner.loudness
   })
 }
 
 test "the goose's first honk is marked, and a hiccup whose note is only penciled isn't" {
-  year = viewing_of("77-440-20c0").today.year
+  year = year_of("77-440-20c0")
   honks = year.score.heard.filter(hiccup => hiccup.who == :goose)
   expect year.score.notes.size == 2 and marks("77-440-20c0", 0, 440).keys() == honks[..1]
 }

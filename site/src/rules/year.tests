@@ -1,3 +1,4 @@
+import ../helpers { year_of }
 import ./keepsake
 import ./work
 
@@ -123,8 +124,6 @@ test "meddled with all year, cures come within a day, nobody is whisked about, a
 
   expect keepsake.relive(keepsake.write(year)) == year
 }
-
-fn year_of(link: Str) -> Year { keepsake.relive(link) else panic("not a year") }
 
 fn Year.catches(self) -> List<(Int, Who, Bool)> {
   @outbreak.jumps.map(jump => (Int(jump.tick), jump.taker, jump.was_volunteered))

@@ -1,14 +1,13 @@
 import test_tabs { css, open_tab, wait }
-import ./helpers { open_paused }
+import ./helpers { date, laptop, open, open_paused }
 
 with test_tabs
 
 test "the days roll past, except while the page is paused or hidden" {
-  tab = open_tab("/")
-  tab.set_frame_rate(4)
-  expect tab.texts(css(".date > *")) == ["Spring, day 1", "Dawn prayers"]
+  tab = open("/", window: laptop)
+  expect date(tab) == ["Spring, day 1", "Dawn prayers"]
   wait(30s)
-  expect tab.texts(css(".date > *")) == ["Spring, day 2", "At work"]
+  expect date(tab) == ["Spring, day 2", "At work"]
   tab.click("Pause")
   wait(10s)
   tab.click("Play")
@@ -16,16 +15,16 @@ test "the days roll past, except while the page is paused or hidden" {
   wait(50s)
   tab.show()
   wait(1s)
-  expect tab.texts(css(".date > *")) == ["Spring, day 2", "At work"]
+  expect date(tab) == ["Spring, day 2", "At work"]
 }
 
 test "a link opens its year, and a reload carries on from where that has got to" {
   tab = open_paused("1-1900")
-  expect tab.texts(css(".date > *")) == ["Summer, day 1", "Before dawn"]
+  expect date(tab) == ["Summer, day 1", "Before dawn"]
   tab.click("Play")
   wait(8s)
   tab.reload()
-  expect tab.texts(css(".date > *")) == ["Summer, day 2", "At work"]
+  expect date(tab) == ["Summer, day 2", "At work"]
 }
 
 test "a reload keeps a cure and a move that were ordered a moment before" {
@@ -54,8 +53,7 @@ test "a damaged link leaves the tab's own year alone" {
 
 test "a link only takes the place of the tab's own year after asking, and that waits meanwhile" {
   (answer, date) = each(("Keep this one", "Spring, day 2"), ("Open the link", "Spring, day 5"))
-  tab = open_tab("/?year=1-300-20c0")
-  tab.set_frame_rate(4)
+  tab = open("/?year=1-300-20c0", window: laptop)
   tab.visit("/?year=2-1000")
   expect tab.stored(:session, "year") == "1-300-20c0"
   wait(30s)
@@ -84,7 +82,7 @@ test "a whole year can be watched, and a cure given on the way is in its chronic
   tab.click("Offer a sip of well water")
   tab.click("Hurry")
   wait(110s)
-  expect tab.texts(css(".date > *")) == ["Midwinter", "The feast"]
+  expect date(tab) == ["Midwinter", "The feast"]
   tab.reload()
   tab.click("Chronicle")
   notes = tab.texts(css(".days li", showing: "The day's note"))

@@ -46,7 +46,7 @@ test "an unfinished year is only thrown away after asking" {
   expect tab.count(css(".days h3")) == 9
   tab.click("Begin a new year")
   tab.click("Begin again")
-  expect tab.texts(css(".date > *")) == ["Spring, day 1", "Dawn prayers"]
+  expect date(tab) == ["Spring, day 1", "Dawn prayers"]
   expect tab.count(css("dialog")) == 0
 }
 
@@ -56,9 +56,9 @@ test "the year waits while the chronicle is open, and goes on when it's closed" 
   tab.click("Chronicle")
   wait(30s)
   tab.click("Close the book")
-  expect tab.texts(css(".date > *")) == ["Spring, day 1", "Dawn prayers"]
+  expect date(tab) == ["Spring, day 1", "Dawn prayers"]
   wait(3s)
-  expect tab.texts(css(".date > *")) == ["Spring, day 1", "Off to work"]
+  expect date(tab) == ["Spring, day 1", "Off to work"]
 }
 
 test "a cure that's offered in spring's last moment is still well water when it comes" {

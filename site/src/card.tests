@@ -1,5 +1,5 @@
-import test_tabs { BrowserTab, css, role, wait }
-import ./helpers { click_picture, open_paused, orange, point_at_picture, shows }
+import test_tabs { css, role, wait }
+import ./helpers { click_picture, date, open_paused, orange, point_at_picture, shows, sufferers }
 
 with test_tabs
 
@@ -7,8 +7,6 @@ with test_tabs
 const seating: List<Text> = [
   "Godric", "Felix", "Anselm", "Hugo", "Dunstan", "Cuthbert", "Edmund", "Bruno",
 ]
-
-fn sufferers(tab: BrowserTab) -> List<Text> { tab.texts(css(".choir li:has(.bubble) .name")) }
 
 test "a click finds the brother who's under it, wherever he is, and nobody on bare grass" {
   tab = open_paused("1-100")
@@ -28,9 +26,9 @@ test "the year waits while a card is open, and goes on when it's closed" {
   tab.click("Hugo")
   wait(30s)
   tab.click("Leave him be")
-  expect tab.texts(css(".date > *")) == ["Spring, day 1", "Dawn prayers"]
+  expect date(tab) == ["Spring, day 1", "Dawn prayers"]
   wait(3s)
-  expect tab.texts(css(".date > *")) == ["Spring, day 1", "Off to work"]
+  expect date(tab) == ["Spring, day 1", "Off to work"]
 }
 
 test "a cure can't be sent twice, and works when the goose arrives" {

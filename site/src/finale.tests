@@ -1,5 +1,5 @@
 import test_tabs { css, open_tab, wait }
-import ./helpers { habits, open_paused, shows, year_of }
+import ./helpers { date, habits, open_paused, shows, white, year_of }
 import ./rules/cast { Who }
 
 with test_tabs
@@ -12,8 +12,7 @@ test "the last night runs into the feast, where each day has a flag in its singe
   expect not tab.is_visible("Another year")
   tab.click("Play")
   wait(5500ms)
-  expect tab.texts(css(".date > *")) == ["Midwinter", "The feast"]
-    and tab.is_visible("Another year")
+  expect date(tab) == ["Midwinter", "The feast"] and tab.is_visible("Another year")
   for day, note in year_of(meddled).score.notes {
     along = (F64(day % 7) + 0.9) / 7.8
     x = 140.0 + 330.0 * (F64(day / 7) + along) - 10.0
@@ -107,11 +106,11 @@ test "the goose hops for her own note" {
 
   // This is her belly, where she stands at the end of the line. The first note is at five seconds.
   wait(4500ms)
-  expect shows(tab, 1344.0, 819.0, habits[8])
+  expect shows(tab, 1344.0, 819.0, white)
   wait(1s)
-  expect not shows(tab, 1344.0, 819.0, habits[8])
+  expect not shows(tab, 1344.0, 819.0, white)
   wait(1s)
-  expect shows(tab, 1344.0, 819.0, habits[8])
+  expect shows(tab, 1344.0, 819.0, white)
 }
 
 test "a finished carol is only thrown away after asking" {

@@ -1,7 +1,8 @@
 // The browser's Back and Forward buttons, which wake a page just as it was left.
 import test_tabs { BrowserTab, becomes_true, css, wait }
-import ./helpers { date, look_back }
-import ./tabs { ask_to_begin, chronicle, leave_behind, move_hugo, open, pause, scene, watch }
+import ./helpers {
+  ask_to_begin, chronicle, date, leave_behind, look_back, move_hugo, open, pause, scene, watch,
+}
 
 with test_tabs
 

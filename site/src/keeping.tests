@@ -1,9 +1,8 @@
 import random
 import test_tabs { BrowserTab, becomes_true, css, open_blank_tab, wait }
-import ./helpers { look_back, year_of }
-import ./tabs {
-  ask_to_begin, chronicle, leave_behind, move_hugo, open, pause, scene, scene_on_return, watch,
-  welcome,
+import ./helpers {
+  ask_to_begin, chronicle, leave_behind, look_back, move_hugo, open, pause, scene, scene_on_return,
+  watch, welcome, year_of,
 }
 
 with test_tabs

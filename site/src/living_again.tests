@@ -1,50 +1,36 @@
 // Living a year again, and what that does to the kept year.
-import test_tabs { BrowserTab, becomes_true, css, open_blank_tab, wait }
-import ./helpers { click_picture, date, habits, look_back, note_place, shows, year_of }
+import test_tabs { BrowserTab, becomes_true, css, wait }
+import ./helpers {
+  click_picture, date, habits, leave_behind, look_back, note_place, open, scene_on_return, shows,
+  white, year_of,
+}
 
 with test_tabs
 
 const ask = "Live it again from here"
-
-// A small window is quicker to paint.
-fn open(address: Str, kept: Str = "", width: Int = 320) -> BrowserTab {
-  tab = open_blank_tab()
-  if kept != "" { tab.store(:local, "year", kept) }
-  tab.set_reduced_motion(true)
-  tab.resize(width, 700)
-  tab.visit(address)
-  tab.set_frame_rate(4)
-  tab
-}
-
-fn day_on_return() -> Text {
-  tab = open("/")
-  day = date(tab)[0]
-  tab.close()
-  day
-}
 
 fn is_asked(tab: BrowserTab, words: Str) -> Bool { tab.has_text(css("dialog"), words) }
 
 test "a link's year is lived again only on a yes, and is then the kept one, with a new carol" {
   set_time_limit(6m)
   link = "77-4900-500m70-1679c1-2500c2"
-  tab = open("/?year={link}", kept: "5-1000", width: 560)
+  leave_behind("5-1000")
+  tab = open("/?year={link}", window: (560, 700), is_still: true)
   look_back(tab, "Summer, day 2")
   tab.click(ask)
   expect is_asked(tab, "from Summer, day 2?") and is_asked(tab, ": 12 notes and 1 order.")
   expect is_asked(tab, "Your own year, at Spring, day 5, would be lost too")
   tab.click("Keep it as it is")
-  expect tab.is_visible("Back to today") and day_on_return() == "Spring, day 5"
+  expect tab.is_visible("Back to today") and scene_on_return()[0] == "Spring, day 5"
   expect tab.stored(:session, "year") == link
 
   tab.click(ask)
   tab.click("Live it again")
   wait(250ms)
-  expect not tab.is_visible("Back to today") and day_on_return() == "Summer, day 2"
+  expect not tab.is_visible("Back to today") and scene_on_return()[0] == "Summer, day 2"
   for day, note in year_of(link).carol() {
     (x, y) = note_place(link, day)
-    expect shows(tab, x, y, habits[Int(note.who)]) == (day < 8) and not shows(tab, x, y, "#fffdf6")
+    expect shows(tab, x, y, habits[Int(note.who)]) == (day < 8) and not shows(tab, x, y, white)
   }
 
   tab.click("Chronicle")
@@ -61,7 +47,7 @@ test "a link's year is lived again only on a yes, and is then the kept one, with
 
 test "lived again from a flag's dawn, that moment's order stays, and so do the cures in line" {
   set_time_limit(4m)
-  tab = open("/?year=77-6720-3359c1-3359c2-3360c5")
+  tab = open("/?year=77-6720-3359c1-3359c2-3360c5", is_still: true)
   tab.click("Play")
   wait(6s)
   click_picture(tab, 838.0, 595.0)
@@ -80,7 +66,8 @@ test "lived again from a flag's dawn, that moment's order stays, and so do the c
 
 test "another tab keeps its own telling of the year, and its question names this one" {
   set_time_limit(6m)
-  (first, second) = (open("/", kept: "77-4900"), open("/"))
+  leave_behind("77-4900")
+  (first, second) = (open("/", is_still: true), open("/", is_still: true))
   look_back(first, "Summer, day 2")
   first.click(ask)
   expect is_asked(first, ": 12 notes and no orders.") and not is_asked(first, "lost too")
@@ -97,14 +84,15 @@ test "another tab keeps its own telling of the year, and its question names this
   look_back(second, "Spring, day 3")
   second.click("Hurry")
   expect becomes_true(20s, () => second.is_visible("Spring, day 4"))
-  expect day_on_return() == "Summer, day 4"
+  expect scene_on_return()[0] == "Summer, day 4"
   second.click(ask)
   expect is_asked(second, "Your other year, at Summer, day 4, would be lost too")
 }
 
 test "the past waits behind the question, which is asked again if the kept year changes" {
   set_time_limit(4m)
-  tab = open("/", kept: "77-800-490c1-600c2")
+  leave_behind("77-800-490c1-600c2")
+  tab = open("/", is_still: true)
   look_back(tab, "Spring, day 3")
   tab.click("Play")
   wait(4s)

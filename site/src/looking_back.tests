@@ -2,8 +2,8 @@
 import test_tabs { BrowserTab, becomes_true, css, open_tab, role, wait }
 import ./art/stave
 import ./helpers {
-  click_note, date, habits, is_in_view, look_back, note_place, open_paused, point_at_picture, shows,
-  year_of,
+  click_note, date, habits, is_in_view, look_back, note_place, open, open_paused, point_at_picture,
+  shows, sufferers, white, year_of,
 }
 
 with test_tabs
@@ -51,9 +51,7 @@ test "the chronicle stays whole, opens at the past day, and offers just the days
 
 test "a look back plays at once, and ends paused at today, by its button or by catching up" {
   set_time_limit(120s)
-  tab = open_tab("/?year=77-305")
-  tab.resize(320, 700)
-  tab.set_frame_rate(4)
+  tab = open("/?year=77-305")
   look_back(tab, "Spring, day 1")
   wait(6s)
   expect date(tab) == ["Spring, day 1", "Off to work"]
@@ -79,8 +77,6 @@ test "looking back fits a phone's width, and a laptop's height too" {
   }
 }
 
-const white = "#fffdf6"
-
 // A spread of the canvas's pixels, which is enough to tell two pictures apart.
 fn sample(tab: BrowserTab) -> List<test_tabs.TestColor> {
   wait(250ms)
@@ -97,7 +93,7 @@ test "the past is browned, has no bough down and its later notes hollow, and tod
   left = sample(tab)
   look_back(tab, "Summer, day 2")
   expect sample(tab) != left
-  expect tab.texts(css(".choir li:has(.bubble) .name")) == ["Edmund", "Hugo"]
+  expect sufferers(tab) == ["Edmund", "Hugo"]
   for day, note in year_of("77-4900").carol() {
     (x, y) = stave.seat_of(day, note.who).point
     expect shows(tab, x, y, if day < 8 { habits[Int(note.who)] } else { white })

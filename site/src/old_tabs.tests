@@ -1,7 +1,8 @@
 // A tab whose year has fallen behind the kept one, or parted from it.
-import test_tabs { BrowserTab, becomes_true, css, open_blank_tab, wait }
-import ./helpers { date, look_back }
-import ./tabs { ask_to_begin, leave_behind, move_hugo, open, scene, scene_on_return }
+import test_tabs { BrowserTab, becomes_true, css, wait }
+import ./helpers {
+  ask_to_begin, date, leave_behind, look_back, move_hugo, open, scene, scene_on_return,
+}
 
 with test_tabs
 

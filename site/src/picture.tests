@@ -2,7 +2,8 @@
 import test_tabs { css, wait }
 import ./art/stave
 import ./helpers {
-  blue, green, habits, lime, open_paused, orange, point_at_picture, red, shows, year_of, yellow,
+  blue, green, habits, lime, open_paused, orange, point_at_picture, red, shows, white, year_of,
+  yellow,
 }
 import ./rules/calendar { Season }
 import ./rules/cast { Who }
@@ -32,7 +33,7 @@ test "a day's note is inked at nightfall, in its owner's color and at his pitch"
 
   // If he's cured instead, the day goes to the goose, whose G is above the top line.
   honked = open_paused("1-239-20c0")
-  expect shows(honked, 896.0, 19.0, "#fffdf6") and not shows(honked, 896.0, 45.0, green)
+  expect shows(honked, 896.0, 19.0, white) and not shows(honked, 896.0, 45.0, green)
 }
 
 // The tick of a brother's first hiccup at work in a season of year 1.
@@ -64,7 +65,7 @@ test "the fallen boughs are bare wood, and however many there are, Edmund isn't 
   expect shows(tab, 1338.0, 848.0, "#c98f55") and shows(tab, 1460.0, 832.0, "#c98f55")
 
   // These are his belt and his hem.
-  expect shows(tab, 1255.0, 812.0, "#fffdf6") and shows(tab, 1274.0, 823.0, orange)
+  expect shows(tab, 1255.0, 812.0, white) and shows(tab, 1274.0, 823.0, orange)
 }
 
 test "the snow path swerves where the shoveler hiccuped" {
@@ -139,7 +140,7 @@ test "pointing at Hugo paints a tag with his name under his feet, until the poin
     wait(250ms)
 
     // These are the tag's two ends and the hole in the O, and then the bar of the H.
-    for along in [882.0, 958.0, 945.5] { expect shows(tab, along, 725.0, "#fffdf6") == is_tagged }
+    for along in [882.0, 958.0, 945.5] { expect shows(tab, along, 725.0, white) == is_tagged }
     expect shows(tab, 894.5, 724.0, "#33263a") == is_tagged
   }
 }

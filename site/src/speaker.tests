@@ -1,5 +1,5 @@
-import test_tabs { css, wait }
-import ./helpers { green, look_back, open_paused, shows, year_of }
+import test_tabs { wait }
+import ./helpers { date, green, look_back, open_paused, shows, year_of }
 
 type Listener {}
 
@@ -44,7 +44,7 @@ test "humming turns the sound on, plays just the inked notes, and leaves the yea
   tab.click("Hum it so far")
   wait(4s)
   expect pitches() == [12, 12, 2] and tab.attribute("Sound", "aria-pressed") == "true"
-  expect tab.texts(css(".date > *")) == ["Spring, day 4", "At work"]
+  expect date(tab) == ["Spring, day 4", "At work"]
   expect tab.is_visible("Play") and tab.is_enabled("Hum it so far")
   expect tab.stored(:session, "year") == "77-800"
 }

@@ -1,6 +1,6 @@
 // Letting a brother have it next, as the page shows it.
-import test_tabs { BrowserTab, becomes_true, css, open_tab, role, wait }
-import ./helpers { date, look_back, open_paused }
+import test_tabs { BrowserTab, becomes_true, css, role, wait }
+import ./helpers { date, look_back, open_paused, phone, sufferers }
 
 with test_tabs
 
@@ -8,23 +8,12 @@ const button = "Let him have it next"
 const has_volunteered = "He has volunteered to have it next."
 const to_hugo = "It jumps from Anselm to Hugo, who had volunteered."
 
-// A small window is quicker to paint.
-fn open(keepsake: Str) -> BrowserTab {
-  tab = open_paused(keepsake)
-  tab.resize(320, 700)
-  tab
-}
-
 fn volunteer(tab: BrowserTab, name: Str) {
   tab.click(name)
   tab.click(button)
 }
 
 fn marked(tab: BrowserTab) -> List<Text> { tab.texts(css(".choir li:has(.hand) .name")) }
-
-fn sufferers(tab: BrowserTab) -> List<Text> {
-  tab.texts(css(".choir li:has(.bubble) .name")).sorted()
-}
 
 fn news(tab: BrowserTab) -> Text { tab.texts(css(".news"))[0] }
 
@@ -52,20 +41,20 @@ fn notes(tab: BrowserTab) -> List<Text> {
 
 test "a volunteer is announced and marked, and catches it in place of Dunstan" {
   set_time_limit(120s)
-  tab = open("77-150")
+  tab = open_paused("77-150", window: phone)
   volunteer(tab, "Hugo")
   expect not tab.is_visible(role(:dialog))
   expect news(tab) == "Brother Hugo volunteers to have it next." and marked(tab) == ["Hugo"]
   expect tab.is_visible(role(:img, "Hugo has volunteered to have it next"))
   expect next_jump(tab) == ("Evening prayers", to_hugo) and marked(tab).is_empty()
   play_until(tab, "Night")
-  expect sufferers(tab) == ["Anselm", "Hugo"]
-  expect sufferers(open("77-204")) == ["Anselm", "Dunstan"]
+  expect sufferers(tab) == ["Hugo", "Anselm"]
+  expect sufferers(open_paused("77-204", window: phone)) == ["Anselm", "Dunstan"]
 }
 
 test "a second volunteer takes the first one's place" {
   set_time_limit(120s)
-  tab = open("77-150")
+  tab = open_paused("77-150", window: phone)
   volunteer(tab, "Hugo")
   volunteer(tab, "Dunstan")
   expect marked(tab) == ["Dunstan"]
@@ -83,17 +72,17 @@ test "a second volunteer takes the first one's place" {
 
 test "he catches it at dawn, though three have it already" {
   set_time_limit(120s)
-  tab = open("77-490")
-  expect sufferers(tab) == ["Anselm", "Dunstan", "Felix"]
+  tab = open_paused("77-490", window: phone)
+  expect sufferers(tab) == ["Felix", "Anselm", "Dunstan"]
   volunteer(tab, "Hugo")
   expect next_jump(tab) == ("Dawn prayers", to_hugo)
-  expect sufferers(tab) == ["Anselm", "Dunstan", "Felix", "Hugo"]
+  expect sufferers(tab) == ["Felix", "Hugo", "Anselm", "Dunstan"]
 }
 
 test "moved beside Felix, a volunteer has the jump and the note that would have been Bruno's" {
   set_time_limit(120s)
   (does_volunteer, taker) = each((true, "Hugo"), (false, "Bruno"))
-  tab = open("77-820")
+  tab = open_paused("77-820", window: phone)
   tab.click("Hugo")
   tab.click("Stall 4, where Cuthbert sits")
   if does_volunteer { volunteer(tab, "Hugo") }
@@ -106,7 +95,7 @@ test "moved beside Felix, a volunteer has the jump and the note that would have 
 test "the goose hands it to a volunteer, in her usual words" {
   set_time_limit(120s)
   (does_volunteer, taker) = each((true, "Felix"), (false, "Cuthbert"))
-  tab = open("77-150-20c0")
+  tab = open_paused("77-150-20c0", window: phone)
   if does_volunteer { volunteer(tab, "Felix") }
   expect next_jump(tab) == ("Evening prayers", "The goose hands it on to {taker}, who thanks her.")
   expect marked(tab).is_empty()
@@ -114,7 +103,7 @@ test "the goose hands it to a volunteer, in her usual words" {
 
 test "a reload keeps the volunteer, and each kind of card fits a phone" {
   set_time_limit(120s)
-  tab = open("77-150")
+  tab = open_paused("77-150", window: phone)
   volunteer(tab, "Hugo")
   tab.reload()
   expect marked(tab) == ["Hugo"]
@@ -147,7 +136,7 @@ test "a volunteer's card says why he's waiting, and fits a phone" {
     ("77-150-150c1-150v1", "Bruno", out_of_reach),
   )
 
-  tab = open(link)
+  tab = open_paused(link, window: phone)
   tab.click(name)
   expect tab.texts(css(".likeness p"))[1..] == [has_volunteered, reason]
   card = tab.bounding_box(css("dialog"))
@@ -157,7 +146,7 @@ test "a volunteer's card says why he's waiting, and fits a phone" {
 
 test "the link to a carol has its volunteer" {
   set_time_limit(6m)
-  tab = open("77-150")
+  tab = open_paused("77-150", window: phone)
   volunteer(tab, "Hugo")
   tab.reload()
   tab.click("Hurry")
@@ -166,13 +155,14 @@ test "the link to a carol has its volunteer" {
   link = (tab.copied() else "").cut_text("?year=").1 else panic("no link")
   expect link == "77-6720-150v7"
   expect notes(tab)[2] == "The day's note goes to Brother Hugo."
-  expect notes(open(link))[2] == "The day's note goes to Brother Hugo."
-  expect notes(open("77-6720"))[2] == "The day's note goes to Brother Dunstan."
+  expect notes(open_paused(link, window: phone))[2] == "The day's note goes to Brother Hugo."
+  expect notes(open_paused("77-6720", window: phone))[2]
+    == "The day's note goes to Brother Dunstan."
 }
 
 test "volunteering plays in a look back, and is lost if the year is lived again from before it" {
   set_time_limit(6m)
-  tab = open("77-150")
+  tab = open_paused("77-150", window: phone)
   volunteer(tab, "Hugo")
   play_until(tab, "Dawn prayers")
   look_back(tab, "Spring, day 1")

@@ -1,8 +1,7 @@
 // The welcome lasts until the person plays on or leaves that year, however the page is opened
 // again.
 import test_tabs { BrowserTab, wait }
-import ./helpers { date, look_back }
-import ./tabs { ask_to_begin, leave_behind, move_hugo, open, scene, welcome }
+import ./helpers { ask_to_begin, date, leave_behind, look_back, move_hugo, open, scene, welcome }
 
 with test_tabs
 

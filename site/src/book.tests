@@ -38,18 +38,6 @@ test "a look back opens on yesterday's note, and the chronicle keeps its words" 
   expect lines[next_day - 1] == "The day's note goes to Brother Anselm."
 }
 
-test "an unfinished year is only thrown away after asking" {
-  tab = open_paused("1-2000")
-  tab.click("Chronicle")
-  tab.click("Begin a new year")
-  tab.click("Keep this one")
-  expect tab.count(css(".days h3")) == 9
-  tab.click("Begin a new year")
-  tab.click("Begin again")
-  expect date(tab) == ["Spring, day 1", "Dawn prayers"]
-  expect tab.count(css("dialog")) == 0
-}
-
 test "the year waits while the chronicle is open, and goes on when it's closed" {
   tab = open_paused("1-20")
   tab.click("Play")

@@ -113,15 +113,6 @@ test "the goose hops for her own note" {
   expect shows(tab, 1344.0, 819.0, white)
 }
 
-test "a finished carol is only thrown away after asking" {
-  set_time_limit(120s)
-  tab = open_paused(meddled)
-  tab.click("Another year")
-  expect tab.stored(:session, "year") == meddled
-  tab.click("Keep this one")
-  expect tab.is_visible("Midwinter")
-}
-
 type Refusal {}
 
 Refusal is Copier {

@@ -39,11 +39,23 @@ pub fn leave_behind(text: Str) {
   tab.close()
 }
 
+// Opens a tab on one year, and then has the browser keep another.
+pub fn open_old_tab(own: Str, other: Str) -> BrowserTab {
+  leave_behind(own)
+  tab = open("/")
+  tab.store(:local, "year", other)
+  tab
+}
+
 // Reading the page.
 
 pub const welcome = "This is the year you left."
 
 pub fn date(tab: BrowserTab) -> List<Text> { tab.texts(css(".date > *")) }
+
+pub fn is_unasked(tab: BrowserTab) -> Bool { tab.count(css("dialog")) == 0 }
+
+pub fn kept_save(tab: BrowserTab) -> Text? { tab.stored(:local, "year") }
 
 // They're in the order of their stalls.
 pub fn sufferers(tab: BrowserTab) -> List<Text> { tab.texts(css(".choir li:has(.bubble) .name")) }

@@ -1,8 +1,8 @@
 // Living a year again, and what that does to the kept year.
 import test_tabs { BrowserTab, becomes_true, css, wait }
 import ./helpers {
-  click_picture, date, habits, leave_behind, look_back, note_place, open, scene_on_return, shows,
-  white, year_of,
+  click_picture, date, habits, kept_save, leave_behind, look_back, note_place, open,
+  scene_on_return, shows, white, year_of,
 }
 
 with test_tabs
@@ -105,12 +105,12 @@ test "the past waits behind the question, which is asked again if the kept year 
 
   // The first yes no longer counts.
   tab.click("Keep it as it is")
-  expect tab.stored(:local, "year") == "2-4000" and tab.is_visible("Back to today")
+  expect kept_save(tab) == "2-4000" and tab.is_visible("Back to today")
   tab.click(ask)
   tab.click("Live it again")
   wait(10s)
   expect date(tab) == ["Spring, day 3", "Off to work"] and tab.is_visible("Play")
-  expect (tab.stored(:local, "year") else "").ends_with("-490c1")
+  expect (kept_save(tab) else "").ends_with("-490c1")
   tab.reload()
   expect date(tab) == ["Spring, day 3", "Off to work"]
 }

@@ -1,7 +1,8 @@
 // The browser's Back and Forward buttons, which wake a page just as it was left.
 import test_tabs { BrowserTab, becomes_true, css, wait }
-import ./helpers {
-  ask_to_begin, chronicle, date, leave_behind, look_back, move_hugo, open, pause, scene, watch,
+import ../helpers {
+  ask_to_begin, chronicle, date, kept_save, leave_behind, look_back, move_hugo, open, pause, scene,
+  watch,
 }
 
 with test_tabs
@@ -65,7 +66,7 @@ fn leave_open(tab: BrowserTab, thing: LeftOpen) {
 }
 
 fn saves(tab: BrowserTab) -> List<Text?> {
-  [tab.stored(:session, "year"), tab.stored(:session, "own seed"), tab.stored(:local, "year")]
+  [tab.stored(:session, "year"), tab.stored(:session, "own seed"), kept_save(tab)]
 }
 
 test "whatever has changed since a page was left, it wakes on the tab's year, and saves no other" {
@@ -89,7 +90,7 @@ test "whatever has changed since a page was left, it wakes on the tab's year, an
     expect scene(tab) == seen and saves(tab) == saved and tab.count(css("dialog")) == 0
     expect not tab.is_visible("Back to today") and not tab.is_visible("Stop humming")
     make(tab, :order)
-    expect (tab.stored(:local, "year") == saved[2]) == (change == :open_link)
+    expect (kept_save(tab) == saved[2]) == (change == :open_link)
   }
 }
 

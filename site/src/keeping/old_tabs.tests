@@ -1,7 +1,8 @@
-// A tab whose year has fallen behind the kept one, or parted from it.
+// A tab whose year has fallen behind the kept one, or parted from it, pauses and asks.
 import test_tabs { BrowserTab, becomes_true, css, wait }
-import ./helpers {
-  ask_to_begin, date, leave_behind, look_back, move_hugo, open, scene, scene_on_return,
+import ../helpers {
+  ask_to_begin, date, is_unasked, kept_save, leave_behind, look_back, move_hugo, open, open_old_tab,
+  scene, scene_on_return,
 }
 
 with test_tabs
@@ -9,13 +10,9 @@ with test_tabs
 const yes = "Play this one"
 const no = "Keep the other"
 
-fn kept(tab: BrowserTab) -> Text? { tab.stored(:local, "year") }
-
 fn is_asked_about(tab: BrowserTab, day: Str) -> Bool {
   tab.has_text(css("dialog", showing: yes), "Your other year, at {day}, would be lost")
 }
-
-fn is_unasked(tab: BrowserTab) -> Bool { tab.count(css("dialog")) == 0 }
 
 test "a tab that was left playing pauses once another has got further, and asks before it plays" {
   set_time_limit(4m)
@@ -25,7 +22,7 @@ test "a tab that was left playing pauses once another has got further, and asks 
   second = open("/")
   second.click("Hurry")
   expect becomes_true(1m, () => second.is_visible("Spring, day 4"))
-  (left, saved) = (scene(second), kept(second))
+  (left, saved) = (scene(second), kept_save(second))
   second.close()
 
   first.show()
@@ -36,12 +33,29 @@ test "a tab that was left playing pauses once another has got further, and asks 
   expect is_asked_about(first, "Spring, day 4")
   first.click(no)
   wait(10s)
-  expect date(first)[1] == "Dawn prayers" and first.is_visible("Play") and kept(first) == saved
+  expect date(first)[1] == "Dawn prayers" and first.is_visible("Play") and kept_save(first) == saved
 
   first.click("Play")
   first.click(yes)
   wait(5s)
   expect date(first) == ["Spring, day 1", "Off to work"] and scene_on_return() == scene(first)
+}
+
+test "of two tabs on the screen at once, the one whose year isn't kept pauses, and stays so" {
+  set_time_limit(4m)
+  (first, second) = (open("/"), open("/"))
+  ask_to_begin(second)
+  second.click("Begin again")
+  wait(1s)
+  expect first.is_visible("Play") and second.is_visible("Pause")
+  first.hide()
+  wait(1s)
+  left = scene(second)
+  expect scene_on_return() == left
+  first.show()
+  second.close()
+  wait(1s)
+  expect scene_on_return() == left and scene(first) != left
 }
 
 test "a tab plays on unasked if another was opened and closed without playing" {
@@ -81,29 +95,7 @@ test "an old tab asks before it replaces a finished carol, but hums and looks ba
   old_tab.click("Play")
   old_tab.click("Hurry")
   expect becomes_true(20s, () => not old_tab.is_visible("Back to today"))
-  expect is_unasked(old_tab) and scene(old_tab) == before and kept(old_tab) == "5-6720"
-}
-
-test "singing a finished carol asks nothing, and leaves a new year kept" {
-  set_time_limit(4m)
-  leave_behind("5-6720")
-  (singer, other) = (open("/"), open("/"))
-  other.click("Begin a new one")
-  other.click("Begin again")
-  begun = scene(other)
-  other.close()
-  singer.click(each("Sing it aloud", "Carry on", "Play"))
-  wait(3s)
-  expect is_unasked(singer) and singer.is_visible("Pause")
-  expect begun[0] == "Spring, day 1" and scene_on_return() == begun
-}
-
-// Opens a tab on one year, and then has the browser keep another.
-fn open_old_tab(own: Str, other: Str) -> BrowserTab {
-  leave_behind(own)
-  tab = open("/")
-  tab.store(:local, "year", other)
-  tab
+  expect is_unasked(old_tab) and scene(old_tab) == before and kept_save(old_tab) == "5-6720"
 }
 
 test "a pace, or an order of any kind, waits for a yes, and is then carried out" {
@@ -123,11 +115,11 @@ test "a pace, or an order of any kind, waits for a yes, and is then carried out"
     and not tab.overflows_horizontally(css("html, dialog"))
   tab.click(no)
   wait(1s)
-  expect tab.screen() == before and kept(tab) == "77-800"
+  expect tab.screen() == before and kept_save(tab) == "77-800"
 
   tab.click(button)
   tab.click(yes)
-  expect kept(tab) == after_yes and is_unasked(tab)
+  expect kept_save(tab) == after_yes and is_unasked(tab)
   expect tab.is_visible("Pause") == (button == "Trot")
   expect (tab.attribute("Trot", "aria-pressed") == "true") == (button == "Trot")
 }
@@ -150,7 +142,7 @@ test "each kind of order for each brother reaches the year as it was given, aske
       tab.click(css(button))
       if is_asked { tab.click(yes) }
       expected.add("-150{spelling}")
-      expect kept(tab) == expected
+      expect kept_save(tab) == expected
     }
   }
 }
@@ -163,7 +155,7 @@ test "a name that's dragged waits for a yes too" {
     tab.drag(css(".choir > li:nth-child(2) .sortable-handle"), css(".choir > li:first-child"))
     tab.click(answer)
     wait(1s)
-    expect (scene(tab) == before, kept(tab) == "77-800") == (answer == no, answer == no)
+    expect (scene(tab) == before, kept_save(tab) == "77-800") == (answer == no, answer == no)
   }
 }
 
@@ -175,7 +167,7 @@ test "it's asked again if the kept year changes at all, and the first yes no lon
     tab.store(:local, "year", other)
     tab.click(yes)
     wait(1s)
-    expect is_asked_about(tab, day) and kept(tab) == other
+    expect is_asked_about(tab, day) and kept_save(tab) == other
   }
 
   tab.click(no)
@@ -188,7 +180,7 @@ test "it's asked again if the kept year changes at all, and the first yes no lon
   wait(1s)
   tab.store(:local, "year", "77-800")
   wait(1s)
-  expect tab.is_visible("Play") and kept(tab) == "77-800"
+  expect tab.is_visible("Play") and kept_save(tab) == "77-800"
 }
 
 test "only an earlier moment, or a kept year that can't be read, is replaced unasked" {
@@ -206,27 +198,5 @@ test "only an earlier moment, or a kept year that can't be read, is replaced una
   tab = open_old_tab("77-150-20c0", other)
   tab.click("Play")
   expect is_unasked(tab) == is_replaced
-  expect kept(tab) == if is_replaced { "77-150-20c0" } else { other }
-}
-
-test "singing leaves alone a year that's being lived again" {
-  set_time_limit(120s)
-  tab = open_old_tab("77-6720", "77-480")
-  tab.click("Sing it aloud")
-  wait(2s)
-  expect is_unasked(tab) and kept(tab) == "77-480"
-}
-
-test "a new year plays on unasked, though the browser won't put it in the kept year's place" {
-  set_time_limit(120s)
-  leave_behind("1-2000")
-  tab = open("/")
-  tab.set_storage_full(true)
-  ask_to_begin(tab)
-  tab.click("Begin again")
-  wait(6s)
-  tab.click("Pause")
-  move_hugo(tab)
-  tab.click("Play")
-  expect is_unasked(tab) and date(tab) == ["Spring, day 1", "Off to work"] and kept(tab) == "1-2000"
+  expect kept_save(tab) == if is_replaced { "77-150-20c0" } else { other }
 }

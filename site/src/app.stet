@@ -40,7 +40,7 @@ view Page() {
     <div class="desk">
       <Date/>
       <div class="news" role="status">
-        if watching.is_feast { <Verse/> } else { <p>{chronicle.latest(watching.playing.year)}</p> }
+        if watching.is_feast { <Verse/> } else { <p>{chronicle.latest(watching.shown.year)}</p> }
       </div>
       <Controls/>
     </div>
@@ -52,7 +52,7 @@ view Page() {
         <p class="hint">
           if watching.viewing.marked() is some(hiccup) {
             <strong>"This hiccup won {hiccup.who.title()} the day's note."</strong>
-          } else if watching.playing.year.outbreak.has(:goose) {
+          } else if watching.shown.year.outbreak.has(:goose) {
             "The goose has the hiccup, and there is no cure for a goose."
           } else if watching.is_looking_back {
             "This is the past, so no cure or move can be ordered."
@@ -86,7 +86,7 @@ view LookingBack() {
 }
 
 view Date() {
-  live tick = watching.playing.year.tick
+  live tick = watching.shown.year.tick
 
   <p class="date">
     if watching.is_feast {

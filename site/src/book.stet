@@ -9,7 +9,7 @@ import ./watching
 pub view Book() {
   // The focus goes there too, so that a keyboard or a screen reader starts from the same day.
   task open_at_the_day_on_the_screen {
-    heading = "day-{day_of(watching.playing.year.tick)}"
+    heading = "day-{day_of(watching.shown.year.tick)}"
     Window.focus(heading)
     Window.scroll_to(heading)
   }

@@ -10,10 +10,10 @@ import ./rules/cast { Brother }
 import ./watching
 
 pub view Card(brother: Brother) {
-  live has_hiccup = watching.playing.year.outbreak.has(brother)
-  live is_waiting = watching.playing.year.is_waiting(brother)
-  live is_too_soon = watching.playing.year.is_too_soon_to_cure(brother)
-  live cure = season_of(watching.playing.year.tick).cure
+  live has_hiccup = watching.shown.year.outbreak.has(brother)
+  live is_waiting = watching.shown.year.is_waiting(brother)
+  live is_too_soon = watching.shown.year.is_too_soon_to_cure(brother)
+  live cure = season_of(watching.shown.year.tick).cure
 
   <dialog.Dialog class="brother" aria-label={brother.title()} on.close={watching.choose(none)}>
     <div class="likeness">
@@ -54,9 +54,9 @@ pub view Card(brother: Brother) {
             }
           </button>
         }
-        if watching.playing.year.volunteer == brother {
+        if watching.shown.year.volunteer == brother {
           <p>"He has volunteered to have it next."</p>
-          if watching.playing.year.is_protected(brother) {
+          if watching.shown.year.is_protected(brother) {
             <p>"His cure is keeping it off him for now."</p>
           } else {
             <p>
@@ -80,7 +80,7 @@ pub view Card(brother: Brother) {
 view Stalls(brother: Brother) {
   <p>"Or move him to another stall. The others will shuffle along."</p>
   <div class="stalls">
-    for stall, sitter in watching.playing.year.choir.seats key stall {
+    for stall, sitter in watching.shown.year.choir.seats key stall {
       <button
         aria-label="Stall {stall + 1}, where {sitter.called} sits"
         disabled={sitter == brother}
@@ -98,7 +98,7 @@ view Stalls(brother: Brother) {
 pub view ChoirRow() {
   if watching.is_looking_back {
     <ul class="choir fixed" aria-label="The choir stalls">
-      for brother in watching.playing.year.choir.seats { <li><Name brother={brother}/></li> }
+      for brother in watching.shown.year.choir.seats { <li><Name brother={brother}/></li> }
     </ul>
   } else {
     <MovableChoirRow/>
@@ -108,7 +108,7 @@ pub view ChoirRow() {
 view MovableChoirRow() {
   <Sortable
     class="choir"
-    items={watching.playing.year.choir.seats}
+    items={watching.shown.year.choir.seats}
     id={brother => brother}
     name={brother => brother.called}
     label="The choir stalls"
@@ -124,7 +124,7 @@ view Name(brother: Brother) {
     {brother.called}
   </button>
   <Bubble brother={brother}/>
-  if watching.playing.year.volunteer == brother {
+  if watching.shown.year.volunteer == brother {
     <span class="hand" role="img" aria-label="{brother.called} has volunteered to have it next">
       <Icon name={icons.hand}/>
     </span>
@@ -132,7 +132,7 @@ view Name(brother: Brother) {
 }
 
 view Bubble(brother: Brother) {
-  if watching.playing.year.outbreak.has(brother) {
+  if watching.shown.year.outbreak.has(brother) {
     <span class="bubble" role="img" aria-label="{brother.called} has the hiccup"></span>
   }
 }

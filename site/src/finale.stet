@@ -13,7 +13,7 @@ var uncopied_link: Text? = none
 pub view Verse() {
   <p class="verse">
     for season in Season.all {
-      <span>{verse.words_for(watching.playing.year.score, season)}</span>
+      <span>{verse.words_for(watching.shown.year.score, season)}</span>
     }
   </p>
 }
@@ -51,7 +51,7 @@ action copy_link() {
   skip if running
 
   page = "{window.location.origin}{window.location.pathname}"
-  link = "{page}?year={keepsake.write(watching.playing.year)}"
+  link = "{page}?year={keepsake.write(watching.shown.year)}"
   if await Copier.write(link) is :copied {
     toasts.show("Copied. The link opens at this feast.")
   } else {

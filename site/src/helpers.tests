@@ -1,11 +1,11 @@
 // Every helper that more than one file of tests uses.
 import test_tabs { BrowserTab, css, open_blank_tab, wait }
 import ./art/stave
-import ./rules/keepsake { relive }
+import ./rules/keepsake
 import ./rules/viewing { Viewing }
 import ./rules/year { Year }
 
-pub fn year_of(link: Str) -> Year { relive(link) else panic("not a year") }
+pub fn year_of(link: Str) -> Year { keepsake.parse(link) else panic("not a year") }
 
 pub fn viewing_of(link: Str) -> Viewing { Viewing(year_of(link)) }
 

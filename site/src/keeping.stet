@@ -23,7 +23,7 @@ var other_pages = channel_named(@tab_name)
 // unless the browser refuses the save.
 var given_up = Storage.get(:session, "given up")
 
-// The year that this page last had kept, so that it needn't be lived over again at each save.
+// The year that this page last had kept, so that it needn't be rebuilt at each save.
 var last_written: Year? = none
 
 var warning: Text? = none
@@ -47,7 +47,7 @@ pub fn look() -> Found {
 pub fn kept_year() -> Year? {
   text = try Storage.get(:local, "year")
   if @last_written is some(year) and keepsake.write(year) == text { return year }
-  keepsake.relive(text)
+  keepsake.parse(text)
 }
 
 // The kept year, if keeping `year` would lose some of it without the person's leave.

@@ -99,8 +99,8 @@ fn paint(canvas: HTMLCanvasElement) {
     named = if @pointed_at is some(:brother(brother)) { some(brother) } else { none }
     wanted = Subject {
       leaps: watching.leaps,
-      now: watching.playing.now(),
-      orders: watching.playing.year.orders,
+      now: watching.shown.now(),
+      orders: watching.shown.year.orders,
       overlay: Overlay { named, hummed: watching.hummed },
       pixels: canvas.width,
     }

@@ -27,8 +27,8 @@ pub live is_looking_back = @viewing.past is not none
 pub var leaps = 0
 
 // These two are about what's on the screen, which may be the past.
-pub live playing = @viewing.shown()
-pub live is_feast = @playing.year.is_over()
+pub live shown = @viewing.shown()
+pub live is_feast = @shown.year.is_over()
 
 pub var pace = Pace.amble
 pub var is_audible = false
@@ -74,7 +74,7 @@ task arrive {
 // A link is taken out of the address once it's dealt with, or a reload would go back to it.
 task follow_link {
   link = router.query("year") else return
-  match keepsake.relive(link) {
+  match keepsake.parse(link) {
     none => toasts.show("That link is smudged, so here is a year of your own.", kind: :warning)
     some(linked) if linked == @today => {}
     some(linked) => _ = await leave_for(linked, is_new: false)
@@ -121,10 +121,10 @@ fn each_frame(pass: fn(F64)) {
 }
 
 fn advance(seconds: F64) {
-  before = @playing.now()
+  before = @shown.now()
   if @is_looking_back { replay(seconds) } else { watch(seconds) }
   if not @is_audible { return }
-  for tone in music.tones_between(@playing.year, before, @playing.now()) { Speaker.play(tone) }
+  for tone in music.tones_between(@shown.year, before, @shown.now()) { Speaker.play(tone) }
 }
 
 fn watch(seconds: F64) {
@@ -282,12 +282,12 @@ fn is_agreed(
   cost: fn(Stakes) -> Text,
 ) -> Bool {
   loop {
-    asked = Stakes { shown: @today, is_own: @is_own, kept: keeping.kept_year() }
+    asked = Stakes { today: @today, is_own: @is_own, kept: keeping.kept_year() }
     (detail, other_year) = (cost(asked), asked.other_year())
     if not await ask(question, detail, accept, decline) { return false }
 
     // Another tab may change the kept year behind the question, and the answer wasn't about that.
-    now = Stakes { shown: @today, is_own: @is_own, kept: keeping.kept_year() }
+    now = Stakes { today: @today, is_own: @is_own, kept: keeping.kept_year() }
     if cost(now) != detail or (replaces_kept and now.other_year() != other_year) { continue }
     if replaces_kept and now.kept is some(kept) { keeping.give_up(kept) }
     return true
@@ -331,7 +331,7 @@ pub action start_over() {
 pub action live_again() {
   skip if running
 
-  question = "Live the year again from {date_of(@playing.year.tick)}?"
+  question = "Live the year again from {date_of(@shown.year.tick)}?"
   agrees = await is_agreed(
     question,
     "Live it again",

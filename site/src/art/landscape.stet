@@ -35,7 +35,7 @@ pub fn draw_sky(pen: Pen, frame: Frame) {
 }
 
 // This is drawn after the night has dimmed everything else, so it has to keep clear of the roofs.
-pub fn draw_night_sky(pen: Pen, frame: Frame) {
+pub fn draw_moon_and_stars(pen: Pen, frame: Frame) {
   pen.faded(frame.darkness(), () => {
     for i in 0..26 {
       x = 150.0 + F64(i) * 52.0
@@ -49,7 +49,7 @@ pub fn draw_night_sky(pen: Pen, frame: Frame) {
   })
 }
 
-pub fn draw_day_sky(pen: Pen, frame: Frame) {
+pub fn draw_sun_and_clouds(pen: Pen, frame: Frame) {
   (time, darkness) = (frame.time_of_day(), frame.darkness())
 
   // The sun comes up a little before the day begins.

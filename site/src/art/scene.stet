@@ -69,7 +69,7 @@ pub fn Easel.paint(edit self, viewing: Viewing, overlay: Overlay) {
   pen = @pen
   pen.start_page(page_width)
   landscape.draw_sky(pen, frame)
-  landscape.draw_day_sky(pen, frame)
+  landscape.draw_sun_and_clouds(pen, frame)
   pen.paste(@backdrop)
   workshops.draw_workshops(pen, frame)
   yard.draw_yard(pen, frame)
@@ -143,6 +143,6 @@ fn draw_backdrop(pen: Pen, frame: Frame) {
 
 fn draw_night_and_weather(pen: Pen, frame: Frame) {
   pen.wash("#3238d0", 0.22 * frame.darkness())
-  landscape.draw_night_sky(pen, frame)
+  landscape.draw_moon_and_stars(pen, frame)
   landscape.draw_weather(pen, frame)
 }

@@ -22,8 +22,8 @@ fn write_order(order: Order) -> Text {
   }
 }
 
-// The year is lived over again, so no text can make one that breaks the rules.
-pub fn relive(text: Str) -> Year? {
+// The year is rebuilt a tick at a time, so no text can make one that breaks the rules.
+pub fn parse(text: Str) -> Year? {
   parts = text.split('-').list()
   [seed, tick, ..] = parts else return none
   end = try Tick.of(try tick.parse_digits(10))

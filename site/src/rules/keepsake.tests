@@ -11,7 +11,7 @@ test "a keepsake gives back the very same year" (seed: u32, meddling: List<(u8, 
     year.run_until(min(year.tick + delay, calendar.ticks_per_year))
   }
 
-  expect relive(write(year)) == year
+  expect parse(write(year)) == year
 }
 
 test "damaged text gives no year" {
@@ -31,16 +31,16 @@ test "damaged text gives no year" {
     "7-9-5v1c1",
     "7-9-é",
   )
-  expect relive(text) is none
+  expect parse(text) is none
 }
 
 test "a link that has lost its last digit doesn't move Anselm in Hugo's place" {
-  expect relive("1-6720-20c0-900m70") is not none
-  expect relive("1-6720-20c0-900m7") is none
+  expect parse("1-6720-20c0-900m70") is not none
+  expect parse("1-6720-20c0-900m7") is none
 }
 
-expect relive("7-480-20c0-100m35")?.choir.seats[5] == :dunstan
-expect relive("7-150-150v7")?.volunteer == :hugo
+expect parse("7-480-20c0-100m35")?.choir.seats[5] == :dunstan
+expect parse("7-150-150v7")?.volunteer == :hugo
 
 // If this fails, then links that people have already sent will play another carol.
 test "an old link still plays its carol" {

@@ -5,17 +5,17 @@ import ./succession { is_later_moment }
 import ./viewing { Loss }
 import ./year { Year }
 
-// `shown` is the tab's year as it stands today, and `kept` is the one that the browser has.
-pub data Stakes { shown: read Year, is_own: Bool, kept: Year? }
+// `today` is the tab's year, and `kept` is the one that the browser has.
+pub data Stakes { today: read Year, is_own: Bool, kept: Year? }
 
 // A new year takes the kept year's place, and a link's year doesn't.
 pub fn Stakes.of_leaving(self, is_for_new_year: Bool) -> Text {
-  if not is_for_new_year and @kept == @shown {
+  if not is_for_new_year and @kept == @today {
     return "This browser has kept it, and a new tab will open on it."
   }
 
   var sentences = List<Text>()
-  if @shown.is_over() {
+  if @today.is_over() {
     sentences.push("Only a link that you've copied can bring it back.")
   }
 
@@ -43,7 +43,7 @@ pub fn of_playing_on(kept: Year) -> Text {
 // The kept year, unless it's just a save of the tab's.
 pub fn Stakes.other_year(self) -> Year? {
   kept = try @kept
-  if @is_save_of_shown(kept) { none } else { kept }
+  if @is_save_of_today(kept) { none } else { kept }
 }
 
 fn Stakes.of_other_year(self) -> Text? {
@@ -53,8 +53,8 @@ fn Stakes.of_other_year(self) -> Text? {
 }
 
 // The person's own year runs a little ahead of its saves.
-fn Stakes.is_save_of_shown(self, saved: Year) -> Bool {
-  if @is_own { is_later_moment(@shown, saved) } else { saved == @shown }
+fn Stakes.is_save_of_today(self, saved: Year) -> Bool {
+  if @is_own { is_later_moment(@today, saved) } else { saved == @today }
 }
 
 // Which of a save's two places wouldn't take it. With `tab`, the browser wasn't asked.

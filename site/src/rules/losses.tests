@@ -2,7 +2,7 @@ import ../helpers { year_of }
 
 fn leaving(shown: Str, is_own: Bool, kept: Str, is_for_new_year: Bool = true) -> Text {
   year = year_of(shown)
-  Stakes { shown: year, is_own, kept: keepsake.relive(kept) }.of_leaving(is_for_new_year)
+  Stakes { today: year, is_own, kept: keepsake.parse(kept) }.of_leaving(is_for_new_year)
 }
 
 test "no other year is named if the kept one is a save of this one, or there's none" {
@@ -33,7 +33,7 @@ test "opening a link only loses a year that isn't the kept one" {
 test "the question before living it again counts notes and orders, even if there's one or none" {
   (notes, orders, words) = each((1, 2, "1 note and 2 orders"), (0, 0, "no notes and no orders"))
   year = Year(1)
-  expect Stakes { shown: year, is_own: true, kept: year }.of_living_again(Loss { notes, orders })
+  expect Stakes { today: year, is_own: true, kept: year }.of_living_again(Loss { notes, orders })
     == "What came after this moment would be lost: {words}."
 }
 

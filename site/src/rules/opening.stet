@@ -1,5 +1,5 @@
 // Which year the page opens on.
-import ./keepsake { relive }
+import ./keepsake
 import ./year { Year }
 
 // What's in the tab's storage, the address and the browser's storage. `own_seed` is the seed of the
@@ -17,7 +17,7 @@ pub data Opening {
   is_kept_unreadable: Bool = false,
 }
 
-fn year_in(text: Text?) -> Year? { relive(try text) }
+fn year_in(text: Text?) -> Year? { keepsake.parse(try text) }
 
 pub fn Found.opening(self, new_seed: Int) -> Opening {
   // The tab's year comes first, then a link's, and then the one that the browser kept.

@@ -104,7 +104,7 @@ test "lived again from any moment, it loses what was counted, and the same order
   expect viewing.past is none and year == meddled(seed, moment)
   expect loss.orders == left.orders.count(order => order.tick > moment)
   expect loss.notes == left.carol().count(note => note.tick / 240 * 240 + 204 > moment)
-  expect keepsake.relive(keepsake.write(year)) == year
+  expect keepsake.parse(keepsake.write(year)) == year
   meddle_until(edit year, left.tick)
   expect year == left
 }

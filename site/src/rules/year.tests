@@ -122,7 +122,7 @@ test "meddled with all year, cures come within a day, nobody is whisked about, a
     })
   }
 
-  expect keepsake.relive(keepsake.write(year)) == year
+  expect keepsake.parse(keepsake.write(year)) == year
 }
 
 fn Year.catches(self) -> List<(Int, Who, Bool)> {

@@ -6,7 +6,7 @@ import ./book { Book }
 import ./card { Card, ChoirRow }
 import ./copier { BrowserClipboard, Copier }
 import ./finale { Encore, Verse }
-import ./keeping
+import ./keeping/keeping
 import ./picture { Picture }
 import ./rules/calendar { date_of, date_or_feast, hour_of }
 import ./rules/chronicle

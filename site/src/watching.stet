@@ -3,7 +3,8 @@ import browser
 import router
 import widgets/dialog
 import widgets/toasts
-import ./keeping
+import ./keeping/keeping
+import ./keeping/sleeping_pages
 import ./rules/calendar { date_of, hour_of }
 import ./rules/cast { Brother }
 import ./rules/keepsake
@@ -86,7 +87,7 @@ task follow_link {
 // Not every browser drops a sleeping page once it's out of date, so Back or Forward may wake one.
 task reload_if_stale {
   window.on_pageshow(event => {
-    if not (event.persisted and keeping.has_another_page_saved()) { return }
+    if not (event.persisted and sleeping_pages.has_another_saved()) { return }
     pause()
     window.location.reload()
   })

@@ -57,20 +57,32 @@ fn Stakes.is_save_of_today(self, saved: Year) -> Bool {
   if @is_own { is_later_moment(@today, saved) } else { saved == @today }
 }
 
-// Which of a save's two places wouldn't take it. With `tab`, the browser wasn't asked.
-pub type Refused = tab | only_tab | only_browser | both
+// How a save went in one of its two places, the tab and the browser.
+pub type Outcome = saved | refused | not_asked
 
-// `in_tab` and `kept` are the keepsakes that those places still have.
-pub data Refusal { refused: Refused, seed: Int, is_own: Bool, in_tab: Text?, kept: Text? }
+pub fn Outcome.from(is_saved: Bool) -> Outcome {
+  if is_saved { :saved } else { :refused }
+}
+
+// A save that one or both refused. `in_tab` and `kept` are the keepsakes that they still have.
+pub data Refusal {
+  tab: Outcome,
+  browser: Outcome,
+  seed: Int,
+  is_own: Bool,
+  in_tab: Text?,
+  kept: Text?,
+}
 
 pub fn Refusal.warning(self) -> Text {
   by_closing = if @is_own { @lost_by_going_back_to(@kept) } else { "it" }
   by_reload = if @in_tab is none { by_closing } else { @lost_by_going_back_to(@in_tab) }
   opening = "This browser won't keep the year"
-  match @refused {
-    :only_browser => "{opening}, so closing this tab will lose {by_closing}."
-    :only_tab => "{opening} for this tab, so a reload may lose your place."
-    :tab if @is_own => "{opening}, so a reload or closing this tab may lose what happens next."
+  match (@tab, @browser) {
+    (:saved, :refused) => "{opening}, so closing this tab will lose {by_closing}."
+    (:refused, :saved) => "{opening} for this tab, so a reload may lose your place."
+    (:refused, :not_asked) if @is_own =>
+      "{opening}, so a reload or closing this tab may lose what happens next."
     _ if by_reload == by_closing =>
       "{opening}, so a reload or closing this tab will lose {by_reload}."
     else =>

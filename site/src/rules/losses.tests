@@ -39,27 +39,37 @@ test "the question before living it again counts notes and orders, even if there
 
 const the_rest = "everything since its last save"
 
-// Each row has what the tab and the browser still hold, for a year whose seed is 7.
+// Each row has how a save went in the tab and the browser, whether the year is the person's own,
+// and what those two still hold. The year's seed is 7.
 test "a warning says just what a reload and a closed tab will lose" {
-  rows: List<(Refused, Bool, Text?, Text?, Text)> = [
-    (:only_browser, true, "7-90", none, "closing this tab will lose it"),
-    (:only_browser, true, "7-90", "77-32", "closing this tab will lose it"),
-    (:only_browser, true, "7-90", "7-32", "closing this tab will lose {the_rest}"),
-    (:only_tab, true, none, "7-90", "a reload may lose your place"),
-    (:both, true, none, none, "a reload or closing this tab will lose it"),
-    (:both, true, none, "7-32", "a reload or closing this tab will lose {the_rest}"),
+  rows: List<(Outcome, Outcome, Bool, Text?, Text?, Text)> = [
+    (:saved, :refused, true, "7-90", none, "closing this tab will lose it"),
+    (:saved, :refused, true, "7-90", "77-32", "closing this tab will lose it"),
+    (:saved, :refused, true, "7-90", "7-32", "closing this tab will lose {the_rest}"),
+    (:refused, :saved, true, none, "7-90", "a reload may lose your place"),
+    (:refused, :refused, true, none, none, "a reload or closing this tab will lose it"),
+    (:refused, :refused, true, none, "7-32", "a reload or closing this tab will lose {the_rest}"),
     (
-      :both,
+      :refused,
+      :refused,
       true,
       "7-32",
       "8-9",
       "closing this tab will lose it, and a reload will lose {the_rest}",
     ),
-    (:tab, true, none, "7-32", "a reload or closing this tab may lose what happens next"),
-    (:tab, false, none, "7-32", "a reload or closing this tab will lose it"),
+    (
+      :refused,
+      :not_asked,
+      true,
+      none,
+      "7-32",
+      "a reload or closing this tab may lose what happens next",
+    ),
+    (:refused, :not_asked, false, none, "7-32", "a reload or closing this tab will lose it"),
   ]
 
-  for (refused, is_own, in_tab, kept, loss) in rows {
-    expect Refusal { refused, seed: 7, is_own, in_tab, kept }.warning().ends_with(", so {loss}.")
+  for (tab, browser, is_own, in_tab, kept, loss) in rows {
+    expect Refusal { tab, browser, seed: 7, is_own, in_tab, kept }.warning()
+      .ends_with(", so {loss}.")
   }
 }

@@ -2,9 +2,12 @@
 import ./keepsake
 import ./year { Year }
 
-// What's in the tab's storage, the address and the browser's storage. `own_seed` is the seed of the
-// tab's year if that's the person's own, and is empty if it came from a link.
-pub data Found { in_tab: Text?, own_seed: Text?, was_welcoming: Bool, link: Text?, kept: Text? }
+// What a tab needs to open as it was. `own_seed` is the seed of its year if that's the person's
+// own, and is empty if it came from a link.
+pub data TabSave { year: Text?, own_seed: Text?, is_welcoming: Bool }
+
+// What's in the tab's storage, the address and the browser's storage.
+pub data Found { tab: TabSave, link: Text?, kept: Text? }
 
 pub type Source = tab | link | kept | new
 
@@ -21,7 +24,7 @@ fn year_in(text: Text?) -> Year? { keepsake.parse(try text) }
 
 pub fn Found.opening(self, new_seed: Int) -> Opening {
   // The tab's year comes first, then a link's, and then the one that the browser kept.
-  claim if year_in(@in_tab) is some(year) {
+  claim if year_in(@tab.year) is some(year) {
     result.source == :tab and result.year == year
   } else if year_in(@link) is some(year) {
     result.source == :link and result.year == year and not result.is_own
@@ -38,14 +41,14 @@ pub fn Found.opening(self, new_seed: Int) -> Opening {
 
   // The welcome is for the kept year, and outlasts a reload. No year plays beneath it.
   claim result.is_welcoming
-    == (result.source == :kept or (result.source == :tab and @was_welcoming))
+    == (result.source == :kept or (result.source == :tab and @tab.is_welcoming))
   claim if result.is_welcoming { result.is_paused }
 
-  if year_in(@in_tab) is some(year) {
+  if year_in(@tab.year) is some(year) {
     // An older page didn't say whose it was, but only made links to finished years.
-    is_own = if @own_seed is some(seed) { seed == "{year.seed}" } else { not year.is_over() }
-    is_paused = @was_welcoming or (is_own and @kept is not none and @kept != @in_tab)
-    return Opening { year, source: :tab, is_own, is_paused, is_welcoming: @was_welcoming }
+    is_own = if @tab.own_seed is some(seed) { seed == "{year.seed}" } else { not year.is_over() }
+    is_paused = @tab.is_welcoming or (is_own and @kept is not none and @kept != @tab.year)
+    return Opening { year, source: :tab, is_own, is_paused, is_welcoming: @tab.is_welcoming }
   }
 
   if year_in(@link) is some(year) { return Opening { year, source: :link, is_own: false } }

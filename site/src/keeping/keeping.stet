@@ -1,0 +1,82 @@
+// Saving a year. Each tab has its year, and the browser keeps one of the person's own.
+import router
+import ../rules/keepsake
+import ../rules/losses { Outcome }
+import ../rules/opening { Found, TabSave }
+import ../rules/succession { is_later_moment }
+import ../rules/year { Year }
+import ./sleeping_pages
+import ./stored { Slot }
+import ./warning { warn_of_loss }
+
+// The kept year's text as this page left it, by which it notices another tab's save.
+var left_in_browser: Text? = none
+
+// Parsing a year is slow, so this has the one that this page last got the browser to keep.
+var cached_year: Year? = none
+
+// The kept year that the person has agreed to lose, until it has been replaced. That's at once,
+// unless the browser refuses the save.
+var given_up = Slot.given_up.get()
+
+pub fn look() -> Found {
+  Found { tab: stored.tab_save(), link: router.query("year"), kept: Slot.kept_year.get() }
+}
+
+pub fn kept_year() -> Year? {
+  text = try Slot.kept_year.get()
+  if @cached_year is some(year) and keepsake.write(year) == text { return year }
+  keepsake.parse(text)
+}
+
+// The kept year, if keeping `year` would lose some of it without the person's leave.
+pub fn year_at_risk(year: Year) -> Year? {
+  kept = try kept_year()
+  if is_later_moment(year, kept) or is_given_up(kept) { none } else { kept }
+}
+
+pub fn give_up(kept: Year) { @given_up = keepsake.write(kept) }
+
+fn is_given_up(kept: Year) -> Bool { @given_up == keepsake.write(kept) }
+
+pub fn has_another_tab_saved() -> Bool { Slot.kept_year.get() != @left_in_browser }
+
+// The tab saves any year, but the browser only keeps one of the person's own that's in use.
+pub fn save(year: Year, is_own: Bool, is_welcoming: Bool, is_in_use: Bool) {
+  claim before Storage.set(area, _, _) { area == :session or (is_own and is_in_use) }
+
+  // The kept year only gives way to a later moment of itself, unless it has been given up.
+  claim before Storage.set(area, _, _) {
+    area == :session
+      or (last kept_year() returned found
+        and if found is some(kept) {
+          is_later_moment(year, kept) or last is_given_up(kept) returned true
+        })
+  }
+
+  claim after Storage.set(_, _, _) returned false { warn_of_loss called }
+
+  text = keepsake.write(year)
+  own_seed = if is_own { "{year.seed}" } else { "" }
+  var tab =
+    Outcome.from(sleeping_pages.save_and_tell(TabSave { year: text, own_seed, is_welcoming }))
+  var browser = Outcome.not_asked
+  if is_own and is_in_use and year_at_risk(year) is none {
+    browser = Outcome.from(keep(year, text))
+    if not Slot.given_up.set(@given_up) { tab = :refused }
+  }
+
+  if tab == :refused or browser == :refused { warn_of_loss(tab, browser, year.seed, is_own) }
+}
+
+// Makes `year` the kept one. Gives false if it's refused.
+fn keep(year: Year, text: Str) -> Bool {
+  is_kept = Slot.kept_year.set(text)
+  @left_in_browser = Slot.kept_year.get()
+  if is_kept {
+    @cached_year = year
+    @given_up = none
+  }
+
+  is_kept
+}

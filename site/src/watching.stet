@@ -3,7 +3,7 @@ import browser
 import router
 import widgets/dialog
 import widgets/toasts
-import ./keeping/keeping
+import ./keeping/keeping { Occasion }
 import ./keeping/sleeping_pages
 import ./rules/calendar { date_of, hour_of }
 import ./rules/cast { Brother }
@@ -63,7 +63,7 @@ fn prefers_stillness() -> Bool {
 }
 
 task arrive {
-  save(is_in_use: @opening.source == :new)
+  save(:opened(@opening.source))
   if not @opening.is_kept_unreadable { return }
   toasts.show(
     "The year that this browser kept can't be read, so here is a new one.",
@@ -95,10 +95,7 @@ task reload_if_stale {
   await until false
 }
 
-fn save(is_in_use: Bool) { keeping.save(@today, @is_own, @is_welcoming, is_in_use) }
-
-// This is called whenever a year is put on, watched or given an order.
-fn remember() { save(is_in_use: true) }
+fn save(occasion: Occasion) { keeping.save(@today, @is_own, @is_welcoming, occasion) }
 
 task play {
   run while not @is_paused
@@ -134,7 +131,7 @@ fn watch(seconds: F64) {
 
   (hour, was_feast) = (hour_of(@today.tick), @is_feast)
   @viewing.advance(seconds, @pace)
-  if is_displaced or hour_of(@today.tick) != hour or @is_feast != was_feast { remember() }
+  if is_displaced or hour_of(@today.tick) != hour or @is_feast != was_feast { save(:changed) }
 }
 
 fn replay(seconds: F64) {
@@ -217,9 +214,7 @@ fn go_on() {
   set_paused(false)
   if @is_looking_back { return }
   @is_welcoming = false
-
-  // Singing a finished carol leaves any kept year alone, even an earlier moment of this one.
-  save(is_in_use: not @is_feast or keeping.kept_year() is none)
+  save(:resumed)
 }
 
 pub fn choose(brother: Brother?) { @chosen = brother }
@@ -239,7 +234,7 @@ pub action order(request: Request) {
 
 fn carry_out(request: Request) {
   @viewing.order(request)
-  if not @is_looking_back { remember() }
+  if not @is_looking_back { save(:changed) }
   @chosen = none
 }
 
@@ -320,7 +315,7 @@ fn take_up(is_own: Bool, is_paused: Bool) {
   @is_own = is_own
   @is_welcoming = false
   set_paused(is_paused)
-  remember()
+  save(:changed)
 }
 
 pub action start_over() {

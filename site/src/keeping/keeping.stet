@@ -2,7 +2,7 @@
 import router
 import ../rules/keepsake
 import ../rules/losses { Outcome }
-import ../rules/opening { Found, TabSave }
+import ../rules/opening { Found, Source, TabSave }
 import ../rules/succession { is_later_moment }
 import ../rules/year { Year }
 import ./sleeping_pages
@@ -41,9 +41,30 @@ fn is_given_up(kept: Year) -> Bool { @given_up == keepsake.write(kept) }
 
 pub fn has_another_tab_saved() -> Bool { Slot.kept_year.get() != @left_in_browser }
 
-// The tab saves any year, but the browser only keeps one of the person's own that's in use.
-pub fn save(year: Year, is_own: Bool, is_welcoming: Bool, is_in_use: Bool) {
-  claim before Storage.set(area, _, _) { area == :session or (is_own and is_in_use) }
+// Why a year is being saved. It's `changed` if it was put on, played further or given an order, and
+// `resumed` if it was only set going.
+pub type Occasion = opened(Source) | changed | resumed
+
+// The tab saves any year. This says which saves are meant for the browser to keep too.
+fn is_for_keeping(year: Year, is_own: Bool, occasion: Occasion) -> Bool {
+  if not is_own { return false }
+  match occasion {
+    :opened(source) => source == :new
+    :changed => true
+
+    // Singing a finished carol leaves any kept year alone, even an earlier moment of this one.
+    :resumed => not year.is_over() or kept_year() is none
+  }
+}
+
+pub fn save(year: Year, is_own: Bool, is_welcoming: Bool, occasion: Occasion) {
+  // Only a year of the person's own is kept, and not just for being opened again or sung.
+  claim before Storage.set(area, _, _) {
+    area == :session
+      or (is_own
+        and (if occasion is :opened(source) { source == :new })
+        and (if occasion == :resumed and year.is_over() { kept_year() returned none }))
+  }
 
   // The kept year only gives way to a later moment of itself, unless it has been given up.
   claim before Storage.set(area, _, _) {
@@ -61,7 +82,7 @@ pub fn save(year: Year, is_own: Bool, is_welcoming: Bool, is_in_use: Bool) {
   var tab =
     Outcome.from(sleeping_pages.save_and_tell(TabSave { year: text, own_seed, is_welcoming }))
   var browser = Outcome.not_asked
-  if is_own and is_in_use and year_at_risk(year) is none {
+  if is_for_keeping(year, is_own, occasion) and year_at_risk(year) is none {
     browser = Outcome.from(keep(year, text))
     if not Slot.given_up.set(@given_up) { tab = :refused }
   }

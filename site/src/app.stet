@@ -13,7 +13,8 @@ import ./rules/chronicle
 import ./rules/playback { Pace }
 import ./rules/viewing { Viewing }
 import ./speaker { Speaker, WebAudio }
-import ./watching
+import ./state/dialogs
+import ./state/watching
 
 with Copier = BrowserClipboard {}
 with Speaker = WebAudio {}
@@ -62,8 +63,8 @@ view Page() {
         </p>
       }
     </div>
-    if watching.chosen is some(brother) { <Card brother={brother}/> }
-    if watching.is_reading { <Book/> }
+    if dialogs.chosen is some(brother) { <Card brother={brother}/> }
+    if dialogs.is_reading { <Book/> }
     <dialog.ConfirmDialog/>
     <toasts.ToastList/>
   </main>
@@ -123,7 +124,7 @@ view Controls() {
       "Sound"
     </button>
     if not watching.is_feast { <Hum/> }
-    <button on.click={watching.set_reading(true)}>"Chronicle"</button>
+    <button on.click={dialogs.set_reading(true)}>"Chronicle"</button>
   </div>
 }
 

@@ -4,7 +4,8 @@ import widgets/dialog
 import ./art/colors { color_of }
 import ./rules/calendar { date_of, day_of, ticks_per_day }
 import ./rules/chronicle
-import ./watching
+import ./state/dialogs
+import ./state/watching
 
 pub view Book() {
   // The focus goes there too, so that a keyboard or a screen reader starts from the same day.
@@ -14,9 +15,9 @@ pub view Book() {
     Window.scroll_to(heading)
   }
 
-  <dialog.Dialog class="book" aria-label="The chronicle" on.close={watching.set_reading(false)}>
+  <dialog.Dialog class="book" aria-label="The chronicle" on.close={dialogs.set_reading(false)}>
     <h2>"The chronicle"</h2>
-    <button class="icon close" aria-label="Close the book" on.click={watching.set_reading(false)}>
+    <button class="icon close" aria-label="Close the book" on.click={dialogs.set_reading(false)}>
       <Icon name={icons.x}/>
     </button>
     <div class="days" tabindex="0">

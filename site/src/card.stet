@@ -7,7 +7,8 @@ import ./art/colors { color_of }
 import ./art/portrait { draw_portrait }
 import ./rules/calendar { season_of }
 import ./rules/cast { Brother }
-import ./watching
+import ./state/dialogs
+import ./state/watching
 
 pub view Card(brother: Brother) {
   live has_hiccup = watching.shown.year.outbreak.has(brother)
@@ -15,7 +16,7 @@ pub view Card(brother: Brother) {
   live is_too_soon = watching.shown.year.is_too_soon_to_cure(brother)
   live cure = season_of(watching.shown.year.tick).cure
 
-  <dialog.Dialog class="brother" aria-label={brother.title()} on.close={watching.choose(none)}>
+  <dialog.Dialog class="brother" aria-label={brother.title()} on.close={dialogs.choose(none)}>
     <div class="likeness">
       <canvas
         width="260"
@@ -71,7 +72,7 @@ pub view Card(brother: Brother) {
       </div>
     </div>
     if not watching.is_looking_back { <Stalls brother={brother}/> }
-    <button class="icon close" aria-label="Leave him be" on.click={watching.choose(none)}>
+    <button class="icon close" aria-label="Leave him be" on.click={dialogs.choose(none)}>
       <Icon name={icons.x}/>
     </button>
   </dialog.Dialog>
@@ -120,7 +121,7 @@ view MovableChoirRow() {
 }
 
 view Name(brother: Brother) {
-  <button class="name" style.--habit={color_of(brother)} on.click={watching.choose(brother)}>
+  <button class="name" style.--habit={color_of(brother)} on.click={dialogs.choose(brother)}>
     {brother.called}
   </button>
   <Bubble brother={brother}/>

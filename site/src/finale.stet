@@ -6,7 +6,7 @@ import ./copier { Copier }
 import ./rules/calendar { Season }
 import ./rules/keepsake
 import ./rules/verse
-import ./watching
+import ./state/watching
 
 var uncopied_link: Text? = none
 

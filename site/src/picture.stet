@@ -9,7 +9,8 @@ import ./art/scene { Easel, Overlay }
 import ./rules/calendar { date_of, day_of }
 import ./rules/score { Hiccup }
 import ./rules/year { Order }
-import ./watching
+import ./state/dialogs
+import ./state/watching
 
 const most_pixels_across = 2800
 
@@ -67,7 +68,7 @@ fn choose_pressed() {
       watching.look_back(day_of(note.tick))
       @pointer = none
     }
-    some(:brother(brother)) => if not watching.is_feast { watching.choose(brother) }
+    some(:brother(brother)) => if not watching.is_feast { dialogs.choose(brother) }
     none => {}
   }
 }

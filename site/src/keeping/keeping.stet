@@ -29,10 +29,13 @@ pub fn kept_year() -> Year? {
   keepsake.parse(text)
 }
 
-// The kept year, if keeping `year` would lose some of it without the person's leave.
-pub fn year_at_risk(year: Year) -> Year? {
-  kept = try kept_year()
-  if is_later_moment(year, kept) or is_given_up(kept) { none } else { kept }
+// Whether keeping `year` would lose some of `kept` without the person's leave.
+pub fn would_lose(year: Year, kept: Year) -> Bool {
+  not is_later_moment(year, kept) and not is_given_up(kept)
+}
+
+pub fn would_lose_kept_year(year: Year) -> Bool {
+  kept_year() is some(kept) and would_lose(year, kept)
 }
 
 pub fn give_up(kept: Year) { @given_up = keepsake.write(kept) }
@@ -82,7 +85,7 @@ pub fn save(year: Year, is_own: Bool, is_welcoming: Bool, occasion: Occasion) {
   var tab =
     Outcome.from(sleeping_pages.save_and_tell(TabSave { year: text, own_seed, is_welcoming }))
   var browser = Outcome.not_asked
-  if is_for_keeping(year, is_own, occasion) and year_at_risk(year) is none {
+  if is_for_keeping(year, is_own, occasion) and not would_lose_kept_year(year) {
     browser = Outcome.from(keep(year, text))
     if not Slot.given_up.set(@given_up) { tab = :refused }
   }

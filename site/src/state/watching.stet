@@ -1,20 +1,19 @@
 // The page's state: the year that's being watched, and how it's being played.
 import browser
 import router
-import widgets/dialog
 import widgets/toasts
-import ./keeping/keeping { Occasion }
-import ./keeping/sleeping_pages
-import ./rules/calendar { date_of, hour_of }
-import ./rules/cast { Brother }
-import ./rules/keepsake
-import ./rules/losses { Stakes, of_playing_on }
-import ./rules/music
-import ./rules/performance
-import ./rules/playback { Pace, ticks_per_second }
-import ./rules/viewing { Viewing }
-import ./rules/year { Request, Year }
-import ./speaker { Speaker }
+import ../keeping/keeping { Occasion }
+import ../keeping/sleeping_pages
+import ../rules/calendar { hour_of }
+import ../rules/keepsake
+import ../rules/music
+import ../rules/performance
+import ../rules/playback { Pace, ticks_per_second }
+import ../rules/viewing { Viewing }
+import ../rules/year { Request, Year }
+import ../speaker { Speaker }
+import ./dialogs
+import ./questions { is_agreed }
 
 // A hidden tab gets no frames, so a long gap counts as a short one, and no day passes unwatched.
 const longest_frame_ms = 250.0
@@ -36,18 +35,13 @@ pub var is_audible = false
 pub var is_paused = @opening.is_paused or prefers_stillness()
 
 // It's false for a year that came from a link, and hasn't been lived again.
-var is_own = @opening.is_own
+pub var is_own = @opening.is_own
 
 // Only then do playing and ordering change the kept year.
 live is_writing_own_carol = @is_own and not @is_looking_back and not @is_feast
 
 // Someone who comes back to their year is told so, until they play on or leave it.
 pub var is_welcoming = @opening.is_welcoming
-
-// The brother whose card is open.
-pub var chosen: Brother? = none
-pub var is_reading = false
-var is_asking = false
 
 // No time passes while the browser can't draw.
 pub var is_picture_lost = false
@@ -78,7 +72,10 @@ task follow_link {
   match keepsake.parse(link) {
     none => toasts.show("That link is smudged, so here is a year of your own.", kind: :warning)
     some(linked) if linked == @today => {}
-    some(linked) => _ = await leave_for(linked, is_new: false)
+    some(linked) => if await is_agreed(:open_link) {
+      @viewing = Viewing(linked)
+      take_up(is_own: false, is_paused: prefers_stillness())
+    }
   }
 
   window.history.replace_state(none, "", window.location.pathname)
@@ -98,12 +95,7 @@ task reload_if_stale {
 fn save(occasion: Occasion) { keeping.save(@today, @is_own, @is_welcoming, occasion) }
 
 task play {
-  run while not @is_paused
-    and not @is_reading
-    and not @is_asking
-    and @chosen is none
-    and not @is_humming
-    and not @is_picture_lost
+  run while not @is_paused and not dialogs.is_any_open and not @is_humming and not @is_picture_lost
 
   await each_frame(seconds => advance(seconds))
 }
@@ -127,7 +119,7 @@ fn advance(seconds: F64) {
 
 fn watch(seconds: F64) {
   is_displaced = @is_writing_own_carol and keeping.has_another_tab_saved()
-  if is_displaced and keeping.year_at_risk(@today) is not none { return pause() }
+  if is_displaced and keeping.would_lose_kept_year(@today) { return pause() }
 
   (hour, was_feast) = (hour_of(@today.tick), @is_feast)
   @viewing.advance(seconds, @pace)
@@ -146,7 +138,7 @@ pub fn look_back(day: Int) {
 
   @viewing.look_back(day)
   @leaps += 1
-  @is_reading = false
+  dialogs.set_reading(false)
   set_paused(prefers_stillness())
 }
 
@@ -205,9 +197,10 @@ pub fn pause() { set_paused(true) }
 pub action play_on(pace: Pace) {
   skip if running
 
-  if not await may_go_on() { return }
-  @pace = pace
-  go_on()
+  await if_may_go_on(() => {
+    @pace = pace
+    go_on()
+  })
 }
 
 fn go_on() {
@@ -216,8 +209,6 @@ fn go_on() {
   @is_welcoming = false
   save(:resumed)
 }
-
-pub fn choose(brother: Brother?) { @chosen = brother }
 
 pub action order(request: Request) {
   skip if running
@@ -235,79 +226,14 @@ pub action order(request: Request) {
 fn carry_out(request: Request) {
   @viewing.order(request)
   if not @is_looking_back { save(:changed) }
-  @chosen = none
+  dialogs.choose(none)
 }
 
 fn if_may_go_on(go_ahead: fn()) {
-  if await may_go_on() { go_ahead() }
+  if not @is_writing_own_carol or await is_agreed(:play_on) { go_ahead() }
 }
-
-pub fn set_reading(is_open: Bool) { @is_reading = is_open }
 
 pub fn set_picture_lost(is_lost: Bool) { @is_picture_lost = is_lost }
-
-fn ask(question: Str, detail: Str, accept: Str, decline: Str) -> Bool {
-  @is_asking = true
-  agrees = await dialog.confirm(question, detail: detail, accept: accept, decline: decline)
-  @is_asking = false
-  agrees
-}
-
-// Gives false if going on would lose the kept year, and the person would rather keep that.
-fn may_go_on() -> Bool {
-  if not @is_writing_own_carol { return true }
-  while keeping.year_at_risk(@today) is some(kept) {
-    question = "Play this year in place of the other?"
-    if not await ask(question, of_playing_on(kept), "Play this one", "Keep the other") {
-      return false
-    }
-
-    // If another tab has changed it behind the question, it's asked again.
-    if keeping.kept_year() == kept { keeping.give_up(kept) }
-  }
-
-  true
-}
-
-// Whether the person agrees to lose what `cost` says that they would.
-fn is_agreed(
-  question: Str,
-  accept: Str,
-  decline: Str,
-  replaces_kept: Bool,
-  cost: fn(Stakes) -> Text,
-) -> Bool {
-  loop {
-    asked = Stakes { today: @today, is_own: @is_own, kept: keeping.kept_year() }
-    (detail, other_year) = (cost(asked), asked.other_year())
-    if not await ask(question, detail, accept, decline) { return false }
-
-    // Another tab may change the kept year behind the question, and the answer wasn't about that.
-    now = Stakes { today: @today, is_own: @is_own, kept: keeping.kept_year() }
-    if cost(now) != detail or (replaces_kept and now.other_year() != other_year) { continue }
-    if replaces_kept and now.kept is some(kept) { keeping.give_up(kept) }
-    return true
-  }
-}
-
-// Gives false if the person would rather keep the year that they have.
-fn leave_for(year: Year, is_new: Bool) -> Bool {
-  question = if @today.is_over() {
-    "Leave this carol behind?"
-  } else {
-    "Leave this year's carol unfinished?"
-  }
-
-  accept = if is_new { "Begin again" } else { "Open the link" }
-  agrees = await is_agreed(question, accept, "Keep this one", replaces_kept: is_new, stakes => {
-    stakes.of_leaving(is_new)
-  })
-
-  if not agrees { return false }
-  @viewing = Viewing(year)
-  take_up(is_own: is_new, is_paused: not is_new and prefers_stillness())
-  true
-}
 
 // This follows each change of year.
 fn take_up(is_own: Bool, is_paused: Bool) {
@@ -321,22 +247,17 @@ fn take_up(is_own: Bool, is_paused: Bool) {
 pub action start_over() {
   skip if running
 
-  if await leave_for(Year(new_seed()), is_new: true) { @is_reading = false }
+  year = Year(new_seed())
+  if not await is_agreed(:begin_again) { return }
+  @viewing = Viewing(year)
+  take_up(is_own: true, is_paused: false)
+  dialogs.set_reading(false)
 }
 
 pub action live_again() {
   skip if running
 
-  question = "Live the year again from {date_of(@shown.year.tick)}?"
-  agrees = await is_agreed(
-    question,
-    "Live it again",
-    "Keep it as it is",
-    replaces_kept: true,
-    stakes => stakes.of_living_again(@viewing.loss()),
-  )
-
-  if not agrees { return }
+  if not await is_agreed(:live_again) { return }
   @viewing.live_again()
   take_up(is_own: true, is_paused: true)
 }

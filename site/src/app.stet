@@ -14,6 +14,8 @@ import ./rules/playback { Pace }
 import ./rules/viewing { Viewing }
 import ./speaker { Speaker, WebAudio }
 import ./state/dialogs
+import ./state/humming
+import ./state/sound
 import ./state/watching
 
 with Copier = BrowserClipboard {}
@@ -116,11 +118,8 @@ view Controls() {
         </button>
       }
     </div>
-    <button
-      aria-pressed={watching.is_audible}
-      on.click={watching.set_audible(not watching.is_audible)}
-    >
-      <Icon name={if watching.is_audible { icons.volume_2 } else { icons.volume_x }}/>
+    <button aria-pressed={sound.is_audible} on.click={sound.set_audible(not sound.is_audible)}>
+      <Icon name={if sound.is_audible { icons.volume_2 } else { icons.volume_x }}/>
       "Sound"
     </button>
     if not watching.is_feast { <Hum/> }
@@ -132,8 +131,8 @@ view Hum() {
   <button
     class="hum"
     disabled={watching.is_looking_back or watching.today.carol().is_empty()}
-    on.click={if watching.is_humming { watching.stop_humming() } else { watching.start_humming() }}
+    on.click={if humming.is_humming { humming.stop() } else { humming.start() }}
   >
-    if watching.is_humming { "Stop humming" } else { "Hum it so far" }
+    if humming.is_humming { "Stop humming" } else { "Hum it so far" }
   </button>
 }

@@ -6,6 +6,7 @@ import ./copier { Copier }
 import ./rules/calendar { Season }
 import ./rules/keepsake
 import ./rules/verse
+import ./state/sound
 import ./state/watching
 
 var uncopied_link: Text? = none
@@ -21,7 +22,7 @@ pub view Verse() {
 pub view Encore() {
   <div class="controls encore">
     <button class="offer" on.click={watching.sing_aloud()}>
-      if watching.is_audible { "Sing it again" } else { "Sing it aloud" }
+      if sound.is_audible { "Sing it again" } else { "Sing it aloud" }
     </button>
     <button on.click={watching.look_back(0)}>"Watch this year"</button>
     <button on.click={copy_link()}>"Copy a link to this carol"</button>

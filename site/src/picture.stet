@@ -10,6 +10,8 @@ import ./rules/calendar { date_of, day_of }
 import ./rules/score { Hiccup }
 import ./rules/year { Order }
 import ./state/dialogs
+import ./state/frames
+import ./state/humming
 import ./state/watching
 
 const most_pixels_across = 2800
@@ -87,11 +89,11 @@ fn paint(canvas: HTMLCanvasElement) {
   var painted: Subject? = none
   for number, sheet in easel.sheets() { listen_for_reset(sheet, number) }
   loop {
-    if watching.is_picture_lost
+    if frames.is_picture_lost
         and @lost_sheets.is_empty()
         and easel.with_new_pens() is some(mended) {
       (easel, painted) = (mended, none)
-      watching.set_picture_lost(false)
+      frames.set_picture_lost(false)
     }
 
     fit_to_screen(canvas)
@@ -102,12 +104,12 @@ fn paint(canvas: HTMLCanvasElement) {
       leaps: watching.leaps,
       now: watching.shown.now(),
       orders: watching.shown.year.orders,
-      overlay: Overlay { named, hummed: watching.hummed },
+      overlay: Overlay { named, hummed: humming.hummed },
       pixels: canvas.width,
     }
 
     if painted?.leaps != wanted.leaps { easel.start_afresh() }
-    if painted != wanted and not watching.is_picture_lost {
+    if painted != wanted and not frames.is_picture_lost {
       easel.paint(watching.viewing, wanted.overlay)
     }
 
@@ -119,7 +121,7 @@ fn paint(canvas: HTMLCanvasElement) {
 fn listen_for_reset(sheet: HTMLCanvasElement, number: Int) {
   sheet.on_contextlost(_ => {
     @lost_sheets.add(number)
-    watching.set_picture_lost(true)
+    frames.set_picture_lost(true)
   })
 
   sheet.on_contextrestored(_ => _ = @lost_sheets.swap_remove(number))

@@ -6,17 +6,15 @@ import ../keeping/keeping { Occasion }
 import ../keeping/sleeping_pages
 import ../rules/calendar { hour_of }
 import ../rules/keepsake
-import ../rules/music
-import ../rules/performance
-import ../rules/playback { Pace, ticks_per_second }
+import ../rules/playback { Pace }
 import ../rules/viewing { Viewing }
 import ../rules/year { Request, Year }
 import ../speaker { Speaker }
 import ./dialogs
+import ./frames
+import ./humming
 import ./questions { is_agreed }
-
-// A hidden tab gets no frames, so a long gap counts as a short one, and no day passes unwatched.
-const longest_frame_ms = 250.0
+import ./sound
 
 var opening = keeping.look().opening(new_seed())
 pub var viewing = Viewing(@opening.year)
@@ -31,7 +29,6 @@ pub live shown = @viewing.shown()
 pub live is_feast = @shown.year.is_over()
 
 pub var pace = Pace.amble
-pub var is_audible = false
 pub var is_paused = @opening.is_paused or prefers_stillness()
 
 // It's false for a year that came from a link, and hasn't been lived again.
@@ -42,13 +39,6 @@ live is_writing_own_carol = @is_own and not @is_looking_back and not @is_feast
 
 // Someone who comes back to their year is told so, until they play on or leave it.
 pub var is_welcoming = @opening.is_welcoming
-
-// No time passes while the browser can't draw.
-pub var is_picture_lost = false
-
-// How far the humming has got, in the feast's time.
-pub var hummed: F64? = none
-pub live is_humming = @hummed is not none
 
 fn new_seed() -> Int { Random.below(1_000_000) }
 
@@ -95,26 +85,18 @@ task reload_if_stale {
 fn save(occasion: Occasion) { keeping.save(@today, @is_own, @is_welcoming, occasion) }
 
 task play {
-  run while not @is_paused and not dialogs.is_any_open and not @is_humming and not @is_picture_lost
+  run while not @is_paused
+    and not dialogs.is_any_open
+    and not humming.is_humming
+    and not frames.is_picture_lost
 
-  await each_frame(seconds => advance(seconds))
-}
-
-// `pass` is given the seconds since the last frame.
-fn each_frame(pass: fn(F64)) {
-  var last_frame = await Window.next_frame()
-  loop {
-    now = await Window.next_frame()
-    pass(min(now - last_frame, longest_frame_ms) / 1000.0)
-    last_frame = now
-  }
+  await frames.each_frame(seconds => advance(seconds))
 }
 
 fn advance(seconds: F64) {
   before = @shown.now()
   if @is_looking_back { replay(seconds) } else { watch(seconds) }
-  if not @is_audible { return }
-  for tone in music.tones_between(@shown.year, before, @shown.now()) { Speaker.play(tone) }
+  sound.play_between(@shown.year, before, @shown.now())
 }
 
 fn watch(seconds: F64) {
@@ -150,46 +132,12 @@ pub fn back_to_today() {
   set_paused(true)
 }
 
-pub fn start_humming() {
-  claim never uses Storage.set
-
-  set_audible(true)
-  @hummed = performance.humming_starts
-}
-
-pub fn stop_humming() {
-  if @hummed.take() is not none { Speaker.hush() }
-}
-
-task hum {
-  run while @is_humming and not @is_picture_lost
-
-  await each_frame(seconds => hum_on(seconds))
-}
-
-fn hum_on(seconds: F64) {
-  claim never uses Storage.set
-
-  before = @hummed else return
-  now = before + seconds * ticks_per_second
-  @hummed = if performance.is_hummed_out(@today, now) { none } else { now }
-  if not @is_audible { return }
-  for tone in music.hummed_between(@today, before, now) { Speaker.play(tone) }
-}
-
-pub fn set_audible(is_on: Bool) {
-  claim is_on or Speaker.hush called
-
-  @is_audible = is_on
-  if is_on { Speaker.wake() } else { Speaker.hush() }
-}
-
 fn set_paused(is_on: Bool) {
   claim if is_on { Speaker.hush called }
 
   @is_paused = is_on
   if is_on { Speaker.hush() }
-  stop_humming()
+  humming.stop()
 }
 
 pub fn pause() { set_paused(true) }
@@ -233,8 +181,6 @@ fn if_may_go_on(go_ahead: fn()) {
   if not @is_writing_own_carol or await is_agreed(:play_on) { go_ahead() }
 }
 
-pub fn set_picture_lost(is_lost: Bool) { @is_picture_lost = is_lost }
-
 // This follows each change of year.
 fn take_up(is_own: Bool, is_paused: Bool) {
   @leaps += 1
@@ -263,7 +209,7 @@ pub action live_again() {
 }
 
 pub fn sing_aloud() {
-  set_audible(true)
+  sound.set_audible(true)
   @viewing.sing_again()
   go_on()
 }

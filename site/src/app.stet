@@ -1,4 +1,5 @@
-// The Year of the Hiccup. The rules are in rules/, and the drawings are in art/.
+// The Year of the Hiccup. The rules are in rules/, the drawings in art/, what the page knows in
+// state/ and what it saves in keeping/.
 import icons { Icon }
 import widgets/dialog
 import widgets/toasts
@@ -13,6 +14,9 @@ import ./rules/chronicle
 import ./rules/playback { Pace }
 import ./rules/viewing { Viewing }
 import ./speaker { Speaker, WebAudio }
+import ./state/arriving  // Its tasks start with the page.
+import ./state/clock
+import ./state/commands
 import ./state/dialogs
 import ./state/humming
 import ./state/sound
@@ -75,16 +79,16 @@ view Page() {
 view Welcome() {
   <div class="desk banner welcome">
     <p>"This is the year you left."</p>
-    <button class="offer" on.click={watching.play_on(watching.pace)}>"Carry on"</button>
-    <button on.click={watching.start_over()}>"Begin a new one"</button>
+    <button class="offer" on.click={commands.play_on(clock.pace)}>"Carry on"</button>
+    <button on.click={commands.start_over()}>"Begin a new one"</button>
   </div>
 }
 
 view LookingBack() {
   <div class="desk banner">
     <p role="status">"You're looking back. Today is {date_or_feast(watching.today.tick)}."</p>
-    <button class="offer" on.click={watching.back_to_today()}>"Back to today"</button>
-    <button on.click={watching.live_again()}>"Live it again from here"</button>
+    <button class="offer" on.click={commands.back_to_today()}>"Back to today"</button>
+    <button on.click={commands.live_again()}>"Live it again from here"</button>
   </div>
 }
 
@@ -106,14 +110,14 @@ view Controls() {
   <div class="controls">
     <button
       class="icon"
-      aria-label={if watching.is_paused { "Play" } else { "Pause" }}
-      on.click={if watching.is_paused { watching.play_on(watching.pace) } else { watching.pause() }}
+      aria-label={if clock.is_paused { "Play" } else { "Pause" }}
+      on.click={if clock.is_paused { commands.play_on(clock.pace) } else { clock.pause() }}
     >
-      <Icon name={if watching.is_paused { icons.play } else { icons.pause }}/>
+      <Icon name={if clock.is_paused { icons.play } else { icons.pause }}/>
     </button>
     <div class="paces" role="group" aria-label="Pace" hidden={watching.is_feast}>
       for pace in Pace.all {
-        <button aria-pressed={pace == watching.pace} on.click={watching.play_on(pace)}>
+        <button aria-pressed={pace == clock.pace} on.click={commands.play_on(pace)}>
           {pace.title}
         </button>
       }

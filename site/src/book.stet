@@ -4,6 +4,7 @@ import widgets/dialog
 import ./art/colors { color_of }
 import ./rules/calendar { date_of, day_of, ticks_per_day }
 import ./rules/chronicle
+import ./state/commands
 import ./state/dialogs
 import ./state/watching
 
@@ -23,7 +24,7 @@ pub view Book() {
     <div class="days" tabindex="0">
       for day in 0..=day_of(watching.today.tick) { <Day day={day}/> }
     </div>
-    <button on.click={watching.start_over()}>"Begin a new year"</button>
+    <button on.click={commands.start_over()}>"Begin a new year"</button>
   </dialog.Dialog>
 }
 
@@ -34,7 +35,7 @@ view Day(day: Int) {
   <div class="day">
     <h3 id="day-{day}" tabindex="-1">{@date}</h3>
     if day < watching.today.carol().size {
-      <button aria-label="Look back at {@date}" on.click={watching.look_back(day)}>
+      <button aria-label="Look back at {@date}" on.click={commands.look_back(day)}>
         "Look back"
       </button>
     }

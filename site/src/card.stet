@@ -7,6 +7,7 @@ import ./art/colors { color_of }
 import ./art/portrait { draw_portrait }
 import ./rules/calendar { season_of }
 import ./rules/cast { Brother }
+import ./state/commands
 import ./state/dialogs
 import ./state/watching
 
@@ -44,7 +45,7 @@ pub view Card(brother: Brother) {
           <button
             class="offer"
             disabled={@is_waiting or @is_too_soon}
-            on.click={watching.order(:cure(brother))}
+            on.click={commands.order(:cure(brother))}
           >
             if @is_waiting {
               "Agnes is bringing his cure"
@@ -65,7 +66,7 @@ pub view Card(brother: Brother) {
             </p>
           }
         } else if not @has_hiccup and not watching.is_looking_back {
-          <button class="volunteer" on.click={watching.order(:volunteer(brother))}>
+          <button class="volunteer" on.click={commands.order(:volunteer(brother))}>
             "Let him have it next"
           </button>
         }
@@ -86,7 +87,7 @@ view Stalls(brother: Brother) {
         aria-label="Stall {stall + 1}, where {sitter.called} sits"
         disabled={sitter == brother}
         style.--habit={color_of(sitter)}
-        on.click={watching.order(:move(brother, stall))}
+        on.click={commands.order(:move(brother, stall))}
       >
         <Bubble brother={sitter}/>
         <strong>"{stall + 1}"</strong>
@@ -114,7 +115,7 @@ view MovableChoirRow() {
     name={brother => brother.called}
     label="The choir stalls"
     flow={:across}
-    on.move={watching.order(:move(value.id, value.to.index))}
+    on.move={commands.order(:move(value.id, value.to.index))}
   >
     view row(brother) { <Name brother={brother}/> }
   </Sortable>

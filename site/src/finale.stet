@@ -6,6 +6,7 @@ import ./copier { Copier }
 import ./rules/calendar { Season }
 import ./rules/keepsake
 import ./rules/verse
+import ./state/commands
 import ./state/sound
 import ./state/watching
 
@@ -21,12 +22,12 @@ pub view Verse() {
 
 pub view Encore() {
   <div class="controls encore">
-    <button class="offer" on.click={watching.sing_aloud()}>
+    <button class="offer" on.click={commands.sing_aloud()}>
       if sound.is_audible { "Sing it again" } else { "Sing it aloud" }
     </button>
-    <button on.click={watching.look_back(0)}>"Watch this year"</button>
+    <button on.click={commands.look_back(0)}>"Watch this year"</button>
     <button on.click={copy_link()}>"Copy a link to this carol"</button>
-    <button on.click={watching.start_over()}>"Another year"</button>
+    <button on.click={commands.start_over()}>"Another year"</button>
   </div>
   if @uncopied_link is some(link) { <LinkToCopy link={link}/> }
 }

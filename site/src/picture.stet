@@ -9,6 +9,7 @@ import ./art/scene { Easel, Overlay }
 import ./rules/calendar { date_of, day_of }
 import ./rules/score { Hiccup }
 import ./rules/year { Order }
+import ./state/commands
 import ./state/dialogs
 import ./state/frames
 import ./state/humming
@@ -67,7 +68,7 @@ view NoteTag(note: Hiccup) {
 fn choose_pressed() {
   match @pressed.take() {
     some(:note(note)) => {
-      watching.look_back(day_of(note.tick))
+      commands.look_back(day_of(note.tick))
       @pointer = none
     }
     some(:brother(brother)) => if not watching.is_feast { dialogs.choose(brother) }

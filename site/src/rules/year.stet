@@ -11,6 +11,8 @@ import ./outbreak { Case, Outbreak, is_fairly_caught, is_truly_recorded }
 import ./routine
 import ./score { Hiccup, Score }
 
+part year_specs
+
 // The goose stays this long with each patient.
 pub const visit_length = 16
 
@@ -27,11 +29,6 @@ pub data Dose { tick: Tick, patient: Brother, season: Season, was_needed: Bool }
 
 // A brother has slept it off.
 pub data Recovery { tick: Tick, who: Who }
-
-spec fn Order.offer(self) -> Offer? {
-  :cure(patient) = @request else return none
-  Offer { patient, season: season_of(@tick) }
-}
 
 fn Dose.offer(self) -> Offer { Offer { patient: @patient, season: @season } }
 
@@ -119,18 +116,6 @@ pub fn Year.is_protected(self, brother: Brother) -> Bool {
   @doses.any(dose => dose.patient == brother and @tick - dose.tick < cure_lasts)
 }
 
-spec fn has_night_fallen(day: Int, tick: Int) -> Bool {
-  tick >= day * ticks_per_day + Hour.night.starts
-}
-
-pub spec fn keeps_its_ink(before: Year, after: Year) -> Bool {
-  every day in 0..days_per_year {
-    if has_night_fallen(day, before.tick) {
-      has_night_fallen(day, after.tick) and after.score.notes[day] == before.score.notes[day]
-    }
-  }
-}
-
 // The notes that are in ink. Each day's is added at nightfall.
 pub fn Year.carol(self) -> List<Hiccup> {
   claim if @is_over() { result == @score.notes and result.size == days_per_year }
@@ -148,24 +133,6 @@ pub fn Year.carol(self) -> List<Hiccup> {
 
   is_inked = time_of_day(@tick) >= Hour.night.starts
   @score.notes[..day_of(@tick) + (if is_inked { 1 } else { 0 })]
-}
-
-// A brother who's moved gets the stall that was chosen, one who's offered a cure joins the line,
-// and a well one who volunteers takes the place of any other.
-spec fn is_carried_out(request: Request, before: Year, after: Year) -> Bool {
-  match request {
-    :move(brother, stall) => after.choir.stall_of(brother) == stall
-      and after.choir.others(brother) == before.choir.others(brother)
-      and after.waiting == before.waiting
-      and after.volunteer == before.volunteer
-    :cure(patient) if before.is_waiting(patient) => identical(after, before)
-    :cure(patient) => after.choir == before.choir
-      and after.waiting == before.waiting + [Offer { patient, season: season_of(before.tick) }]
-      and after.volunteer == before.volunteer
-    :volunteer(brother) if before.outbreak.has(brother) => identical(after, before)
-    :volunteer(brother) =>
-      after.volunteer == brother and after.choir == before.choir and after.waiting == before.waiting
-  }
 }
 
 // A request that would change nothing is ignored.
@@ -201,107 +168,19 @@ pub fn Year.order(edit self, request: Request) {
   @orders.push(Order { tick: @tick, request })
 }
 
-// Either no cure was given, or the goose gave one to the first in line, who was close by.
-spec fn is_fairly_dosed(before: Year, after: Year, tick: Int) -> Bool {
-  if after.doses == before.doses { return after.waiting == before.waiting }
-  after.doses.last() is some(dose)
-    and after.doses == before.doses + [dose]
-    and before.waiting == [dose.offer()] + after.waiting
-    and dose.tick == tick
-    and dose.was_needed == before.outbreak.has(dose.patient)
-    and after.is_goose_near(dose.patient)
-}
-
-spec fn Year.is_goose_near(self, who: Who) -> Bool {
-  are_close(@whereabouts.place_of(who), @whereabouts.place_of(:goose))
-}
-
-spec fn was_dosed(before: Year, after: Year, who: Who) -> Bool {
-  after.doses.size > before.doses.size and after.doses.last() is some(dose) and dose.patient == who
-}
-
-spec fn is_slept_off(case: Case, tick: Tick) -> Bool {
-  time_of_day(tick) == Hour.night.ends - 1 and tick - case.since > 2 * ticks_per_day
-}
-
-spec fn lost_without_a_cure(before: Year, after: Year) -> [Recovery] {
-  // One thing happens at a time, so whoever lost it as a cure was given is its patient.
-  if after.doses != before.doses { return [] }
-  lost =
-    before.outbreak.cases.filter(case => case.who != :goose and not after.outbreak.has(case.who))
-  lost.map(case => Recovery { tick: after.tick, who: case.who })
-}
-
-// The two are close by, and the taker has had no cure for a day.
-spec fn Year.can_reach(self, giver: Who, taker: Brother, tick: Int) -> Bool {
-  are_close(@whereabouts.place_of(giver), @whereabouts.place_of(taker))
-    and every dose in @doses { dose.patient != taker or tick - dose.tick > ticks_per_day }
-}
-
-// If `giver` hiccups and can reach the volunteer, it jumps to him and his wait is over. Otherwise
-// only the feast ends that, and no jump is put down to volunteering.
-spec fn is_fair_to_volunteer(before: Year, after: Year, giver: Who?, tick: Int) -> Bool {
-  jump = after.outbreak.jumps.get(before.outbreak.jumps.size)
-  if giver is some(who)
-      and before.volunteer is some(volunteer)
-      and after.can_reach(who, volunteer, tick) {
-    after.volunteer is none
-      and jump is some(made)
-      and made.giver == who
-      and made.taker == volunteer
-      and made.was_volunteered
-  } else {
-    jump?.was_volunteered != true
-      and after.volunteer == if after.is_over() { none } else { before.volunteer }
-  }
-}
-
+// One tick of the year. year_specs.stet says what each claim means.
 pub fn Year.step(edit self) {
   claim @tick == min(old @tick + 1, ticks_per_year)
   claim is_fairly_caught(old @outbreak, @outbreak, @whereabouts, @tick)
   claim is_truly_recorded(old @outbreak, @outbreak, @whereabouts, @tick)
-  claim is_fairly_dosed(old self, self, @tick)
+  claim is_truly_heard(old self, self)
   claim is_fair_to_volunteer(old self, self, @score.heard.get(old @score.heard.size)?.who, @tick)
-
-  // A brother only loses it by a cure, or overnight once he's had it for two days.
-  claim every case in old @outbreak.cases {
-    case.who == :goose
-      or @outbreak.has(case.who)
-      or was_dosed(old self, self, case.who)
-      or is_slept_off(case, @tick)
-  }
-
-  // He does sleep it off then, unless he's the last to have it.
-  claim every case in @outbreak.cases {
-    if is_slept_off(case, @tick) {
-      every other in @outbreak.cases { other.who == case.who }
-    }
-  }
-
-  // Each brother who loses it without a cure is recorded, oldest case first, and nobody else is.
+  claim is_fairly_dosed(old self, self, @tick)
+  claim is_promptly_dosed(old self, self)
+  claim is_fair_to_goose(old self, self)
+  claim is_fairly_lost(old self, self)
+  claim is_nobody_overdue(@outbreak, @tick)
   claim @recoveries == old @recoveries + lost_without_a_cure(old self, self)
-
-  // The goose takes it if everyone is cured, and at no other time.
-  claim if not old @outbreak.has(:goose) {
-    @outbreak.has(:goose)
-      == every case in old @outbreak.cases { was_dosed(old self, self, case.who) }
-  }
-
-  // Once she's free and has reached him, only a hiccup or the night's last tick delays his cure.
-  claim if old @waiting.first()?.patient is some(patient) and @is_goose_near(patient) {
-    was_dosed(old self, self, patient)
-      or old @is_over()
-      or old @visit() is not none
-      or @score.heard.size > old @score.heard.size
-      or time_of_day(@tick) == Hour.night.ends - 1
-  }
-
-  // Nothing that was heard is forgotten, and only someone who has the hiccup is heard.
-  claim @score.heard == old @score.heard
-    or (@score.heard.last() is some(newest)
-      and @score.heard == old @score.heard + [newest]
-      and newest.tick == @tick
-      and (old @outbreak).has(newest.who))
 
   if @is_over() { return }
   tick: Tick = @tick + 1
@@ -427,12 +306,7 @@ fn sleep_it_off(edit outbreak: Outbreak, tick: Tick) {
     outbreak.has(was.who) or mischief.has_run_its_course(was, tick)
   }
 
-  claim every left in outbreak.cases {
-    if is_slept_off(left, tick) {
-      every other in outbreak.cases { other.who == left.who }
-    }
-  }
-
+  claim is_nobody_overdue(outbreak, tick)
   claim every who: Who {
     if outbreak.has(who) { (old outbreak).has(who) }
   }

@@ -190,27 +190,14 @@ pub fn Year.step(edit self) {
   if mischief.whose_turn(@outbreak, @seed, tick) is some(case) {
     var rng = random.stream(@seed, tick)
     if @taker_from(case, tick, edit rng) is some(taker) {
-      @outbreak.pass(case.who, taker, @whereabouts, tick, was_volunteered: @volunteer == taker)
-      if @volunteer == taker { @volunteer = none }
+      pass_it_on(edit @outbreak, edit @volunteer, case.who, taker, @whereabouts, tick)
     }
 
     @score.hear(Hiccup { tick, who: case.who, loudness: mischief.loudness(case.who, edit rng) })
 
-    // Nobody has lost it, and either the volunteer has caught it or he waits as before.
-    prove @score.heard.get(old @score.heard.size)?.who == case.who
+    // Nobody has lost it, and the goose hasn't caught it.
     prove every was in old @outbreak.cases { @outbreak.has(was.who) }
     prove @outbreak.has(:goose) == old @outbreak.has(:goose)
-    prove if old @volunteer is some(volunteer) and @can_reach(case.who, volunteer, tick) {
-      @volunteer is none
-        and @outbreak.has(volunteer)
-        and @outbreak.jumps.get(old @outbreak.jumps.size) is some(made)
-        and made.giver == case.who
-        and made.taker == volunteer
-        and made.was_volunteered
-    } else {
-      @volunteer == old @volunteer
-        and @outbreak.jumps.get(old @outbreak.jumps.size)?.was_volunteered != true
-    }
   } else if time_of_day(tick) == Hour.night.ends - 1 {
     at_bedtime = @outbreak.cases
     sleep_it_off(edit @outbreak, tick)
@@ -277,6 +264,32 @@ fn Year.taker_from(self, case: Case, tick: Tick, edit rng: Rng) -> Brother? {
   // It makes its own choice either way, or a volunteer would change the draw for its loudness.
   chosen = outlook.choose(case, exposed, edit rng)
   if @volunteer is some(volunteer) and exposed.has(volunteer) { volunteer } else { chosen }
+}
+
+// If it's the volunteer who catches it, his wait is over.
+fn pass_it_on(
+  edit outbreak: Outbreak,
+  edit volunteer: Brother?,
+  giver: Who,
+  taker: Brother,
+  now: Whereabouts,
+  tick: Tick,
+) {
+  proved require outbreak.can_pass(giver, taker, now)
+  claim is_fairly_caught(old outbreak, outbreak, now, tick)
+  claim is_truly_recorded(old outbreak, outbreak, now, tick)
+  claim every who: Who {
+    outbreak.has(who) == ((old outbreak).has(who) or who == taker)
+  }
+
+  claim volunteer == if old volunteer == taker { none } else { old volunteer }
+  claim outbreak.jumps.get((old outbreak).jumps.size) is some(jump)
+    and jump.giver == giver
+    and jump.taker == taker
+    and jump.was_volunteered == (old volunteer == taker)
+
+  outbreak.pass(giver, taker, now, tick, was_volunteered: volunteer == taker)
+  if volunteer == taker { volunteer = none }
 }
 
 fn Year.give_cure(edit self, tick: Tick) {

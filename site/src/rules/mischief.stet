@@ -1,9 +1,11 @@
-// The hiccup's habits: when it strikes, how loudly, and whom it would like to have next. This is
-// all a matter of taste. It only proposes, and outbreak.stet decides what's allowed.
+// The hiccup's habits: when it strikes, how loudly, and whom it would like to have next. It only
+// proposes a jump, and outbreak.stet decides what's allowed.
+//
+// The year's proofs rest on `first_fit` and on the claims here. The rest is a matter of taste, but
+// any change to it changes what old links play.
 import random { Rng }
 import ./calendar {
-  Hour, Season, Tick, day_of, day_of_season, days_per_season, hour_of, season_of, ticks_per_day,
-  time_of_day,
+  Hour, Season, Tick, day_of, day_of_season, days_per_season, hour_of, season_of, time_of_day,
 }
 import ./cast { Brother, Who }
 import ./choir { Choir }
@@ -11,7 +13,7 @@ import ./outbreak { Case, Outbreak, jump_length }
 import ./score { Hiccup, Loudness }
 import ./work
 
-// Every day's first hiccup comes this far into dawn prayers.
+// Every day's first hiccup comes this far into dawn prayers, which is why no day is without a note.
 pub const first_fit = 12
 
 // With this many cases it stops wandering, since more would be hard to follow.
@@ -59,11 +61,6 @@ pub fn loudness(who: Who, edit rng: Rng) -> Loudness {
   claim (result == 100) == (who == :goose)
 
   if who == :goose { 100 } else { 20 + rng.below(76) }
-}
-
-// A brother sleeps it off after two days, and the goose as soon as she can.
-pub fn has_run_its_course(case: Case, tick: Tick) -> Bool {
-  case.who == :goose or tick - case.since > 2 * ticks_per_day
 }
 
 table star_of(season: Season) -> Brother {

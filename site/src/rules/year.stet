@@ -312,12 +312,15 @@ fn recoveries_among(cases: [Case], now: Outbreak, tick: Tick) -> List<Recovery> 
   ended.map(case => Recovery { tick, who: case.who })
 }
 
+// A brother sleeps it off after two days, and the goose as soon as she can.
+fn has_run_its_course(case: Case, tick: Tick) -> Bool {
+  case.who == :goose or tick - case.since > 2 * ticks_per_day
+}
+
 fn sleep_it_off(edit outbreak: Outbreak, tick: Tick) {
   claim identical(outbreak.jumps, old outbreak.jumps)
   claim every left in outbreak.cases { (old outbreak).cases.has(left) }
-  claim every was in old outbreak.cases {
-    outbreak.has(was.who) or mischief.has_run_its_course(was, tick)
-  }
+  claim every was in old outbreak.cases { outbreak.has(was.who) or has_run_its_course(was, tick) }
 
   claim is_nobody_overdue(outbreak, tick)
   claim every who: Who {
@@ -326,11 +329,11 @@ fn sleep_it_off(edit outbreak: Outbreak, tick: Tick) {
 
   for at, case in copy outbreak.cases {
     invariant every was in (old outbreak).cases[..at] {
-      if mischief.has_run_its_course(was, tick) and outbreak.has(was.who) {
+      if has_run_its_course(was, tick) and outbreak.has(was.who) {
         every other in outbreak.cases { other.who == was.who }
       }
     }
 
-    if mischief.has_run_its_course(case, tick) { outbreak.release(case.who) }
+    if has_run_its_course(case, tick) { outbreak.release(case.who) }
   }
 }

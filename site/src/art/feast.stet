@@ -7,6 +7,7 @@ import ../rules/verse
 import ../rules/year { Year }
 import ./bunting
 import ./colors { berry, color_of, fizz, flame, ink, straw, white }
+import ./figures { crown_offset }
 import ./frame { Frame }
 import ./goose { draw_goose }
 import ./hiccups { draw_creature, draw_jumps }
@@ -51,15 +52,10 @@ fn feet_of(who: Who, year: Year, time: F64) -> Point {
   between(point_at(year.whereabouts.place_of(who)), spot_of(who, year), gathered(time))
 }
 
-// The top of someone's head, from their feet, as they face right.
-fn crown_offset(who: Who) -> Point {
-  if who == :goose { (17.0, -75.0) } else { (0.0, -104.0) }
-}
-
 // This is for the gathering, when nobody hops and the goose faces left.
 fn crown_of(who: Who, year: Year, time: F64) -> Point {
-  (feet, offset) = (feet_of(who, year, time), crown_offset(who))
-  (feet.0 - offset.0 * size_at(time), feet.1 + offset.1 * size_at(time))
+  (feet, offset) = (feet_of(who, year, time), crown_offset(who, faces_left: true))
+  (feet.0 + offset.0 * size_at(time), feet.1 + offset.1 * size_at(time))
 }
 
 fn draw_singer(pen: Pen, who: Who, frame: Frame, time: F64) {

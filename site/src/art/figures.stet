@@ -41,17 +41,22 @@ pub fn draw_everyone(pen: Pen, frame: Frame, playback: Playback) {
   }
 }
 
-// The top of someone's head.
+// The top of someone's head, from their feet, as they stand. Only the goose's is to one side.
+pub fn crown_offset(who: Who, faces_left: Bool = false) -> Point {
+  if who == :goose {
+    (if faces_left { -17.0 } else { 17.0 }, -75.0)
+  } else {
+    (0.0, -104.0)
+  }
+}
+
+// The top of someone's head, in the picture.
 pub fn crown_of(who: Who, frame: Frame, playback: Playback) -> Point {
   (x, y) = playback.position_of(who)
-  match Brother.of(who) {
-    some(brother) if is_in_bed(brother, frame) => (x, y - 104.0 + tucked_in)
-    some(_) => (x, y - 104.0 - hop_of(who, frame))
-    none => (
-      x + if goose_faces_left(frame, playback) { -17.0 } else { 17.0 },
-      y - 75.0 - hop_of(who, frame),
-    )
-  }
+  (across, down) =
+    crown_offset(who, faces_left: who == :goose and goose_faces_left(frame, playback))
+  is_tucked_in = Brother.of(who) is some(brother) and is_in_bed(brother, frame)
+  (x + across, y + down + if is_tucked_in { tucked_in } else { -hop_of(who, frame) })
 }
 
 // The louder the hiccup, the higher the hop.

@@ -1,6 +1,6 @@
 // What's at a point of the picture.
 import ../rules/calendar { day_of }
-import ../rules/cast { Brother }
+import ../rules/cast { Brother, brothers }
 import ../rules/playback { Playback }
 import ../rules/score { Hiccup }
 import ../rules/viewing { Viewing }
@@ -9,7 +9,10 @@ import ./bunting
 import ./motion { Point }
 import ./stave
 
-const reach = 30.0
+const note_reach = 30.0
+
+// This is generous, because they seldom keep still.
+const brother_reach = 70.0
 
 pub type Target = note(Hiccup) | brother(Brother)
 
@@ -19,12 +22,23 @@ pub fn target_at(viewing: Viewing, point: Point) -> Target? {
   claim if result is some(:note(chosen)) { viewing.today.year.carol().has(chosen) }
 
   shown = viewing.shown()
-  nearest = viewing.today.year.carol().min_by(note => miss(note, shown, point))
-  if nearest is some(note) and miss(note, shown, point) < reach { return :note(note) }
-  :brother(try shown.brother_at(point.0, point.1))
+  nearest = viewing.today.year.carol().min_by(note => miss_of_note(note, shown, point))
+  if nearest is some(note) and miss_of_note(note, shown, point) < note_reach { return :note(note) }
+  :brother(try brother_at(shown, point))
 }
 
-fn miss(note: Hiccup, shown: Playback, point: Point) -> F64 {
+fn brother_at(shown: Playback, point: Point) -> Brother? {
+  if shown.year.is_over() { return none }
+  nearest = try brothers.min_by(brother => miss_of_brother(brother, shown, point))
+  if miss_of_brother(nearest, shown, point) < brother_reach { nearest } else { none }
+}
+
+fn miss_of_brother(brother: Brother, shown: Playback, point: Point) -> F64 {
+  feet = shown.position_of(brother)
+  (1.4 * (feet.0 - point.0)).hypot(feet.1 - 55.0 - point.1)
+}
+
+fn miss_of_note(note: Hiccup, shown: Playback, point: Point) -> F64 {
   misses = spots_of(note, shown).map(spot => (spot.0 - point.0).hypot(spot.1 - point.1))
   misses.min() else panic("every note has a spot")
 }

@@ -27,7 +27,7 @@ test "at the feast each note is found on the stave, and then only as its flag" {
 
 test "a note is found even where a brother is within reach" {
   viewing = viewing_of("4-4915")
-  expect viewing.shown().brother_at(1148.0, 854.0) == :cuthbert
+  expect brother_at(viewing.shown(), (1148, 854)) == :cuthbert
   expect target_at(viewing, (1148, 854)) == :note(viewing.today.year.carol()[14])
   expect target_at(viewing, (1148, 820)) == :brother(:cuthbert)
 }

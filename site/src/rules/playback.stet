@@ -1,6 +1,6 @@
 // Plays a year against the clock, and fills in the motion between its ticks.
 import ./calendar { Hour }
-import ./cast { Brother, Who, brothers }
+import ./cast { Who }
 import ./grounds { Whereabouts }
 import ./outbreak { jump_length }
 import ./retelling { is_moment_of, marked_at, retell }
@@ -88,16 +88,4 @@ pub fn Playback.position_of(self, who: Who) -> (F64, F64) {
   (from, to) = (@before.place_of(who), @year.whereabouts.place_of(who))
   part = min(@part, 1.0)
   (F64(from.x) + F64(to.x - from.x) * part, F64(from.y) + F64(to.y - from.y) * part)
-}
-
-// The brother at a point of the picture. It's generous, because they seldom keep still.
-pub fn Playback.brother_at(self, x: F64, y: F64) -> Brother? {
-  if @year.is_over() { return none }
-  nearest = try brothers.min_by(brother => @miss(brother, x, y))
-  if @miss(nearest, x, y) < 70.0 { nearest } else { none }
-}
-
-fn Playback.miss(self, brother: Brother, x: F64, y: F64) -> F64 {
-  feet = @position_of(brother)
-  (1.4 * (feet.0 - x)).hypot(feet.1 - 55.0 - y)
 }

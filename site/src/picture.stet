@@ -6,6 +6,7 @@ import ./art/frame { page_height, page_width }
 import ./art/motion { Point }
 import ./art/pointing { Target, target_at }
 import ./art/scene { Easel, Overlay }
+import ./graphics_reset
 import ./rules/calendar { date_of, day_of }
 import ./rules/score { Hiccup }
 import ./rules/year { Order }
@@ -24,9 +25,6 @@ live pointed_at = if @pointer is some(point) { target_at(watching.viewing, point
 
 // A click goes to what was there when it began, since that may have moved on before it ends.
 var pressed: Target? = none
-
-// When the browser resets its graphics, the easel's sheets go and come back one at a time.
-var lost_sheets = Set<Int>()
 
 pub view Picture() {
   <Zoomable class="picture" label="A closer look at the abbey" most={4.0}>
@@ -87,16 +85,16 @@ data Subject { leaps: Int, now: F64, orders: List<Order>, overlay: Overlay, pixe
 
 fn paint(canvas: HTMLCanvasElement) {
   var easel = Easel.for_canvas(canvas) else return
-  var painted: Subject? = none
-  for number, sheet in easel.sheets() { listen_for_reset(sheet, number) }
+  graphics_reset.listen(easel)
   loop {
-    if frames.is_picture_lost
-        and @lost_sheets.is_empty()
-        and easel.with_new_pens() is some(mended) {
-      (easel, painted) = (mended, none)
-      frames.set_picture_lost(false)
-    }
+    await paint_until_lost(canvas, edit easel)
+    easel = await graphics_reset.recover(easel)
+  }
+}
 
+fn paint_until_lost(canvas: HTMLCanvasElement, edit easel: Easel) {
+  var painted: Subject? = none
+  while not frames.is_picture_lost {
     fit_to_screen(canvas)
 
     // While the year stands still, there's usually nothing new to paint.
@@ -110,22 +108,10 @@ fn paint(canvas: HTMLCanvasElement) {
     }
 
     if painted?.leaps != wanted.leaps { easel.start_afresh() }
-    if painted != wanted and not frames.is_picture_lost {
-      easel.paint(watching.viewing, wanted.overlay)
-    }
-
+    if painted != wanted { easel.paint(watching.viewing, wanted.overlay) }
     painted = wanted
     _ = await Window.next_frame()
   }
-}
-
-fn listen_for_reset(sheet: HTMLCanvasElement, number: Int) {
-  sheet.on_contextlost(_ => {
-    @lost_sheets.add(number)
-    frames.set_picture_lost(true)
-  })
-
-  sheet.on_contextrestored(_ => _ = @lost_sheets.swap_remove(number))
 }
 
 fn fit_to_screen(canvas: HTMLCanvasElement) {

@@ -13,9 +13,6 @@ pub fn Pen.for_canvas(canvas: HTMLCanvasElement) -> Pen? {
   Pen { paper, streaks: try paper.create_pattern(try streaks_tile(), "repeat") }
 }
 
-// A pen with a sheet of its own, which isn't on the page.
-pub fn Pen.spare() -> Pen? { Pen.for_canvas(document.create_element("canvas")) }
-
 pub fn Pen.sheet(self) -> HTMLCanvasElement { @paper.canvas }
 
 pub fn Pen.pixels_across(self) -> Int { @paper.canvas.width }

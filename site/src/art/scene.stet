@@ -37,26 +37,24 @@ pub type Easel {
 }
 
 pub fn Easel.for_canvas(canvas: HTMLCanvasElement) -> Easel? {
+  Easel.for_sheets([canvas, spare_sheet(), spare_sheet(), spare_sheet()])
+}
+
+// It isn't on the page.
+fn spare_sheet() -> HTMLCanvasElement { document.create_element("canvas") }
+
+// The sheets are in the order that `sheets` gives, and each gets a new pen.
+pub fn Easel.for_sheets(sheets: [HTMLCanvasElement]) -> Easel? {
   Easel {
-    pen: try Pen.for_canvas(canvas),
-    backdrop: try Pen.spare(),
-    margin: try Pen.spare(),
-    afterimage: try Pen.spare(),
+    pen: try Pen.for_canvas(sheets[0]),
+    backdrop: try Pen.for_canvas(sheets[1]),
+    margin: try Pen.for_canvas(sheets[2]),
+    afterimage: try Pen.for_canvas(sheets[3]),
   }
 }
 
 pub fn Easel.sheets(self) -> List<HTMLCanvasElement> {
   [@pen, @backdrop, @margin, @afterimage].map(pen => pen.sheet())
-}
-
-// When the browser resets its graphics, it wipes the sheets and spoils the pens' streaks.
-pub fn Easel.with_new_pens(self) -> Easel? {
-  Easel {
-    pen: try Pen.for_canvas(@pen.sheet()),
-    backdrop: try Pen.for_canvas(@backdrop.sheet()),
-    margin: try Pen.for_canvas(@margin.sheet()),
-    afterimage: try Pen.for_canvas(@afterimage.sheet()),
-  }
 }
 
 // After a leap in time, nothing of the last frame may fade into the next.

@@ -1,6 +1,6 @@
 // Letting a brother have it next, as the page shows it.
 import test_tabs { BrowserTab, becomes_true, css, role, wait }
-import ./helpers { date, look_back, open_paused, phone, sufferers }
+import ./helpers { date, look_back, open, open_paused, phone, sufferers }
 
 with test_tabs
 
@@ -142,6 +142,13 @@ test "a volunteer's card says why he's waiting, and fits a phone" {
   card = tab.bounding_box(css("dialog"))
   expect card.x >= 0.0 and card.x + card.width <= 320.0
   expect not tab.overflows_horizontally(css("html, dialog"))
+}
+
+test "README.md's example opens on Hugo volunteering, and it jumps to him within a second" {
+  tab = open("/?year=77-150-150v7")
+  expect date(tab)[0] == "Spring, day 1" and marked(tab) == ["Hugo"]
+  wait(1s)
+  expect news(tab) == to_hugo
 }
 
 test "the link to a carol has its volunteer" {
